@@ -1,0 +1,65 @@
+fn disc(x: Millimeters, y: Millimeters, radius: Radius) -> Disc {
+  Disc { center: Spot { x, y }, radius }
+}
+
+fn seen(x: Millimeters, y: Millimeters, moon: Disc) -> Sight {
+  sight_from(Spot { x, y }, Scene { sun: disc(0, 0, 800), moon })
+}
+
+test "an eclipse for one seat is a near miss for the next, and nothing for a third" {
+  // Halfway to the sun, the moon looks twice its size: 1000 against the sun's 800.
+  moon = disc(0, 4000, 500)
+  expect seen(0, 8000, moon)
+    == Sight { eclipse: :total, coverage: 1000, moon_offset: 0, moon_radius: 1250 }
+  expect seen(400, 8000, moon).eclipse == :partial
+  expect seen(400, 8000, moon).moon_offset == -500
+  expect seen(1800, 8000, moon)
+    == Sight { eclipse: :missed, coverage: 0, moon_offset: -2250, moon_radius: 1250 }
+}
+
+test "one millimeter outside the shadow isn't total" {
+  moon = disc(0, 4000, 500)
+  expect seen(200, 8000, moon).eclipse == :total
+  expect seen(201, 8000, moon).eclipse == :partial
+  expect seen(201, 8000, moon).coverage == 999
+}
+
+test "a moon that looks too small leaves a ring" {
+  // It looks half as wide as the sun, so it hides a quarter.
+  expect seen(0, 8000, disc(0, 4000, 200))
+    == Sight { eclipse: :ring, coverage: 250, moon_offset: 0, moon_radius: 500 }
+}
+
+test "a disc of the sun's size with its rim on the sun's center hides 39.1%" {
+  expect seen(800, 8000, disc(0, 4000, 400)).coverage == 391
+}
+
+test "a huge moon hides nothing from behind the sun, beside it, or behind the seat" {
+  for y in [-500, 0, 8000, 9000] { expect seen(0, 8000, disc(0, y, 2000)) == moon_out_of_sight }
+}
+
+// A slow model, which follows a line of sight to each point of a grid on the sun.
+fn traced_coverage(eye: Spot, moon: Disc) -> Int {
+  along = F64(eye.y - moon.center.y) / F64(eye.y)
+  var points = 0, hidden = 0
+  for right in -795..800 by 10 {
+    for up in 5..800 by 10 {
+      if right * right + up * up > 800 * 800 { continue }
+      points += 1
+      x = F64(eye.x) + F64(right - eye.x) * along
+      if (x - F64(moon.center.x)).hypot(F64(up) * along) <= F64(moon.radius) { hidden += 1 }
+    }
+  }
+
+  hidden * 1000 / points
+}
+
+test "coverage is the share of lines of sight that the moon blocks" {
+  for moon in [disc(300, 4400, 450), disc(-700, 1600, 430), disc(900, 3000, 480)] {
+    for x in -4400..=4400 by 400 {
+      for y in [6300, 8700] {
+        expect (seen(x, y, moon).coverage - traced_coverage(Spot { x, y }, moon)).abs() <= 4
+      }
+    }
+  }
+}

@@ -1,0 +1,75 @@
+// The rule for a total eclipse, put in terms of lines of sight, and the proof that `sight_from`
+// keeps it. Nothing here runs.
+import ./sight { Scene, Spot, sight_from }
+
+// A point on the sun's plane is given by how far it is to the right of the sun's center, and how
+// far above it.
+spec fn is_on_sun(scene: Scene, right: Int, up: Int) -> Bool {
+  is_within(right, up, scene.sun.radius)
+}
+
+// Whether the straight line from the eye to that point goes through the moon on the way.
+spec fn is_hidden(eye: Spot, scene: Scene, right: Int, up: Int) -> Bool {
+  // The line meets the moon's plane after `near` out of `far` of its length. The lengths below are
+  // multiplied by `far`, so that nothing is divided.
+  near = eye.y - scene.moon.center.y
+  far = eye.y - scene.sun.center.y
+  crossing = eye.x * far + (scene.sun.center.x + right - eye.x) * near
+  0 < near < far
+    and is_within(crossing - scene.moon.center.x * far, up * near, scene.moon.radius * far)
+}
+
+spec fn is_within(x: Int, y: Int, radius: Int) -> Bool { x * x + y * y <= radius * radius }
+
+// In a total eclipse, the moon is nearer than the sun, and no point of the sun can be seen.
+pub proof fn total_hides_the_whole_sun(eye: Spot, scene: Scene, right: Int, up: Int) {
+  require sight_from(eye, scene).eclipse == :total, is_on_sun(scene, right, up)
+  claim scene.sun.center.y < scene.moon.center.y < eye.y
+  claim is_hidden(eye, scene, right, up)
+
+  near = eye.y - scene.moon.center.y
+  far = eye.y - scene.sun.center.y
+  shift = (scene.sun.center.x - eye.x) * near - (scene.moon.center.x - eye.x) * far
+  scaling_keeps_within(right, up, scene.sun.radius, near)
+  shifted_disc_fits(
+    right * near,
+    up * near,
+    scene.sun.radius * near,
+    shift,
+    scene.moon.radius * far,
+  )
+}
+
+// Nobody is denied an eclipse. If it isn't total, the sun's left or right edge can be seen.
+pub proof fn otherwise_some_sun_shows(eye: Spot, scene: Scene) {
+  require sight_from(eye, scene).eclipse != :total
+  claim not is_hidden(eye, scene, -scene.sun.radius, 0)
+    or not is_hidden(eye, scene, scene.sun.radius, 0)
+
+  near = eye.y - scene.moon.center.y
+  far = eye.y - scene.sun.center.y
+  shift = (scene.sun.center.x - eye.x) * near - (scene.moon.center.x - eye.x) * far
+  within_bounds_x(shift - scene.sun.radius * near, 0, scene.moon.radius * far)
+  within_bounds_x(shift + scene.sun.radius * near, 0, scene.moon.radius * far)
+}
+
+proof fn scaling_keeps_within(x: Int, y: Int, radius: Int, factor: Int) {
+  require is_within(x, y, radius)
+  claim is_within(x * factor, y * factor, radius * factor)
+
+  mul_monotonic(x * x + y * y, radius * radius, factor * factor)
+}
+
+proof fn within_bounds_x(x: Int, y: Int, radius: Int) {
+  claim if radius >= 0 and is_within(x, y, radius) { -radius <= x <= radius }
+}
+
+// A disc that's moved sideways stays in a larger one if its furthest edge does.
+proof fn shifted_disc_fits(x: Int, y: Int, small: Int, shift: Int, large: Int) {
+  require small >= 0, is_within(x, y, small), shift.abs() + small <= large
+  claim is_within(x + shift, y, large)
+
+  within_bounds_x(x, y, small)
+  prove x * shift <= small * shift.abs()
+  product_grows(shift.abs() + small, shift.abs() + small, large, large)
+}
