@@ -1,0 +1,56 @@
+// Plays to the end. The player presses at the first of these ticks, lets go at the second, and so
+// on.
+pub fn played(night: Night, cues: [Int]) -> Performance {
+  var performance = Performance(night)
+  while not performance.is_over() {
+    performance.advance(cues.count(cue => cue <= performance.tick) % 2 == 1)
+  }
+
+  performance
+}
+
+table winning_cues(night: Night) -> List<Int> {
+  :rehearsal  => [50, 350]
+  :opening    => [0, 275]
+  :matinee    => [25, 375]
+  :latecomers => [25, 300]
+  :closing    => [0, 125, 750, 875]
+}
+
+test "every night can be won by halfway through the song" (night: Night) {
+  performance = played(night, winning_cues(night))
+  expect performance.is_won() and performance.tick <= night.song_ticks() / 2
+}
+
+test "doing nothing leaves most of the hall without an eclipse" (night: Night) {
+  performance = played(night, [])
+  expect performance.tick == night.song_ticks()
+  expect performance.eclipse_count() * 2 < performance.seats.size
+}
+
+test "no night is won by stopping once and never letting go" (night: Night) {
+  for tick in 0..night.moon_lap by 50 { expect not played(night, [tick]).is_won() }
+}
+
+test "the moon carries on from where it stood, and the sun never waits" {
+  var performance = Performance(:rehearsal)
+  for tick in 0..400 { performance.advance(100 <= tick < 300) }
+  expect performance.scene().moon.center.x == 1400 and performance.scene().sun.center.x == 0
+}
+
+test "each seat ends with the best of all that it saw" (night: Night, holds: [Bool; 12]) {
+  var performance = Performance(night), scenes = List<(Int, Scene)>()
+  for is_held in holds {
+    for _ in 0..90 {
+      performance.advance(is_held)
+      scenes.push((performance.tick, performance.scene()))
+    }
+  }
+
+  for seat in performance.seats {
+    coverages = scenes
+      .filter(((tick, _)) => tick >= seat.arrival)
+      .map(((_, scene)) => seat.sight_of(scene).coverage)
+    expect seat.best_coverage() == (coverages.max() else 0)
+  }
+}
