@@ -7,3 +7,17 @@ test "the sun starts in the middle of the stage, with the moon in front of it" {
   expect tab.attribute(css(".sun"), "transform") == "translate(550.0 150.0) scale(0.6080)"
   expect tab.attribute(css(".moon"), "transform") == "translate(550.0 367.6) scale(0.4454)"
 }
+
+test "each parent's phone shows the moon where it is from their own seat" {
+  tab = open_tab("/")
+  expect tab.count(css(".sitter")) == 6 and tab.count(css(".phone")) == 6
+
+  // From A5, at (800, 6300), the moon is 1900 away and the sun 6300. On the sun's plane, the moon
+  // is 800 * 4400 / 1900 = 1853 to the left, with a radius of 1592, against the sun's 760.
+  expect tab.attribute(css("[data-chair=A5] .moon-seen"), "cx") == "-2437"
+  expect tab.attribute(css("[data-chair=A5] .moon-seen"), "r") == "2094"
+
+  // From C4, at (-800, 8700), it's 819 to the right, with a radius of 971.
+  expect tab.attribute(css("[data-chair=C4] .moon-seen"), "cx") == "1077"
+  expect tab.attribute(css("[data-chair=C4] .moon-seen"), "r") == "1277"
+}

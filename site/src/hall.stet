@@ -1,5 +1,6 @@
 // The whole hall, as it is at one tick of a performance.
 import math { tau }
+import ./audience { Audience, Phone }
 import ./costumes { Moon, Sun }
 import ./nights { orbit_center, orbit_radius }
 import ./performance { Performance }
@@ -19,6 +20,7 @@ pub view Hall(performance: Performance, is_moon_still: Bool) {
     <Piano beat={performance.beat()}/>
     <Tree/>
     <polygon class="orbit" points={chalk_circle}/>
+    <Audience seats={performance.seats} tick={performance.tick}/>
     <g class="sun" transform={stand_costume(@scene.sun)}>
       <circle class="glow" r="150"/>
       <circle class="glow" r="122"/>
@@ -30,6 +32,9 @@ pub view Hall(performance: Performance, is_moon_still: Bool) {
         is_still={is_moon_still}
       />
     </g>
+    for seat in performance.seats {
+      if seat.is_taken_at(performance.tick) { <Phone seat={seat} scene={@scene}/> }
+    }
   </svg>
 }
 

@@ -1,0 +1,85 @@
+// The parents, seen from behind. Each holds up a phone, which marks the spot that they watch from.
+import ./families { Parent, jumper_in, parent_in }
+import ./perspective { stand_at }
+import ./seat { Seat }
+import ./seating { Chair, chair_count, chair_name, eye_at }
+import ./sight { Scene, Sight }
+
+// The drawings in this file are in centimeters.
+pub fn stand_in(chair: Chair) -> Text { stand_at(eye_at(chair), unit: 10.0) }
+
+pub view Audience(seats: [Seat], tick: Int) {
+  for chair in 0..chair_count {
+    <g transform={stand_in(chair)}>
+      if seats.any(seat => seat.chair == chair and seat.is_taken_at(tick)) {
+        <Sitter parent={parent_in(chair)} jumper={jumper_in(chair)}/>
+      }
+      <path d="M-20 76v14M20 76v14" stroke="#5d4a4a" stroke-width="3" stroke-linecap="round"/>
+      <rect x="-25" y="60" width="50" height="20" rx="6" fill="#9c5a36"/>
+    </g>
+  }
+}
+
+view Sitter(parent: Parent, jumper: Literal) {
+  <g class="sitter">
+    <path
+      d="M-20 56L-38 36L-30 8M20 56L38 36L30 8"
+      fill="none"
+      stroke={jumper}
+      stroke-width="10"
+      stroke-linecap="round"
+      stroke-linejoin="round"
+    />
+    <path d="M-27 74v-12q0-15 27-15t27 15v12z" fill={jumper}/>
+    <g fill={parent.skin.color}>
+      <circle cx="-29" cy="4" r="6"/>
+      <circle cx="29" cy="4" r="6"/>
+      <ellipse cy="39" rx="19" ry="5"/>
+      <circle cy="37" r="15"/>
+    </g>
+    <g fill={parent.hair.color}>
+      match parent.hairdo {
+        :short => <path d="M-15 42a16 16 0 1 1 30 0q-15 11-30 0"/>
+        :long => <path d="M-17 36a17 17 0 0 1 34 0l2 24q-19 6-38 0z"/>
+        :bun => {
+          <circle cy="36" r="16"/>
+          <circle cy="42" r="8" stroke="#e4533f" stroke-width="2"/>
+        }
+        :curls => <circle cy="37" r="15" class="curls" stroke={parent.hair.color}/>
+        :balding => <path d="M-15 33q15 14 30 0a15.4 15.4 0 1 1-30 0"/>
+      }
+    </g>
+  </g>
+}
+
+// A phone shows what its owner can see now, until it has caught an eclipse to show off.
+pub view Phone(seat: Seat, scene: Scene) {
+  live sight = if seat.best is some(best) and seat.has_eclipse() {
+    best.sight
+  } else {
+    seat.sight_of(scene)
+  }
+
+  <g
+    class="phone"
+    class.done={seat.has_eclipse()}
+    data-chair={chair_name(seat.chair)}
+    transform={stand_in(seat.chair)}
+  >
+    <rect class="case" x="-28" y="-19" width="56" height="38" rx="6"/>
+    <Screen sight={@sight}/>
+    if seat.has_eclipse() {
+      <circle class="flash" r="50"/>
+      <circle cx="26" cy="-17" r="9" fill="#1c9a5b" stroke="#fff" stroke-width="1.5"/>
+      <path class="tick" d="M21.5-17l3.5 3.5l5.5-6.5"/>
+    }
+  </g>
+}
+
+view Screen(sight: Sight) {
+  <svg x="-25" y="-16" width="50" height="32" viewBox="-3125 -2000 6250 4000">
+    <rect class="sky" x="-3125" y="-2000" width="6250" height="4000"/>
+    <circle class="sun-seen" r="1000"/>
+    <circle class="moon-seen" cx={sight.moon_offset} r={sight.moon_radius}/>
+  </svg>
+}
