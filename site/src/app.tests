@@ -21,3 +21,14 @@ test "each parent's phone shows the moon where it is from their own seat" {
   expect tab.attribute(css("[data-chair=C4] .moon-seen"), "cx") == "1077"
   expect tab.attribute(css("[data-chair=C4] .moon-seen"), "r") == "1277"
 }
+
+test "the shadow starts down the aisle, and the phones that it would sweep over are ringed" {
+  tab = open_tab("/")
+
+  // Its tip is at y = 4400 * 760 / (760 - 480), which is 11,943.
+  expect tab.attribute(css(".umbra"), "points") == "505.5,367.6 594.5,367.6 550.0,963.9"
+
+  // In row C, its middle gets 1857 from the aisle and it's 413 wide, so it just covers C6 at 2000.
+  expect tab.count(css(".in-reach")) == 3
+  for chair in ["A5", "C4", "C6"] { expect tab.count(css(".in-reach[data-chair={chair}]")) == 1 }
+}

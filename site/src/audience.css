@@ -9,6 +9,15 @@
 .sun-seen { fill: #ffd23e; }
 .moon-seen { fill: #cdd4ee; }
 
+.halo {
+  fill: #fff;
+  stroke: #1a1530;
+  stroke-width: 1.5;
+  opacity: 0;
+}
+
+.in-reach .halo { opacity: 1; }
+
 .done .case { fill: #ffd23e; }
 .done .sky { fill: #120f2b; }
 

@@ -11,11 +11,12 @@ pub fn stand_in(chair: Chair) -> Text { stand_at(eye_at(chair), unit: 10.0) }
 pub view Audience(seats: [Seat], tick: Int) {
   for chair in 0..chair_count {
     <g transform={stand_in(chair)}>
+      <path d="M-19 50h38l4 20h-46z" fill="#bb7c4b"/>
       if seats.any(seat => seat.chair == chair and seat.is_taken_at(tick)) {
         <Sitter parent={parent_in(chair)} jumper={jumper_in(chair)}/>
       }
       <path d="M-20 76v14M20 76v14" stroke="#5d4a4a" stroke-width="3" stroke-linecap="round"/>
-      <rect x="-25" y="60" width="50" height="20" rx="6" fill="#9c5a36"/>
+      <rect x="-25" y="62" width="50" height="18" rx="6" fill="#9c5a36"/>
     </g>
   }
 }
@@ -53,7 +54,7 @@ view Sitter(parent: Parent, jumper: Literal) {
 }
 
 // A phone shows what its owner can see now, until it has caught an eclipse to show off.
-pub view Phone(seat: Seat, scene: Scene) {
+pub view Phone(seat: Seat, scene: Scene, is_in_reach: Bool) {
   live sight = if seat.best is some(best) and seat.has_eclipse() {
     best.sight
   } else {
@@ -63,9 +64,11 @@ pub view Phone(seat: Seat, scene: Scene) {
   <g
     class="phone"
     class.done={seat.has_eclipse()}
+    class.in-reach={is_in_reach}
     data-chair={chair_name(seat.chair)}
     transform={stand_in(seat.chair)}
   >
+    <rect class="halo" x="-35" y="-26" width="70" height="52" rx="12"/>
     <rect class="case" x="-28" y="-19" width="56" height="38" rx="6"/>
     <Screen sight={@sight}/>
     if seat.has_eclipse() {

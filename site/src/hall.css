@@ -17,3 +17,28 @@ svg {
   fill: #ffe27a;
   opacity: 0.17;
 }
+
+.penumbra {
+  fill: #1d1650;
+  opacity: 0.17;
+}
+
+.umbra {
+  fill: #17114a;
+  opacity: 0.8;
+}
+
+.sweep {
+  fill: #fff;
+  fill-opacity: 0.08;
+  stroke: #fff;
+  stroke-width: 2.5;
+  stroke-opacity: 0.75;
+  stroke-dasharray: 9 8;
+  stroke-linejoin: round;
+}
+
+.sweep.still {
+  fill-opacity: 0.2;
+  stroke-opacity: 1;
+}

@@ -5,7 +5,10 @@ import ./costumes { Moon, Sun }
 import ./nights { orbit_center, orbit_radius }
 import ./performance { Performance }
 import ./perspective { Point, polygon, stand_at }
+import ./reach { is_in_reach }
 import ./scenery { Piano, Room, Tree }
+import ./seating { eye_at }
+import ./shadow
 import ./sight { Disc }
 
 pub view Hall(performance: Performance, is_moon_still: Bool) {
@@ -26,6 +29,9 @@ pub view Hall(performance: Performance, is_moon_still: Bool) {
       <circle class="glow" r="122"/>
       <Sun stride={stride(performance.tick * 3 / 2)} gaze={sun_heading(performance)}/>
     </g>
+    <polygon class="penumbra" points={polygon(shadow.penumbra(@scene))}/>
+    <polygon class="sweep" class.still={is_moon_still} points={polygon(shadow.sweep(@scene))}/>
+    <polygon class="umbra" points={polygon(shadow.umbra(@scene))}/>
     <g class="moon" class.still={is_moon_still} transform={stand_costume(@scene.moon)}>
       <Moon
         stride={if is_moon_still { 0.0 } else { stride(performance.moon_steps) }}
@@ -33,7 +39,10 @@ pub view Hall(performance: Performance, is_moon_still: Bool) {
       />
     </g>
     for seat in performance.seats {
-      if seat.is_taken_at(performance.tick) { <Phone seat={seat} scene={@scene}/> }
+      if not seat.is_taken_at(performance.tick) { continue }
+      is_next = not seat.has_eclipse()
+        and is_in_reach(eye_at(seat.chair), performance.night, performance.moon_steps)
+      <Phone seat={seat} scene={@scene} is_in_reach={is_next}/>
     }
   </svg>
 }

@@ -11,7 +11,7 @@ pub const ticks_per_second = 100
 pub table Night | moon_radius: Radius | moon_lap: Int | sun_lap: Int | ticks_per_beat: Int {
   rehearsal     | 480                 | 800           | 800          | 70
   opening       | 460                 | 720           | 720          | 70
-  matinee       | 435                 | 760           | 760          | 70
+  matinee       | 438                 | 760           | 760          | 70
   latecomers    | 455                 | 660           | 660          | 65
   closing       | 440                 | 800           | 400          | 60
 }

@@ -1,5 +1,5 @@
-// One performance, from the first note to the last. It moves in whole ticks, so the same presses
-// give the same pictures on any screen.
+// One performance, from the first note to the last. It moves in whole ticks, so a slow screen
+// can't make the shadow jump over a seat.
 import ./nights { Night }
 import ./seat { Instant, Seat }
 import ./seating { chair_count }

@@ -1,0 +1,55 @@
+// The shapes that the moon's shadow makes at eye level, for drawing. They decide nothing.
+import ./nights { sun_run }
+import ./perspective { Point }
+import ./sight { Disc, Scene }
+
+const back_wall = 11_000.0
+
+// Everyone in this triangle sees a total eclipse. The moon is smaller than the sun, so its full
+// shadow comes to a point.
+pub fn umbra(scene: Scene) -> List<Point> {
+  [left_edge(scene.moon), right_edge(scene.moon), tip(scene, F64(scene.sun.center.x))]
+}
+
+// Everyone in here has at least some of the sun hidden.
+pub fn penumbra(scene: Scene) -> List<Point> {
+  (left, right) = (left_edge(scene.moon), right_edge(scene.moon))
+  [
+    left,
+    right,
+    on_back_wall(left_edge(scene.sun), right),
+    on_back_wall(right_edge(scene.sun), left),
+  ]
+}
+
+// What the umbra would sweep over, as the sun runs, if the moon stayed where it is.
+pub fn sweep(scene: Scene) -> List<Point> {
+  run = F64(sun_run)
+  [left_edge(scene.moon), right_edge(scene.moon), tip(scene, -run), tip(scene, run)]
+}
+
+fn tip(scene: Scene, sun_x: F64) -> Point {
+  sun = Point { x: sun_x, y: F64(scene.sun.center.y) }
+  along(
+    sun,
+    Point.of(scene.moon.center),
+    F64(scene.sun.radius) / F64(scene.sun.radius - scene.moon.radius),
+  )
+}
+
+fn on_back_wall(from: Point, through: Point) -> Point {
+  along(from, through, (back_wall - from.y) / (through.y - from.y))
+}
+
+// The point on a line that's this many times as far from `from` as `through` is.
+fn along(from: Point, through: Point, times: F64) -> Point {
+  Point { x: from.x + (through.x - from.x) * times, y: from.y + (through.y - from.y) * times }
+}
+
+fn left_edge(disc: Disc) -> Point {
+  Point { x: F64(disc.center.x - disc.radius), y: F64(disc.center.y) }
+}
+
+fn right_edge(disc: Disc) -> Point {
+  Point { x: F64(disc.center.x + disc.radius), y: F64(disc.center.y) }
+}

@@ -1,0 +1,43 @@
+import ./nights { Night }
+import ./perspective { project }
+import ./seating { chair_count, eye_at }
+import ./sight { sight_from }
+
+// Whether a point is in a convex shape once both have been drawn, or none if it's on the edge.
+fn is_drawn_inside(point: Point, shape: [Point]) -> Bool? {
+  at = project(point)
+  depths = List.filled_by(shape.size, i => {
+    (a, b) = (project(shape[i]), project(shape[(i + 1) % shape.size]))
+    ((b.x - a.x) * (at.y - a.y) - (b.y - a.y) * (at.x - a.x)) / (b.x - a.x).hypot(b.y - a.y)
+  })
+
+  if depths.any(depth => depth.abs() < 0.000001) { return none }
+  depths.all(depth => depth > 0.0)
+}
+
+test "the shadows are drawn over just the seats that see an eclipse" (
+  night: Night,
+  tick: u16,
+  steps: u16,
+) {
+  scene = night.scene(tick, steps)
+  for chair in 0..chair_count {
+    eclipse = sight_from(eye_at(chair), scene).eclipse
+    eye = Point.of(eye_at(chair))
+    if is_drawn_inside(eye, umbra(scene)) is some(is_in) { expect is_in == (eclipse == :total) }
+    if is_drawn_inside(eye, penumbra(scene)) is some(is_in) { expect is_in == (eclipse != :missed) }
+  }
+}
+
+test "the sweep is drawn over every seat that a still moon gives an eclipse" (
+  night: Night,
+  tick: u16,
+  steps: u16,
+) {
+  outline = sweep(night.scene(0, steps))
+  for chair in 0..chair_count {
+    if sight_from(eye_at(chair), night.scene(tick, steps)).eclipse == :total {
+      expect is_drawn_inside(Point.of(eye_at(chair)), outline) != false
+    }
+  }
+}
