@@ -1,8 +1,68 @@
+// A game about giving every parent at a school play a total eclipse from their own seat.
+import ./controls { HoldButton, Holdable }
 import ./hall { Hall }
-import ./performance { Performance }
+import ./script
+import ./show
+import ./song_sheet { SongSheet }
 
 view Page() {
-  <main>
-    <Hall performance={Performance(:rehearsal)} is_moon_still={false}/>
+  <div class="page dark" on.keydown={controls.key_down(event)} on.keyup={controls.key_up(event)}>
+    <header>
+      <h1>"Eclipse " <small>"at the School Play"</small></h1>
+    </header>
+    <Theater/>
+  </div>
+}
+
+view Theater() {
+  <main class="theater">
+    <div class="hall">
+      <Holdable is_enabled={show.phase == :playing}>
+        <Hall performance={show.performance} is_moon_still={show.is_moon_still}/>
+      </Holdable>
+      if show.phase == :paused { <p class="notice">"Paused"</p> }
+    </div>
+    <div class="console">
+      <SongSheet performance={show.performance}/>
+      <HoldButton/>
+    </div>
+    <Programme/>
   </main>
+}
+
+view Programme() {
+  live night = show.performance.night
+
+  <aside class="programme">
+    <hgroup>
+      <p>{script.day(@night)}</p>
+      <h2>{script.title(@night)}</h2>
+    </hgroup>
+    if show.phase == :ready {
+      <p>{script.blurb(@night)}</p>
+      <Instructions/>
+    } else {
+      <p class="tally" role="status">
+        <strong>"{show.performance.eclipse_count()} of {show.performance.seats.size}"</strong>
+        " have seen a total eclipse"
+      </p>
+    }
+  </aside>
+}
+
+view Instructions() {
+  <ol class="instructions">
+    <li>
+      "Sweep the " <b>"dark shadow"</b> " over the middle of every phone before the song ends."
+    </li>
+    <li>
+      <b>"Hold"</b>
+      " the button, or "
+      <kbd>"Space"</kbd>
+      ", and the moon stands still. The sun keeps running."
+    </li>
+    <li>
+      "A " <b>"white ring"</b> " round a phone means stop now, and the shadow will come to it."
+    </li>
+  </ol>
 }

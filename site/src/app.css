@@ -1,0 +1,121 @@
+.page {
+  /* The hall is as large as it can be while the button under it stays in the window. */
+  --hall-width: max(30rem, (100dvh - 10.75rem) * 1100 / 780);
+
+  display: grid;
+  grid-template-columns: minmax(0, 1fr);
+  gap: 0.75rem;
+  max-width: calc(var(--hall-width) + 26rem);
+  margin: 0 auto;
+  padding: 0.75rem 1.25rem 1rem;
+}
+
+header {
+  display: flex;
+  flex-wrap: wrap;
+  gap: 0.5rem 1rem;
+  align-items: center;
+  min-height: 3rem;
+}
+
+h1 {
+  margin-inline-end: auto;
+  color: var(--sun);
+  font-size: 1.9rem;
+}
+
+h1 small {
+  color: var(--moon);
+  font-size: 0.68em;
+  font-style: italic;
+  font-weight: 400;
+}
+
+.theater {
+  display: grid;
+  grid-template: "hall programme" auto "console programme" 1fr / minmax(0, var(--hall-width)) minmax(17rem, 1fr);
+  gap: 0.9rem 1.5rem;
+}
+
+.hall {
+  grid-area: hall;
+  position: relative;
+  overflow: hidden;
+  border-radius: 14px;
+}
+
+.notice {
+  position: absolute;
+  top: 50%;
+  left: 50%;
+  translate: -50% -50%;
+  padding: 0.6rem 1.6rem;
+  border-radius: 1rem;
+  background: color-mix(in srgb, var(--night) 88%, transparent);
+  font: 700 clamp(1.1rem, 3vw, 2rem) var(--font-heading);
+  white-space: nowrap;
+}
+
+.console {
+  grid-area: console;
+  display: grid;
+  grid-template-columns: minmax(0, 1fr) minmax(16rem, 36%);
+  gap: 0.9rem 1.5rem;
+  align-items: center;
+  align-self: start;
+}
+
+.programme {
+  grid-area: programme;
+  display: flex;
+  flex-direction: column;
+  gap: 0.9rem;
+}
+
+hgroup p {
+  color: var(--sun);
+  font-size: 0.8rem;
+  font-weight: 700;
+  letter-spacing: 0.12em;
+  text-transform: uppercase;
+}
+
+h2 { font-size: 1.6rem; }
+
+.tally strong {
+  color: var(--sun);
+  font-size: 1.4rem;
+}
+
+.instructions {
+  display: grid;
+  gap: 0.8rem;
+  margin: 0;
+  padding: 1rem 1rem 1rem 2.2rem;
+  border-radius: 14px;
+  background: var(--panel);
+}
+
+.instructions li::marker {
+  color: var(--sun);
+  font-weight: 700;
+}
+
+@media (width < 62rem) {
+  .console { grid-template-columns: minmax(0, 1fr); }
+}
+
+@media (width < 62rem) and (orientation: portrait), (width < 40rem) {
+  .page {
+    max-width: none;
+    padding-inline: 0.75rem;
+  }
+
+  .theater { grid-template: "hall" "console" "programme" / minmax(0, 1fr); }
+  .programme { margin-top: 0.5rem; }
+
+  .hall {
+    margin-inline: -0.75rem;
+    border-radius: 0;
+  }
+}

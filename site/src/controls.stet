@@ -1,0 +1,67 @@
+// The one button, and the other ways to hold it down.
+import ./show
+
+pub const button_id = "hold"
+
+table button_label(phase: show.Phase, is_moon_still: Bool) -> Str {
+  :ready   | _     => "Start the song"
+  :playing | false => "Hold to stop the moon"
+  :playing | true  => "Let go to walk on"
+  :paused  | _     => "Carry on"
+  :over    | _     => "Take a bow!"
+}
+
+pub view HoldButton() {
+  <Holdable>
+    <button
+      id={button_id}
+      class="plain hold"
+      class.held={show.is_moon_still}
+      autofocus
+      aria-disabled={not show.can_press}
+      on.keydown={if event.key is " " | "Enter" { hold_key(event) }}
+      // A screen reader sends a click that no press came before.
+      on.click={if event.click_count == 0 { show.start() }}
+    >
+      {button_label(show.phase, show.is_moon_still)}
+    </button>
+  </Holdable>
+}
+
+// Pressing on the children holds the moon still, wherever the pointer goes before it's lifted.
+pub view Holdable(children: view(), is_enabled: Bool = true) {
+  <div
+    class.holdable={is_enabled}
+    on.pointerdown={if is_enabled and event.button == 0 { show.press(:pointer(event.id)) }}
+    // Having this handler is what makes the element follow the pointer outside its edges.
+    on.pointermove={}
+    on.pointerup={show.release(:pointer(event.id))}
+    on.pointercancel={show.release(:pointer(event.id))}
+    // A long press on a touch screen would open a menu.
+    on.contextmenu={if is_enabled { event.prevent_default() }}
+  >
+    children()
+  </div>
+}
+
+// During the song, Space is the game's wherever the focus is. At other times, a control keeps it.
+pub fn key_down(event: KeyEvent) {
+  match event.key {
+    " " if show.phase == :playing or (show.can_press and event.target_is_self) => hold_key(event)
+    "Escape" => show.pause()
+    else => return
+  }
+}
+
+pub fn key_up(event: KeyEvent) {
+  // Some browsers click the focused button when Space comes up, whatever happened as it went down.
+  if show.phase == :playing { event.prevent_default() }
+  show.release(:key(event.key))
+}
+
+fn hold_key(event: KeyEvent) {
+  event.prevent_default()
+
+  // A key that was already down mustn't undo a pause.
+  if not event.repeat { show.press(:key(event.key)) }
+}

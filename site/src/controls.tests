@@ -1,0 +1,109 @@
+import test_tabs { BrowserTab, css, open_blank_tab, wait }
+import ./player { open_game, place_of }
+
+with test_tabs
+
+// Says whether the sun and the moon move in the next half second.
+fn movement(tab: BrowserTab) -> (Bool, Bool) {
+  (sun, moon) = (place_of(tab, ".sun"), place_of(tab, ".moon"))
+  wait(500ms)
+  (place_of(tab, ".sun") != sun, place_of(tab, ".moon") != moon)
+}
+
+const nobody = (false, false)
+const only_the_sun = (true, false)
+const both = (true, true)
+
+fn start_game() -> BrowserTab {
+  tab = open_game()
+  tab.click("Start the song")
+  tab
+}
+
+test "nobody moves until the song starts" {
+  tab = open_game()
+  expect movement(tab) == nobody
+  tab.click("Start the song")
+  expect movement(tab) == both
+}
+
+test "the moon stands still for as long as a key is held" {
+  for key in ["space", "enter"] {
+    tab = start_game()
+    tab.key_down(key)
+    expect movement(tab) == only_the_sun and tab.is_visible("Let go to walk on")
+    tab.key_up(key)
+    expect movement(tab) == both and tab.is_visible("Hold to stop the moon")
+    tab.close()
+  }
+}
+
+test "the pointer holds the moon, and can be let go anywhere" {
+  tab = start_game()
+  tab.point_at(css("#hold"), 20.0, 20.0)
+  tab.pointer_down()
+  tab.point_at(css("h1"), 5.0, 5.0)
+  expect movement(tab) == only_the_sun
+  tab.pointer_up()
+  expect movement(tab) == both
+}
+
+test "a finger on the hall holds the moon" {
+  tab = open_blank_tab()
+  tab.add_touch_screen()
+  tab.visit("/")
+  tab.tap("Start the song")
+  tab.finger_down(css(".hall"), 100.0, 100.0)
+  tab.finger_move(css(".hall"), 100.0, 200.0)
+  expect movement(tab) == only_the_sun
+  tab.finger_up()
+  expect movement(tab) == both
+}
+
+test "with a key and the pointer both down, the moon waits for both" {
+  tab = start_game()
+  tab.key_down("space")
+  tab.click(css("#hold"))
+  expect movement(tab) == only_the_sun
+  tab.key_up("space")
+  expect movement(tab) == both
+}
+
+test "Space starts the song and holds the moon when nothing has the focus" {
+  tab = open_game()
+  tab.click(css("h1"))
+  expect not tab.is_focused(css("#hold"))
+  tab.key_down("space")
+  expect movement(tab) == only_the_sun
+}
+
+test "Escape pauses, and letting go of the key that was held doesn't carry on" {
+  tab = start_game()
+  tab.key_down("space")
+  tab.press("escape")
+  tab.key_up("space")
+  expect movement(tab) == nobody and tab.is_visible("Paused")
+  tab.click("Carry on")
+  expect movement(tab) == both and not tab.is_visible("Paused")
+}
+
+test "leaving the page pauses the song, and forgets what was held" {
+  tab = start_game()
+  tab.key_down("space")
+  tab.hide()
+  wait(1m)
+  tab.show()
+  expect movement(tab) == nobody and tab.is_visible("34 s left")
+  tab.click("Carry on")
+  expect movement(tab) == both
+}
+
+test "the words and the clock follow the song" {
+  tab = start_game()
+
+  // A beat is 0.7 seconds, so this is the third beat of the second line, in a song of 33.6.
+  wait(7.4s)
+  expect tab.texts(css(".lyric")) == ["Back and forth you have to run."]
+  expect tab.texts(css(".sung")) == ["Back and forth"]
+  expect tab.is_visible("27 s left")
+}

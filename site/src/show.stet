@@ -1,0 +1,63 @@
+// The state of the page: which night it is, how far the song has got, and what's being held down.
+import ./nights { ticks_per_second }
+import ./performance { Performance }
+
+pub type Phase = ready | playing | paused | over
+
+// The moon stands still until every one of these has been let go.
+pub type Hold = pointer(id: Int) | key(name: Text)
+
+pub var phase = Phase.ready
+pub var performance = Performance(:rehearsal)
+var holds = Set<Hold>()
+
+pub live is_moon_still = @phase == :playing and not @holds.is_empty()
+pub live can_press = @phase is :ready | :playing | :paused
+
+pub fn start() {
+  if @can_press { @phase = :playing }
+}
+
+// A press starts the song too, so that a paused player can come back with the moon still.
+pub fn press(hold: Hold) {
+  start()
+  if @phase == :playing { @holds.add(hold) }
+}
+
+pub fn release(hold: Hold) { @holds.swap_remove(hold) }
+
+pub fn pause() {
+  if @phase == :playing { @phase = :paused }
+  @holds = Set()
+}
+
+// The page isn't told about a key that's let go in another window.
+task pause_when_away {
+  loop {
+    await Window.wait_for(["blur", "visibilitychange"])
+    pause()
+  }
+}
+
+const tick_ms = 1000.0 / F64(ticks_per_second)
+
+// If the browser stalls for longer than this, the song waits for it.
+const longest_frame_ms = 100.0
+
+task play {
+  run while @phase == :playing
+
+  var last_frame = await Window.next_frame(), unplayed_ms = 0.0
+  while not @performance.is_over() {
+    now = await Window.next_frame()
+    unplayed_ms += min(now - last_frame, longest_frame_ms)
+    last_frame = now
+    while unplayed_ms >= tick_ms {
+      unplayed_ms -= tick_ms
+      @performance.advance(@is_moon_still)
+    }
+  }
+
+  @holds = Set()
+  @phase = :over
+}
