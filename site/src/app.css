@@ -80,7 +80,9 @@ hgroup p {
   text-transform: uppercase;
 }
 
-h2 { font-size: 1.6rem; }
+h2 { font: 700 1.6rem var(--font-heading); }
+
+p { margin: 0; }
 
 .tally strong {
   color: var(--sun);
@@ -95,6 +97,8 @@ h2 { font-size: 1.6rem; }
   border-radius: 14px;
   background: var(--panel);
 }
+
+kbd { color: inherit; }
 
 .instructions li::marker {
   color: var(--sun);

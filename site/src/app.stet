@@ -1,4 +1,5 @@
 // A game about giving every parent at a school play a total eclipse from their own seat.
+import ./contact_sheet { ContactSheet }
 import ./controls { HoldButton, Holdable }
 import ./hall { Hall }
 import ./script
@@ -46,6 +47,7 @@ view Programme() {
         <strong>"{show.performance.eclipse_count()} of {show.performance.seats.size}"</strong>
         " have seen a total eclipse"
       </p>
+      <ContactSheet seats={show.performance.seats}/>
     }
   </aside>
 }

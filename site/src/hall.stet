@@ -1,7 +1,7 @@
 // The whole hall, as it is at one tick of a performance.
 import math { tau }
 import ./audience { Audience, Phone }
-import ./costumes { Moon, Sun }
+import ./costumes { Moon, Sun, stride }
 import ./nights { orbit_center, orbit_radius }
 import ./performance { Performance }
 import ./perspective { Point, polygon, stand_at }
@@ -48,8 +48,6 @@ pub view Hall(performance: Performance, is_moon_still: Bool) {
 }
 
 fn stand_costume(disc: Disc) -> Text { stand_at(disc.center, unit: F64(disc.radius) / 100.0) }
-
-fn stride(ticks: Int) -> F64 { (F64(ticks) / 8.0).sin() }
 
 // This is 1 while the sun runs fastest to the right, and -1 to the left.
 fn sun_heading(performance: Performance) -> F64 {

@@ -5,6 +5,8 @@
   align-items: baseline;
 }
 
+p { margin: 0; }
+
 .lyric {
   font: italic clamp(1.05rem, 1.9vw, 1.5rem) var(--font-heading);
   white-space: nowrap;

@@ -1,0 +1,26 @@
+// Everyone's best picture so far, in small.
+import ./captions
+import ./photo { Photo }
+import ./seat { Seat }
+import ./seating { chair_name }
+
+pub view ContactSheet(seats: [Seat]) {
+  <ul class="contact-sheet" class.few={seats.size <= 12} aria-label="Best pictures so far">
+    for seat in seats {
+      <li class.done={seat.has_eclipse()}>
+        if seat.best is some(picture) {
+          <Photo chair={seat.chair} picture={picture} aria-hidden={true}/>
+          <p>"{chair_name(seat.chair)} " <b>{captions.verdict(picture.sight)}</b></p>
+        } else {
+          <div class="blank"></div>
+          <p>
+            "{chair_name(seat.chair)} "
+            <b>
+              if seat.arrival > 0 { "Late" } else { "Ready" }
+            </b>
+          </p>
+        }
+      </li>
+    }
+  </ul>
+}

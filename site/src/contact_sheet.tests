@@ -1,0 +1,22 @@
+import test_tabs { css, wait }
+import ./player { open_game }
+
+with test_tabs
+
+// With the moon held at its start, at (0, 4400), the sun runs from -1900 to 1900. These are worked
+// out on the sun's plane, where its radius is 760, for its closest approach to the moon.
+//   B3 sees a moon of radius 1161 at 2839, which is 939 away and hides 61%.
+//   A1 sees one of 1592 at 10,189, and B8 one of 1161 at -6245, so they miss.
+test "each seat's best picture is its own, and a second sweep counts nobody twice" {
+  tab = open_game()
+  tab.key_down("space")
+  for _ in 0..2 {
+    wait(8.5s)
+    expect tab.texts(css(".contact-sheet p"))
+      == ["A1 Missed", "A5 Total", "B3 61%", "B8 Missed", "C4 Total", "C6 Total"]
+    expect tab.texts(css(".tally")) == ["3 of 6 have seen a total eclipse"]
+    expect tab.count(css(".phone.done")) == 3 and tab.count(css(".corona")) == 3
+    expect tab.attribute(css(".contact-sheet li:nth-child(3) .moon-seen"), "transform")
+      == "translate(123.5 0) scale(1.528)"
+  }
+}

@@ -1,0 +1,80 @@
+// A parent's snapshot. The sun is in the middle, with a radius of 100. It's styled by attributes
+// alone, so that it looks the same outside the page.
+import ./backdrop { Backdrop }
+import ./costumes { Moon, Sun, star_points }
+import ./seat { Picture }
+import ./seating { Chair, chairs_per_row, eye_at }
+import ./sight { Disc, Spot }
+import ./families
+
+pub view Photo(chair: Chair, picture: Picture, ...svg) {
+  live moon_x = F64(picture.sight.moon_offset) / 10.0
+  live moon_scale = F64(picture.sight.moon_radius) / 1000.0
+  live is_moon_still = picture.instant.is_moon_still
+  live stride = costumes.stride(picture.instant.tick)
+
+  <svg viewBox="-280 -250 560 560" ...>
+    // Nobody holds a phone quite straight.
+    <g transform="rotate({chair * 7 % 13 - 6})">
+      <rect x="-400" y="-400" width="800" height="800" fill="#7d1a2c"/>
+      <g transform={backdrop_seen(eye_at(chair), picture.instant.scene.sun)}><Backdrop/></g>
+      <rect x="-400" y="122" width="800" height="280" fill="#b9773f"/>
+      <circle r="150" fill="#ffe27a" opacity="0.17"/>
+      <circle r="122" fill="#ffe27a" opacity="0.17"/>
+      <Sun stride={@stride}/>
+      <path
+        d="M-400-400h800v800h-800zM-100 0a100 100 0 0 0 200 0a100 100 0 0 0-200 0"
+        fill="#0b0826"
+        opacity={gloom(picture)}
+      />
+      <g class="moon-seen" transform="translate({@moon_x} 0) scale({@moon_scale})">
+        if picture.sight.eclipse == :total { <Corona/> }
+        <Moon stride={if @is_moon_still { 0.0 } else { -@stride }} is_still={@is_moon_still}/>
+      </g>
+    </g>
+    <InTheWay chair={chair}/>
+  </svg>
+}
+
+// The backdrop is behind the sun, so each seat sees a different part of it there.
+fn backdrop_seen(eye: Spot, sun: Disc) -> Text {
+  shrink = F64(eye.y - sun.center.y) / F64(eye.y - backdrop.center.y)
+  x = F64(eye.x - sun.center.x) + F64(backdrop.center.x - eye.x) * shrink
+  unit = 100.0 / F64(sun.radius)
+  "translate({(x * unit).to_fixed(1)} 0) scale({(shrink * unit).to_fixed(4)})"
+}
+
+// As in a real eclipse, it hardly gets dark until most of the sun has gone.
+fn gloom(picture: Picture) -> Text {
+  (0.7 * (F64(picture.sight.coverage) / 1000.0).powi(4)).to_fixed(2)
+}
+
+const long_streamers = star_points(12, 172.0, 100.0)
+const short_streamers = star_points(24, 132.0, 104.0)
+
+view Corona() {
+  <g class="corona" fill="#fff3c4">
+    <circle r="150" opacity="0.1"/>
+    <polygon points={long_streamers} opacity="0.25"/>
+    <polygon points={short_streamers} opacity="0.45"/>
+    <circle r="108"/>
+  </g>
+}
+
+// Those further back get the heads in front of them, and a few get their own thumb.
+view InTheWay(chair: Chair) {
+  for row in 0..chair / chairs_per_row {
+    x = (chair * 53 + row * 290) % 480 - 240
+    <g transform="translate({x} {292 + row * 8})" fill="#120f2b">
+      <circle r="52"/>
+      <ellipse cy="8" rx="62" ry="14"/>
+      if chair % 3 == row { <circle cy="-58" r="22"/> }
+    </g>
+  }
+  if chair % 7 == 3 {
+    <g fill={families.parent_in(chair).skin.color}>
+      <circle cx="-285" cy="-250" r="128" opacity="0.4"/>
+      <circle cx="-285" cy="-250" r="116"/>
+    </g>
+  }
+}
