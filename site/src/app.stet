@@ -1,4 +1,5 @@
 // A game about giving every parent at a school play a total eclipse from their own seat.
+import ./album { Album }
 import ./contact_sheet { ContactSheet }
 import ./controls { HoldButton, Holdable }
 import ./hall { Hall }
@@ -11,24 +12,35 @@ view Page() {
     <header>
       <h1>"Eclipse " <small>"at the School Play"</small></h1>
     </header>
-    <Theater/>
+    <main>
+      if show.phase == :over {
+        <Album performance={show.performance} on.choose={show.choose(value)}/>
+      } else {
+        <Theater/>
+      }
+    </main>
   </div>
 }
 
 view Theater() {
-  <main class="theater">
+  <div class="theater">
     <div class="hall">
       <Holdable is_enabled={show.phase == :playing}>
         <Hall performance={show.performance} is_moon_still={show.is_moon_still}/>
       </Holdable>
       if show.phase == :paused { <p class="notice">"Paused"</p> }
+      if show.phase == :bowing {
+        <p class="notice">
+          if show.performance.is_won() { "Everyone saw it!" } else { "The song is over" }
+        </p>
+      }
     </div>
     <div class="console">
       <SongSheet performance={show.performance}/>
       <HoldButton/>
     </div>
     <Programme/>
-  </main>
+  </div>
 }
 
 view Programme() {

@@ -8,7 +8,7 @@ table button_label(phase: show.Phase, is_moon_still: Bool) -> Str {
   :playing | false => "Hold to stop the moon"
   :playing | true  => "Let go to walk on"
   :paused  | _     => "Carry on"
-  :over    | _     => "Take a bow!"
+  _        | _     => "Take a bow!"
 }
 
 pub view HoldButton() {
@@ -47,6 +47,8 @@ pub view Holdable(children: view(), is_enabled: Bool = true) {
 // During the song, Space is the game's wherever the focus is. At other times, a control keeps it.
 pub fn key_down(event: KeyEvent) {
   match event.key {
+    // A key that's still down from the song mustn't press whatever has the focus next.
+    " " | "Enter" if event.repeat => event.prevent_default()
     " " if show.phase == :playing or (show.can_press and event.target_is_self) => hold_key(event)
     "Escape" => show.pause()
     else => return

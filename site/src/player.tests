@@ -1,5 +1,5 @@
 // Helpers for the tests that play the game through the page.
-import test_tabs { BrowserTab, css, open_tab }
+import test_tabs { BrowserTab, css, open_tab, wait }
 
 with test_tabs
 
@@ -12,4 +12,24 @@ pub fn open_game() -> BrowserTab {
 
 pub fn place_of(tab: BrowserTab, costume: Str) -> Text {
   tab.attribute(css(costume), "transform") else panic("the costume has no transform")
+}
+
+// Starts the song, and holds Space from the first of these times to the second, and so on.
+pub fn play(tab: BrowserTab, cues: [Duration]) {
+  tab.click("Start the song")
+  var now = 0s
+  for index, cue in cues {
+    wait(cue - now)
+    now = cue
+    if index % 2 == 0 { tab.key_down("space") } else { tab.key_up("space") }
+  }
+}
+
+pub fn wait_for_album(tab: BrowserTab) {
+  for _ in 0..40 {
+    if tab.is_visible("Play it again") { return }
+    wait(1s)
+  }
+
+  panic("the album never came")
 }

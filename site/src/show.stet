@@ -1,8 +1,8 @@
 // The state of the page: which night it is, how far the song has got, and what's being held down.
-import ./nights { ticks_per_second }
+import ./nights { Night, ticks_per_second }
 import ./performance { Performance }
 
-pub type Phase = ready | playing | paused | over
+pub type Phase = ready | playing | paused | bowing | over
 
 // The moon stands still until every one of these has been let go.
 pub type Hold = pointer(id: Int) | key(name: Text)
@@ -13,6 +13,12 @@ var holds = Set<Hold>()
 
 pub live is_moon_still = @phase == :playing and not @holds.is_empty()
 pub live can_press = @phase is :ready | :playing | :paused
+
+pub fn choose(night: Night) {
+  @performance = Performance(night)
+  @holds = Set()
+  @phase = :ready
+}
 
 pub fn start() {
   if @can_press { @phase = :playing }
@@ -59,5 +65,13 @@ task play {
   }
 
   @holds = Set()
+  @phase = :bowing
+}
+
+// The bow also keeps a late press from landing on one of the album's buttons.
+task take_a_bow {
+  run while @phase == :bowing
+
+  await sleep(2s)
   @phase = :over
 }

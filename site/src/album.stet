@@ -1,0 +1,83 @@
+// The end of a night: how it went, and the picture that each parent takes home.
+import ./captions
+import ./families { parent_in }
+import ./nights { Night }
+import ./performance { Performance }
+import ./photo { Photo }
+import ./score { Score, in_seconds, star_lines }
+import ./script
+import ./seat { Picture }
+import ./seating { Chair, chair_name }
+import ./stars { Stars }
+
+pub view Album(performance: Performance, on.choose: Night) {
+  live night = performance.night
+  live score = Score.of(performance)
+  live stars = @score.stars(@night)
+  live onward = if performance.is_won() { @night.next() } else { none }
+
+  <section class="album">
+    <header>
+      <div class="rating"><Stars count={@stars}/></div>
+      <div class="words">
+        <h2>{headline(@score, performance.seats.size)}</h2>
+        <p id="summary">{summary(performance)} " " {advice(@night, @stars)}</p>
+      </div>
+      <div class="row">
+        <button
+          class.primary={@onward is none}
+          autofocus={@onward is none}
+          aria-describedby="summary"
+          on.click={on.choose(@night)}
+        >
+          "Play it again"
+        </button>
+        if @onward is some(next) {
+          <button class="primary" autofocus aria-describedby="summary" on.click={on.choose(next)}>
+            "On to {script.day(next)}"
+          </button>
+        }
+      </div>
+    </header>
+    <ul>
+      for seat in performance.seats {
+        if seat.best is some(picture) { <Print chair={seat.chair} picture={picture}/> }
+      }
+    </ul>
+  </section>
+}
+
+view Print(chair: Chair, picture: Picture) {
+  <li
+    class.total={picture.sight.eclipse == :total}
+    style.rotate="{F64(chair * 5 % 7 - 3) * 0.7}deg"
+  >
+    <Photo chair={chair} picture={picture} aria-hidden={true}/>
+    <b class="verdict">{captions.verdict(picture.sight)}</b>
+    <q>{captions.remark(chair, picture.sight)}</q>
+    <cite>"{parent_in(chair).label}, seat {chair_name(chair)}"</cite>
+  </li>
+}
+
+fn headline(score: Score, parents: Int) -> Str {
+  if score.missed == 0 { return "A standing ovation" }
+  if score.missed * 4 <= parents { "So very nearly" } else { "Polite applause" }
+}
+
+fn summary(performance: Performance) -> Text {
+  parents = performance.seats.size
+  if performance.is_won() {
+    "All {parents} parents saw a total eclipse, in {in_seconds(performance.tick)}."
+  } else {
+    "{performance.eclipse_count()} of {parents} parents saw a total eclipse."
+  }
+}
+
+fn advice(night: Night, stars: Int) -> Text {
+  if stars == 0 {
+    return "Stop the moon when a phone has a white ring, and wait for the shadow."
+  }
+
+  line = star_lines.get(stars) else return "Even the tree is impressed."
+  "Do it in {in_seconds(line * night.ticks_per_line())} for another star."
+}

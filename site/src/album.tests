@@ -1,0 +1,49 @@
+import test_tabs { css, role, wait }
+import ./player { open_game, play, wait_for_album }
+
+with test_tabs
+
+test "a win ends the song early, and leads on to the next night" {
+  tab = open_game()
+  play(tab, [500ms, 3.5s])
+  wait_for_album(tab)
+  expect tab.is_visible("A standing ovation") and tab.is_visible(role(:img, "3 of 3 stars"))
+  expect tab.has_text(css("#summary"), "All 6 parents saw a total eclipse, in 10.5 s.")
+  expect tab.texts(css(".verdict")) == List.filled(6, "Total")
+  expect tab.texts(css("q"))[0] == "Worth leaving work early for."
+
+  tab.press("enter")
+  expect tab.is_visible("Opening night") and tab.is_visible("Start the song")
+  expect tab.count(css(".phone")) == 12 and tab.count(css(".phone.done")) == 0
+}
+
+// contact_sheet.tests works out what each seat sees of a moon that never moves.
+test "when the song runs out, everyone still takes a picture home" {
+  tab = open_game()
+  tab.key_down("space")
+  wait(33.5s)
+  expect tab.is_visible("1 s left") and not tab.is_visible("The song is over")
+  wait(500ms)
+  expect tab.is_visible("0 s left") and tab.is_visible("The song is over")
+
+  // Neither a press during the bow nor one that outlasts it skips the album.
+  tab.key_up("space")
+  tab.key_down("space")
+  wait(2s)
+  tab.key_up("space")
+  expect tab.is_visible("Polite applause") and tab.is_visible(role(:img, "0 of 3 stars"))
+  expect tab.has_text(css("#summary"), "3 of 6 parents saw a total eclipse.")
+  expect tab.texts(css(".verdict")) == ["Missed", "Total", "61%", "Missed", "Total", "Total"]
+  expect tab.texts(css("cite"))[2] == "Ms Byrne, seat B3"
+  expect tab.texts(css("q"))[2] == "The people next door saw more."
+  expect tab.texts(css(".album header button")) == ["Play it again"]
+
+  tab.click("Play it again")
+  expect tab.is_visible("34 s left") and tab.count(css(".phone.done")) == 0
+}
+
+test "the album says what a missing star would take" {
+  expect advice(:rehearsal, 1) == "Do it in 22.4 s for another star."
+  expect advice(:rehearsal, 2) == "Do it in 16.8 s for another star."
+  expect headline(Score { missed: 1, ticks: 3360 }, 6) == "So very nearly"
+}
