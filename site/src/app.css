@@ -31,6 +31,11 @@ h1 small {
   font-weight: 400;
 }
 
+main > :global([role="tabpanel"]) {
+  margin: 0;
+  padding: 0;
+}
+
 .theater {
   display: grid;
   grid-template: "hall programme" auto "console programme" 1fr / minmax(0, var(--hall-width)) minmax(17rem, 1fr);
@@ -83,6 +88,8 @@ hgroup p {
 h2 { font: 700 1.6rem var(--font-heading); }
 
 p { margin: 0; }
+
+.record { color: var(--faint); }
 
 .tally strong {
   color: var(--sun);

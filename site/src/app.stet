@@ -1,23 +1,29 @@
 // A game about giving every parent at a school play a total eclipse from their own seat.
+import widgets/tabs
 import ./album { Album }
 import ./contact_sheet { ContactSheet }
 import ./controls { HoldButton, Holdable }
 import ./hall { Hall }
+import ./score { Score, in_seconds }
 import ./script
 import ./show
 import ./song_sheet { SongSheet }
+import ./week { Week }
 
 view Page() {
   <div class="page dark" on.keydown={controls.key_down(event)} on.keyup={controls.key_up(event)}>
     <header>
       <h1>"Eclipse " <small>"at the School Play"</small></h1>
+      <Week/>
     </header>
     <main>
-      if show.phase == :over {
-        <Album performance={show.performance} on.choose={show.choose(value)}/>
-      } else {
-        <Theater/>
-      }
+      <tabs.Panel id="nights">
+        if show.phase == :over {
+          <Album performance={show.performance} on.choose={show.choose(value)}/>
+        } else {
+          <Theater/>
+        }
+      </tabs.Panel>
     </main>
   </div>
 }
@@ -54,6 +60,9 @@ view Programme() {
     if show.phase == :ready {
       <p>{script.blurb(@night)}</p>
       <Instructions/>
+      if show.records.best_on(@night) is some(best) {
+        <p class="record">"Your best: {describe(best)}"</p>
+      }
     } else {
       <p class="tally" role="status">
         <strong>"{show.performance.eclipse_count()} of {show.performance.seats.size}"</strong>
@@ -62,6 +71,14 @@ view Programme() {
       <ContactSheet seats={show.performance.seats}/>
     }
   </aside>
+}
+
+fn describe(score: Score) -> Text {
+  if score.missed == 0 {
+    "everyone, in {in_seconds(score.ticks)}"
+  } else {
+    "all but {score.missed}"
+  }
 }
 
 view Instructions() {

@@ -1,5 +1,6 @@
 // The parents, seen from behind. Each holds up a phone, which marks the spot that they watch from.
 import ./families { Parent, jumper_in, parent_in }
+import ./nights { ticks_per_second }
 import ./perspective { stand_at }
 import ./seat { Seat }
 import ./seating { Chair, chair_count, chair_name, eye_at }
@@ -10,15 +11,28 @@ pub fn stand_in(chair: Chair) -> Text { stand_at(eye_at(chair), unit: 10.0) }
 
 pub view Audience(seats: [Seat], tick: Int) {
   for chair in 0..chair_count {
+    arrival = seats.first_where(seat => seat.chair == chair)?.arrival
     <g transform={stand_in(chair)}>
       <path d="M-19 50h38l4 20h-46z" fill="#bb7c4b"/>
-      if seats.any(seat => seat.chair == chair and seat.is_taken_at(tick)) {
+      if arrival is some(due) and tick >= due {
         <Sitter parent={parent_in(chair)} jumper={jumper_in(chair)}/>
       }
       <path d="M-20 76v14M20 76v14" stroke="#5d4a4a" stroke-width="3" stroke-linecap="round"/>
       <rect x="-25" y="62" width="50" height="18" rx="6" fill="#9c5a36"/>
+      if arrival is some(due) and tick < due {
+        <Reserved seconds={(due - tick).ceil_div(ticks_per_second)}/>
+      }
     </g>
   }
+}
+
+// A card on a latecomer's chair counts down to when they'll arrive.
+view Reserved(seconds: Int) {
+  <g class="reserved" transform="translate(0 34) rotate(-4)" fill="#b02a3c" text-anchor="middle">
+    <rect x="-34" y="-20" width="68" height="42" rx="3" fill="#fbf6e9"/>
+    <text y="-4" font-size="13">"Reserved"</text>
+    <text y="16" font-size="20" font-weight="700">"{seconds} s"</text>
+  </g>
 }
 
 view Sitter(parent: Parent, jumper: Literal) {

@@ -1,8 +1,6 @@
 // The one button, and the other ways to hold it down.
 import ./show
 
-pub const button_id = "hold"
-
 table button_label(phase: show.Phase, is_moon_still: Bool) -> Str {
   :ready   | _     => "Start the song"
   :playing | false => "Hold to stop the moon"
@@ -14,7 +12,7 @@ table button_label(phase: show.Phase, is_moon_still: Bool) -> Str {
 pub view HoldButton() {
   <Holdable>
     <button
-      id={button_id}
+      id="hold"
       class="plain hold"
       class.held={show.is_moon_still}
       autofocus
@@ -61,7 +59,7 @@ pub fn key_up(event: KeyEvent) {
   show.release(:key(event.key))
 }
 
-fn hold_key(event: KeyEvent) {
+pub fn hold_key(event: KeyEvent) {
   event.prevent_default()
 
   // A key that was already down mustn't undo a pause.

@@ -1,15 +1,19 @@
 // How well a performance went.
+import json { Json }
 import ./nights { Night, ticks_per_second }
 import ./performance { Performance }
 
 // `missed` is how many parents went home without a total eclipse.
 pub data Score { missed: Size, ticks: Size }
+Score is Json
 
 pub fn Score.of(performance: Performance) -> Score {
   claim (result.missed == 0) == performance.is_won()
 
   Score { missed: performance.seats.size - performance.eclipse_count(), ticks: performance.tick }
 }
+
+pub fn Score.beats(self, other: Score) -> Bool { (@missed, @ticks) < (other.missed, other.ticks) }
 
 // Each star is for reaching every parent by the end of this line of the song.
 pub const star_lines = [6, 4, 3]

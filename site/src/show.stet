@@ -1,14 +1,20 @@
 // The state of the page: which night it is, how far the song has got, and what's being held down.
+import storage
 import ./nights { Night, ticks_per_second }
 import ./performance { Performance }
+import ./records { Records }
+import ./score { Score }
 
 pub type Phase = ready | playing | paused | bowing | over
 
 // The moon stands still until every one of these has been let go.
 pub type Hold = pointer(id: Int) | key(name: Text)
 
+live saved = storage.slot("eclipse-records", Records {})
+pub live records = @saved.value
+
 pub var phase = Phase.ready
-pub var performance = Performance(:rehearsal)
+pub var performance = Performance(@records.first_unwon())
 var holds = Set<Hold>()
 
 pub live is_moon_still = @phase == :playing and not @holds.is_empty()
@@ -64,6 +70,12 @@ task play {
     }
   }
 
+  finish()
+}
+
+fn finish() {
+  (night, score) = (@performance.night, Score.of(@performance))
+  @saved.change(it => it.enter(night, score))
   @holds = Set()
   @phase = :bowing
 }

@@ -1,0 +1,40 @@
+.week :global([role="tablist"]) {
+  display: flex;
+  gap: 0.3rem;
+  border: 0;
+  box-shadow: none;
+  overflow: visible;
+}
+
+.week :global([role="tab"]) {
+  display: grid;
+  flex: 1;
+  gap: 0;
+  justify-items: center;
+  height: auto;
+  margin: 0;
+  padding: 0.3rem 0.75rem;
+  border: 0;
+  border-radius: 10px;
+  color: var(--faint);
+  font-size: 0.8rem;
+  line-height: 1.25;
+}
+
+.week :global([role="tab"][aria-selected="true"]) {
+  background: var(--panel);
+  box-shadow: inset 0 0 0 2px var(--sun);
+  color: #fff;
+}
+
+.day {
+  font-size: 0.9rem;
+  font-weight: 700;
+}
+
+@media (width < 48rem) {
+  .week {
+    order: 1;
+    width: 100%;
+  }
+}

@@ -1,0 +1,75 @@
+import test_tabs { css, wait }
+import ./player { open_game, play, wait_for_album }
+
+with test_tabs
+
+test "a win is remembered after a worse try and a reload, and the week goes on from there" {
+  tab = open_game()
+  play(tab, [500ms, 3.5s])
+  wait_for_album(tab)
+  tab.click("Play it again")
+  play(tab, [0s])
+  wait_for_album(tab)
+  tab.key_up("space")
+
+  tab.reload()
+  expect tab.texts(css(".week .earned")) == ["★★★", "", "", "", ""]
+  expect tab.is_visible("Opening night") and tab.count(css(".record")) == 0
+  tab.click(css(".day", text: "Mon"))
+  expect tab.texts(css(".record")) == ["Your best: everyone, in 10.5 s"]
+}
+
+test "a night that fell short is remembered too" {
+  tab = open_game()
+  play(tab, [0s])
+  wait_for_album(tab)
+  tab.reload()
+  expect tab.is_visible("Dress rehearsal")
+  expect tab.texts(css(".record")) == ["Your best: all but 3"]
+}
+
+test "records that can't be read don't stop the game" {
+  tab = open_game()
+  tab.store(:local, "eclipse-records", `{"best":{"rehearsal":{"missed":-1}}}`)
+  tab.reload()
+  play(tab, [500ms, 3.5s])
+  wait_for_album(tab)
+  expect tab.texts(css(".week .earned"))[0] == "★★★"
+}
+
+test "choosing a night in the middle of a song starts afresh, and Space then starts it" {
+  tab = open_game()
+  play(tab, [0s])
+  wait(3s)
+  tab.click(css(".day", text: "Fri"))
+  tab.key_up("space")
+  wait(3s)
+  expect tab.is_visible("29 s left") and tab.count(css(".phone")) == 24
+  expect tab.count(css(".phone.done")) == 0
+
+  tab.press("space")
+  wait(3s)
+  expect tab.is_visible("26 s left") and tab.is_visible("Hold to stop the moon")
+}
+
+test "choosing a night during the bow doesn't bring up the album" {
+  tab = open_game()
+  play(tab, [500ms, 3.5s])
+  wait(7.5s)
+  expect tab.is_visible("Everyone saw it!")
+  tab.click(css(".day", text: "Wed"))
+  wait(3s)
+  expect tab.is_visible("Start the song") and tab.texts(css(".week .earned"))[0] == "★★★"
+}
+
+test "latecomers sit down after the first line and the second" {
+  tab = open_game()
+  tab.click(css(".day", text: "Thu"))
+  play(tab, [])
+  for (phones, late) in [(14, 4), (16, 2), (18, 0)] {
+    wait(5s)
+    expect tab.count(css(".phone")) == phones and tab.count(css(".sitter")) == phones
+    expect tab.count(css(".contact-sheet b", text: "Late")) == late
+    expect tab.count(css(".reserved")) == late
+  }
+}
