@@ -2,7 +2,7 @@
 import widgets/tabs
 import ./album { Album }
 import ./contact_sheet { ContactSheet }
-import ./controls { HoldButton, Holdable }
+import ./controls { HoldButton, Holdable, SideButtons }
 import ./hall { Hall }
 import ./score { Score, in_seconds }
 import ./script
@@ -15,6 +15,7 @@ view Page() {
     <header>
       <h1>"Eclipse " <small>"at the School Play"</small></h1>
       <Week/>
+      <SideButtons/>
     </header>
     <main>
       <tabs.Panel id="nights">

@@ -31,3 +31,5 @@
   opacity: 0.6;
   cursor: default;
 }
+
+.side-buttons { display: flex; }

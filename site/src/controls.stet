@@ -1,5 +1,7 @@
 // The one button, and the other ways to hold it down.
+import icons { Icon }
 import ./show
+import ./sound
 
 table button_label(phase: show.Phase, is_moon_still: Bool) -> Str {
   :ready   | _     => "Start the song"
@@ -24,6 +26,40 @@ pub view HoldButton() {
       {button_label(show.phase, show.is_moon_still)}
     </button>
   </Holdable>
+}
+
+pub view SideButtons() {
+  <div class="side-buttons">
+    <button
+      class="ghost icon"
+      aria-label="Pause"
+      disabled={show.phase != :playing}
+      on.click={
+        show.pause()
+        Window.focus("hold")
+      }
+    >
+      <Icon name={icons.pause}/>
+    </button>
+    <button
+      class="ghost icon"
+      aria-label="Start again"
+      disabled={show.phase == :ready}
+      on.click={
+        show.choose(show.performance.night)
+        Window.focus("hold")
+      }
+    >
+      <Icon name={icons.rotate_ccw}/>
+    </button>
+    <button
+      class="ghost icon"
+      aria-label={if sound.is_on { "Mute" } else { "Unmute" }}
+      on.click={sound.toggle()}
+    >
+      <Icon name={if sound.is_on { icons.volume_2 } else { icons.volume_x }}/>
+    </button>
+  </div>
 }
 
 // Pressing on the children holds the moon still, wherever the pointer goes before it's lifted.

@@ -107,3 +107,33 @@ test "the words and the clock follow the song" {
   expect tab.texts(css(".sung")) == ["Back and forth"]
   expect tab.is_visible("27 s left")
 }
+
+test "the Pause button hands the focus back, so that Space carries on with the moon still" {
+  tab = start_game()
+  tab.click("Pause")
+  expect movement(tab) == nobody
+  tab.key_down("space")
+  expect movement(tab) == only_the_sun
+}
+
+test "starting again puts everyone back, and takes away the eclipses" {
+  tab = open_game()
+  at_first = place_of(tab, ".moon")
+  tab.click("Start the song")
+  wait(8s)
+  expect tab.count(css(".phone.done")) > 0
+  tab.click("Start again")
+  expect place_of(tab, ".moon") == at_first and tab.count(css(".phone.done")) == 0
+  expect movement(tab) == nobody and tab.is_focused("Start the song")
+}
+
+test "muting is remembered, and Space holds the moon without pressing Unmute" {
+  tab = open_game(has_sound: true)
+  tab.click("Start the song")
+  tab.click("Mute")
+  tab.key_down("space")
+  expect movement(tab) == only_the_sun
+  tab.key_up("space")
+  tab.reload()
+  expect tab.is_visible("Unmute")
+}

@@ -3,9 +3,12 @@ import test_tabs { BrowserTab, css, open_tab, wait }
 
 with test_tabs
 
-// At this rate, each frame plays five ticks.
-pub fn open_game() -> BrowserTab {
+// Sound needs Chromium, which is slower than the simulated browser, so most tests go without.
+pub fn open_game(has_sound: Bool = false) -> BrowserTab {
   tab = open_tab("/")
+  tab.store(:local, "eclipse-muted", "{not has_sound}")
+
+  // At this rate, each frame plays five ticks.
   tab.set_frame_rate(20)
   tab
 }

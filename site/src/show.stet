@@ -4,6 +4,7 @@ import ./nights { Night, ticks_per_second }
 import ./performance { Performance }
 import ./records { Records }
 import ./score { Score }
+import ./sound
 
 pub type Phase = ready | playing | paused | bowing | over
 
@@ -27,6 +28,8 @@ pub fn choose(night: Night) {
 }
 
 pub fn start() {
+  sound.wake()
+  if @phase == :ready { sound.play_beat(0) }
   if @can_press { @phase = :playing }
 }
 
@@ -36,7 +39,10 @@ pub fn press(hold: Hold) {
   if @phase == :playing { @holds.add(hold) }
 }
 
-pub fn release(hold: Hold) { @holds.swap_remove(hold) }
+pub fn release(hold: Hold) {
+  if @holds.has(hold) { sound.wake() }
+  @holds.swap_remove(hold)
+}
 
 pub fn pause() {
   if @phase == :playing { @phase = :paused }
@@ -66,14 +72,22 @@ task play {
     last_frame = now
     while unplayed_ms >= tick_ms {
       unplayed_ms -= tick_ms
-      @performance.advance(@is_moon_still)
+      play_tick()
     }
   }
 
   finish()
 }
 
+fn play_tick() {
+  (beat, eclipses) = (@performance.beat(), @performance.eclipse_count())
+  @performance.advance(@is_moon_still)
+  if @performance.beat() > beat { sound.play_beat(@performance.beat()) }
+  if @performance.eclipse_count() > eclipses { sound.play_shutter(@performance.eclipse_count()) }
+}
+
 fn finish() {
+  sound.play_applause(@performance.eclipse_count())
   (night, score) = (@performance.night, Score.of(@performance))
   @saved.change(it => it.enter(night, score))
   @holds = Set()

@@ -17,10 +17,24 @@ const melody = [
   [5, 5, 4, 4, 2, 2, 0],
 ]
 
+// The left hand plays on every other beat.
+const bass = [
+  [-12, -8, -7, -8],
+  [-10, -12, -17, -12],
+  [-8, -10, -12, -17],
+  [-8, -10, -12, -17],
+  [-12, -8, -7, -8],
+  [-10, -12, -17, -12],
+]
+
 pub type Beat = Int where 0 <= it < beat_count
 
 // Returns the note that starts on this beat, or none if the last one is still being held.
 pub fn note_on(beat: Beat) -> Int? { melody[beat / beats_per_line].get(beat % beats_per_line) }
+
+pub fn bass_on(beat: Beat) -> Int? {
+  if beat % 2 == 0 { bass[beat / beats_per_line][beat % beats_per_line / 2] } else { none }
+}
 
 // A line of a verse, split after the syllable that's being sung.
 pub data Lyric { sung: Text, unsung: Text }

@@ -13,3 +13,7 @@ test "a line is sung one syllable to a beat" {
 test "the last note of a line is held through its eighth beat" {
   expect note_on(6) == 7 and note_on(7) is none and note_on(8) == 5
 }
+
+test "the left hand plays on every other beat" {
+  expect bass_on(0) == -12 and bass_on(1) is none and bass_on(12) == -17
+}
