@@ -70,9 +70,11 @@ li::before {
   rotate: -3deg;
 }
 
+li button,
 li :global(svg) {
   display: block;
   width: 100%;
+  cursor: zoom-in;
 }
 
 .verdict {

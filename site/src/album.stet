@@ -1,16 +1,18 @@
 // The end of a night: how it went, and the picture that each parent takes home.
 import ./captions
 import ./families { parent_in }
+import ./keepsake { Keepsake }
 import ./nights { Night }
 import ./performance { Performance }
 import ./photo { Photo }
 import ./score { Score, in_seconds, star_lines }
 import ./script
-import ./seat { Picture }
+import ./seat { Picture, Seat }
 import ./seating { Chair, chair_name }
 import ./stars { Stars }
 
 pub view Album(performance: Performance, on.choose: Night) {
+  var enlarged: Seat? = none
   live night = performance.night
   live score = Score.of(performance)
   live stars = @score.stars(@night)
@@ -41,18 +43,29 @@ pub view Album(performance: Performance, on.choose: Night) {
     </header>
     <ul>
       for seat in performance.seats {
-        if seat.best is some(picture) { <Print chair={seat.chair} picture={picture}/> }
+        if seat.best is some(picture) {
+          <Print chair={seat.chair} picture={picture} on.enlarge={@enlarged = seat}/>
+        }
       }
     </ul>
+    if @enlarged is some(seat) and seat.best is some(picture) {
+      <Keepsake chair={seat.chair} picture={picture} on.close={@enlarged = none}/>
+    }
   </section>
 }
 
-view Print(chair: Chair, picture: Picture) {
+view Print(chair: Chair, picture: Picture, on.enlarge) {
   <li
     class.total={picture.sight.eclipse == :total}
     style.rotate="{F64(chair * 5 % 7 - 3) * 0.7}deg"
   >
-    <Photo chair={chair} picture={picture} aria-hidden={true}/>
+    <button
+      class="plain"
+      aria-label="Enlarge the picture from seat {chair_name(chair)}"
+      on.click={on.enlarge()}
+    >
+      <Photo chair={chair} picture={picture} aria-hidden={true}/>
+    </button>
     <b class="verdict">{captions.verdict(picture.sight)}</b>
     <q>{captions.remark(chair, picture.sight)}</q>
     <cite>"{parent_in(chair).label}, seat {chair_name(chair)}"</cite>

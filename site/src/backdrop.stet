@@ -15,13 +15,13 @@ const stars = [
 ]
 
 pub view Backdrop() {
-  <rect x="-4800" y="-2400" width="9600" height="3500" fill="#27358a"/>
+  <rect x="-4800" y="-4000" width="9600" height="5100" fill="#27358a"/>
   <path
     d="M-4800 1100V600q700-350 1500 0t1600 0t1700 60t1700-80t1600 20t1500 0V1100z"
     fill="#1d286d"
   />
   for index, (x, y, size) in stars key index {
-    <path d="M{x} -2400V{y}" stroke="#6673c4" stroke-width="9"/>
+    <path d="M{x} -4000V{y}" stroke="#6673c4" stroke-width="9"/>
     <polygon
       points={star}
       transform="translate({x} {y}) rotate({index * 23}) scale({F64(size) / 75.0})"

@@ -7,7 +7,7 @@ import ./sight { Sight }
 pub fn verdict(sight: Sight) -> Text {
   match sight.eclipse {
     :total => "Total"
-    :ring => "Ring, {percent(sight)}"
+    :ring => "Ring {percent(sight)}"
     :partial => percent(sight)
     :missed => "Missed"
   }
@@ -32,7 +32,7 @@ table boast(parent: Parent) -> Str {
   :a1 => "Worth leaving work early for."
   :a2 => "Ivy is the third star from the left."
   :a3 => "Astronomically sound."
-  :a4 => "Those are my boy's legs!"
+  :a4 => "My boy is behind that, somewhere."
   :a5 => "I was up until two making that."
   :a6 => "Better than the one in 1999."
   :a7 => "This is going on the fridge."

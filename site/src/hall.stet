@@ -21,7 +21,7 @@ pub view Hall(performance: Performance, is_moon_still: Bool) {
   >
     <Room/>
     <Piano beat={performance.beat()}/>
-    <Tree/>
+    <Tree transform="translate(842 336)"/>
     <polygon class="orbit" points={chalk_circle}/>
     <Audience seats={performance.seats} tick={performance.tick}/>
     <g class="sun" transform={stand_costume(@scene.sun)}>

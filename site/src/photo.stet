@@ -3,9 +3,9 @@
 import ./backdrop { Backdrop }
 import ./costumes { Moon, Sun, star_points }
 import ./seat { Picture }
-import ./seating { Chair, chairs_per_row, eye_at }
+import ./seating { Chair, eye_at }
 import ./sight { Disc, Spot }
-import ./families
+import ./quirks
 
 pub view Photo(chair: Chair, picture: Picture, ...svg) {
   live moon_x = F64(picture.sight.moon_offset) / 10.0
@@ -14,16 +14,15 @@ pub view Photo(chair: Chair, picture: Picture, ...svg) {
   live stride = costumes.stride(picture.instant.tick)
 
   <svg viewBox="-280 -250 560 560" ...>
-    // Nobody holds a phone quite straight.
-    <g transform="rotate({chair * 7 % 13 - 6})">
-      <rect x="-400" y="-400" width="800" height="800" fill="#7d1a2c"/>
+    <g transform={quirks.framing(chair)} filter={quirks.filter(chair)}>
+      <rect x="-600" y="-600" width="1200" height="1200" fill="#7d1a2c"/>
       <g transform={backdrop_seen(eye_at(chair), picture.instant.scene.sun)}><Backdrop/></g>
-      <rect x="-400" y="122" width="800" height="280" fill="#b9773f"/>
+      <rect x="-600" y="122" width="1200" height="480" fill="#b9773f"/>
       <circle r="150" fill="#ffe27a" opacity="0.17"/>
       <circle r="122" fill="#ffe27a" opacity="0.17"/>
       <Sun stride={@stride}/>
       <path
-        d="M-400-400h800v800h-800zM-100 0a100 100 0 0 0 200 0a100 100 0 0 0-200 0"
+        d="M-600-600h1200v1200h-1200zM-100 0a100 100 0 0 0 200 0a100 100 0 0 0-200 0"
         fill="#0b0826"
         opacity={gloom(picture)}
       />
@@ -32,7 +31,7 @@ pub view Photo(chair: Chair, picture: Picture, ...svg) {
         <Moon stride={if @is_moon_still { 0.0 } else { -@stride }} is_still={@is_moon_still}/>
       </g>
     </g>
-    <InTheWay chair={chair}/>
+    <quirks.InTheWay chair={chair}/>
   </svg>
 }
 
@@ -59,22 +58,4 @@ view Corona() {
     <polygon points={short_streamers} opacity="0.45"/>
     <circle r="108"/>
   </g>
-}
-
-// Those further back get the heads in front of them, and a few get their own thumb.
-view InTheWay(chair: Chair) {
-  for row in 0..chair / chairs_per_row {
-    x = (chair * 53 + row * 290) % 480 - 240
-    <g transform="translate({x} {292 + row * 8})" fill="#120f2b">
-      <circle r="52"/>
-      <ellipse cy="8" rx="62" ry="14"/>
-      if chair % 3 == row { <circle cy="-58" r="22"/> }
-    </g>
-  }
-  if chair % 7 == 3 {
-    <g fill={families.parent_in(chair).skin.color}>
-      <circle cx="-285" cy="-250" r="128" opacity="0.4"/>
-      <circle cx="-285" cy="-250" r="116"/>
-    </g>
-  }
 }

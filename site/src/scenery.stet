@@ -87,8 +87,8 @@ pub view Piano(beat: Int) {
 }
 
 // Every school play has a tree, even one that's set in space.
-pub view Tree() {
-  <g transform="translate(842 336)">
+pub view Tree(transform: Str) {
+  <g transform={transform}>
     <ellipse cy="76" rx="28" ry="6" fill="#2b1d3a" opacity="0.25"/>
     <path d="M-17 10h34l4 60h-42z" fill="#6e4526"/>
     <ellipse cx="-11" cy="73" rx="10" ry="5" fill="#2b2b45"/>

@@ -1,0 +1,36 @@
+// One snapshot at full size, in a frame, to look at or to save.
+import browser
+import widgets/dialog
+import ./captions
+import ./families { parent_in }
+import ./photo { Photo }
+import ./score { in_seconds }
+import ./seat { Picture }
+import ./seating { Chair, chair_name }
+
+pub view Keepsake(chair: Chair, picture: Picture, on.close) {
+  live owner = "{parent_in(chair).label}, seat {chair_name(chair)}"
+
+  <dialog.Dialog class="keepsake" aria-label={@owner} on.close={on.close()}>
+    <svg id="keepsake" viewBox="0 0 620 720" font-family="Georgia, serif" text-anchor="middle">
+      <rect width="620" height="720" rx="6" fill="#fbf6e9"/>
+      <Photo chair={chair} picture={picture} x="30" y="30" width="560" height="560"/>
+      <text x="310" y="642" font-size="28" font-style="italic" fill="#2b1d3a">
+        "“{captions.remark(chair, picture.sight)}”"
+      </text>
+      <text x="310" y="686" font-size="19" fill="#6a5d73">
+        "{@owner} · {captions.verdict(picture.sight)} · {in_seconds(picture.instant.tick)} into the song"
+      </text>
+    </svg>
+    <footer>
+      <button on.click={save(chair)}>"Save this picture"</button>
+      <button class="primary" autofocus on.click={on.close()}>"Close"</button>
+    </footer>
+  </dialog.Dialog>
+}
+
+fn save(chair: Chair) {
+  drawing = document.get_element_by_id("keepsake") else return
+  text = XMLSerializer().serialize_to_string(drawing)
+  Files.download(Files.from_bytes("eclipse-{chair_name(chair)}.svg", "image/svg+xml", text))
+}

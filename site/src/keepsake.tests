@@ -1,0 +1,24 @@
+import test_tabs { css }
+import ./player { open_game, play, wait_for_album }
+
+with test_tabs
+
+test "a snapshot opens at full size, is saved as a picture, and closes again" {
+  set_time_limit(120s)
+  tab = open_game()
+  play(tab, [500ms, 3.5s])
+  wait_for_album(tab)
+  tab.click("Enlarge the picture from seat B3")
+  expect tab.texts(css("#keepsake text"))[0] == "“I'm not crying. It's the hall.”"
+  expect tab.has_text(css("#keepsake"), "Ms Byrne, seat B3 · Total · ")
+  expect tab.attribute(css("#keepsake .moon-seen"), "transform")
+    == tab.attribute(css(".album li:nth-child(3) .moon-seen"), "transform")
+
+  tab.click("Save this picture")
+  [file] = tab.downloads() else panic("there should be one download")
+  expect file.name == "eclipse-B3.svg" and file.body.starts_with("<svg")
+  expect file.body.contains("http://www.w3.org/2000/svg") and file.body.contains("Ms Byrne")
+
+  tab.press("escape")
+  expect tab.count(css("#keepsake")) == 0 and tab.is_focused("Enlarge the picture from seat B3")
+}
