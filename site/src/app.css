@@ -51,10 +51,10 @@ main > :global([role="tabpanel"]) {
 
 .notice {
   position: absolute;
-  top: 50%;
+  top: 1.5%;
   left: 50%;
-  translate: -50% -50%;
-  padding: 0.6rem 1.6rem;
+  translate: -50%;
+  padding: 0.3em 1em;
   border-radius: 1rem;
   background: color-mix(in srgb, var(--night) 88%, transparent);
   font: 700 clamp(1.1rem, 3vw, 2rem) var(--font-heading);
@@ -96,23 +96,8 @@ p { margin: 0; }
   font-size: 1.4rem;
 }
 
-.instructions {
-  display: grid;
-  gap: 0.8rem;
-  margin: 0;
-  padding: 1rem 1rem 1rem 2.2rem;
-  border-radius: 14px;
-  background: var(--panel);
-}
-
-kbd { color: inherit; }
-
-.instructions li::marker {
-  color: var(--sun);
-  font-weight: 700;
-}
-
 @media (width < 62rem) {
+  .page { --hall-width: calc((100dvh - 14.5rem) * 1100 / 780); }
   .console { grid-template-columns: minmax(0, 1fr); }
 }
 
@@ -122,6 +107,9 @@ kbd { color: inherit; }
     padding-inline: 0.75rem;
   }
 
+  header { column-gap: 0; }
+  h1 { font-size: clamp(1.3rem, 6.6vw, 1.9rem); }
+
   .theater { grid-template: "hall" "console" "programme" / minmax(0, 1fr); }
   .programme { margin-top: 0.5rem; }
 
@@ -129,4 +117,18 @@ kbd { color: inherit; }
     margin-inline: -0.75rem;
     border-radius: 0;
   }
+}
+
+/* On a phone that's on its side, the button goes beside the hall. */
+@media (height < 34rem) and (width >= 40rem) {
+  .page {
+    --hall-width: calc((100dvh - 4.5rem) * 1100 / 780);
+
+    gap: 0.4rem;
+    padding-top: 0.4rem;
+  }
+
+  .theater { grid-template-areas: "hall console" "hall programme"; }
+  .console { grid-template-columns: minmax(0, 1fr); }
+  .hall { align-self: start; }
 }

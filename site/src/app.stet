@@ -4,6 +4,7 @@ import ./album { Album }
 import ./contact_sheet { ContactSheet }
 import ./controls { HoldButton, Holdable, SideButtons }
 import ./hall { Hall }
+import ./instructions { Instructions }
 import ./score { Score, in_seconds }
 import ./script
 import ./show
@@ -80,21 +81,4 @@ fn describe(score: Score) -> Text {
   } else {
     "all but {score.missed}"
   }
-}
-
-view Instructions() {
-  <ol class="instructions">
-    <li>
-      "Sweep the " <b>"dark shadow"</b> " over the middle of every phone before the song ends."
-    </li>
-    <li>
-      <b>"Hold"</b>
-      " the button, or "
-      <kbd>"Space"</kbd>
-      ", and the moon stands still. The sun keeps running."
-    </li>
-    <li>
-      "A " <b>"white ring"</b> " round a phone means stop now, and the shadow will come to it."
-    </li>
-  </ol>
 }

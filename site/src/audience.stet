@@ -58,7 +58,7 @@ view Sitter(parent: Parent, jumper: Literal) {
         :long => <path d="M-17 36a17 17 0 0 1 34 0l2 24q-19 6-38 0z"/>
         :bun => {
           <circle cy="36" r="16"/>
-          <circle cy="42" r="8" stroke="#e4533f" stroke-width="2"/>
+          <circle cy="47" r="9" stroke="#8888" stroke-width="1.5"/>
         }
         :curls => <circle cy="37" r="15" class="curls" stroke={parent.hair.color}/>
         :balding => <path d="M-15 33q15 14 30 0a15.4 15.4 0 1 1-30 0"/>

@@ -15,7 +15,7 @@ pub view Keepsake(chair: Chair, picture: Picture, on.close) {
     <svg id="keepsake" viewBox="0 0 620 720" font-family="Georgia, serif" text-anchor="middle">
       <rect width="620" height="720" rx="6" fill="#fbf6e9"/>
       <Photo chair={chair} picture={picture} x="30" y="30" width="560" height="560"/>
-      <text x="310" y="642" font-size="28" font-style="italic" fill="#2b1d3a">
+      <text x="310" y="642" font-size="26" font-style="italic" fill="#2b1d3a">
         "“{captions.remark(chair, picture.sight)}”"
       </text>
       <text x="310" y="686" font-size="19" fill="#6a5d73">

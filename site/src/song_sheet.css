@@ -20,8 +20,34 @@ p { margin: 0; }
   white-space: nowrap;
 }
 
-progress {
+.track {
+  position: relative;
   grid-column: 1 / -1;
+  margin-right: 0.6rem;
+}
+
+progress {
+  display: block;
   width: 100%;
   height: 0.5rem;
+  background: #3a3370;
 }
+
+progress::-webkit-progress-bar { background: none; }
+
+progress::-webkit-progress-value {
+  height: 0.5rem;
+  transition: none;
+}
+
+.mark {
+  position: absolute;
+  top: 50%;
+  translate: -50% -55%;
+  color: var(--sun);
+  font-size: 1.4rem;
+  line-height: 1;
+  text-shadow: 0 0 3px var(--night), 0 0 3px var(--night);
+}
+
+.mark.passed { color: #57508f; }

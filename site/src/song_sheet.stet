@@ -1,6 +1,8 @@
-// The line that's being sung, and how much of the song is left.
+// The line that's being sung, and how much of the song is left. A mark shows when each star is
+// lost.
 import ./nights { ticks_per_second }
 import ./performance { Performance }
+import ./score { star_lines }
 import ./script
 import ./song
 
@@ -12,10 +14,27 @@ pub view SongSheet(performance: Performance) {
   <div class="sheet">
     <p class="lyric"><span class.sung={performance.tick > 0}>{@lyric.sung}</span>{@lyric.unsung}</p>
     <p class="time-left">"{performance.ticks_left().ceil_div(ticks_per_second)} s left"</p>
-    <progress
-      aria-label="The song"
-      max={performance.night.song_ticks()}
-      value={performance.tick}
-    ></progress>
+    <div class="track">
+      <progress
+        aria-label="The song"
+        max={performance.night.song_ticks()}
+        value={performance.tick}
+      ></progress>
+      for line in star_lines {
+        <span
+          class="mark"
+          class.passed={is_too_late(performance, line)}
+          style.left="{line * 100 / song.line_count}%"
+          aria-hidden={true}
+        >
+          "★"
+        </span>
+      }
+    </div>
   </div>
+}
+
+fn is_too_late(performance: Performance, line: Int) -> Bool {
+  earliest_win = if performance.is_won() { performance.tick } else { performance.tick + 1 }
+  earliest_win > line * performance.night.ticks_per_line()
 }

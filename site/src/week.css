@@ -32,7 +32,7 @@
   font-weight: 700;
 }
 
-@media (width < 48rem) {
+@media (width < 40rem), (width < 48rem) and (orientation: portrait) {
   .week {
     order: 1;
     width: 100%;

@@ -1,0 +1,38 @@
+import test_tabs { css, wait }
+import ./player { open_game, play }
+
+with test_tabs
+
+// contact_sheet.tests works out the 61% for B3, which is the mirror image of B6.
+test "the first screen shows one moment from three seats" {
+  tab = open_game()
+  expect tab.texts(css(".example")) == ["C6 Total", "B6 61%", "B8 Missed"]
+}
+
+test "the marks on the song go out as each star's time passes" {
+  tab = open_game()
+  play(tab, [0s])
+  for (time, marks) in [(16.5s, 3), (1s, 2), (4.5s, 2), (1s, 1), (11s, 0)] {
+    wait(time)
+    expect tab.count(css(".mark:not(.passed)")) == marks
+  }
+}
+
+test "the hall and the button fit in the window together" {
+  set_time_limit(120s)
+  tab = open_game()
+  for (width, height) in [(1280, 720), (1920, 1080), (900, 700), (360, 640), (844, 390)] {
+    tab.resize(width, height)
+    expect not tab.overflows_horizontally(css("html"))
+    for part in [".hall", "#hold"] {
+      box = tab.bounding_box(css(part))
+      expect box.y >= 0.0 and box.y + box.height <= F64(height)
+    }
+  }
+}
+
+test "clicking about at random breaks nothing" {
+  set_time_limit(120s)
+  tab = open_game()
+  tab.run_random_steps(60)
+}
