@@ -1,5 +1,5 @@
 import test_tabs { css, wait }
-import ./player { open_game, play }
+import ./player { open_game, play, wait_for_album }
 
 with test_tabs
 
@@ -35,4 +35,15 @@ test "clicking about at random breaks nothing" {
   set_time_limit(120s)
   tab = open_game()
   tab.run_random_steps(60)
+}
+
+test "a full house can be won from the keyboard" {
+  set_time_limit(120s)
+  tab = open_game()
+  tab.click(css(".day", text: "Fri"))
+  play(tab, [0s, 1.3s, 7.55s, 8.8s])
+  wait_for_album(tab)
+  expect tab.texts(css(".verdict")) == List.filled(24, "Total")
+  expect tab.texts(css(".week .earned")) == ["", "", "", "", "★★★"]
+  expect tab.texts(css(".album header button")) == ["Play it again"]
 }

@@ -23,9 +23,10 @@ svg {
   opacity: 0.17;
 }
 
-.umbra {
+.umbra,
+.umbra-on-top {
   fill: #17114a;
-  opacity: 0.8;
+  opacity: 0.56;
 }
 
 .sweep {

@@ -13,6 +13,7 @@ import ./sight { Disc }
 
 pub view Hall(performance: Performance, is_moon_still: Bool) {
   live scene = performance.scene()
+  live umbra = polygon(shadow.umbra(@scene))
 
   <svg
     viewBox="0 0 {perspective.width} {perspective.height}"
@@ -31,19 +32,21 @@ pub view Hall(performance: Performance, is_moon_still: Bool) {
     </g>
     <polygon class="penumbra" points={polygon(shadow.penumbra(@scene))}/>
     <polygon class="sweep" class.still={is_moon_still} points={polygon(shadow.sweep(@scene))}/>
-    <polygon class="umbra" points={polygon(shadow.umbra(@scene))}/>
-    <g class="moon" class.still={is_moon_still} transform={stand_costume(@scene.moon)}>
-      <Moon
-        stride={if is_moon_still { 0.0 } else { stride(performance.moon_steps) }}
-        is_still={is_moon_still}
-      />
-    </g>
+    <polygon class="umbra" points={@umbra}/>
     for seat in performance.seats {
       if not seat.is_taken_at(performance.tick) { continue }
       is_next = not seat.has_eclipse()
         and is_in_reach(eye_at(seat.chair), performance.night, performance.moon_steps)
       <Phone seat={seat} scene={@scene} is_in_reach={is_next}/>
     }
+    // The shadow is drawn again over the phones, so that a near miss can be seen to be one.
+    <polygon class="umbra-on-top" points={@umbra}/>
+    <g class="moon" class.still={is_moon_still} transform={stand_costume(@scene.moon)}>
+      <Moon
+        stride={if is_moon_still { 0.0 } else { stride(performance.moon_steps) }}
+        is_still={is_moon_still}
+      />
+    </g>
   </svg>
 }
 

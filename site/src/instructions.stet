@@ -15,7 +15,7 @@ pub view Instructions() {
       "Sweep the " <b>"dark shadow"</b> " over the middle of every phone before the song ends."
     </li>
     <li><b>"Hold the button"</b> " or Space, and the moon stands still. The sun keeps running."</li>
-    <li>"When a phone gets a " <b>"white ring"</b> ", hold on, and the shadow will come to it."</li>
+    <li>"When a phone gets a " <b>"white ring"</b> ", hold until the shadow gets there."</li>
   </ol>
   <figure>
     <figcaption>"The same moment, from three seats:"</figcaption>

@@ -24,20 +24,14 @@ p { margin: 0; }
   position: relative;
   grid-column: 1 / -1;
   margin-right: 0.6rem;
-}
-
-progress {
-  display: block;
-  width: 100%;
-  height: 0.5rem;
+  border-radius: 1rem;
   background: #3a3370;
 }
 
-progress::-webkit-progress-bar { background: none; }
-
-progress::-webkit-progress-value {
+.played {
   height: 0.5rem;
-  transition: none;
+  border-radius: 1rem;
+  background: var(--moon);
 }
 
 .mark {

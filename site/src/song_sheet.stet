@@ -10,22 +10,18 @@ pub view SongSheet(performance: Performance) {
   live beat = performance.beat()
   live verse = script.verse(performance.night)
   live lyric = song.lyric_on(@verse, @beat)
+  live played = F64(performance.tick) / F64(performance.night.song_ticks())
 
   <div class="sheet">
     <p class="lyric"><span class.sung={performance.tick > 0}>{@lyric.sung}</span>{@lyric.unsung}</p>
     <p class="time-left">"{performance.ticks_left().ceil_div(ticks_per_second)} s left"</p>
-    <div class="track">
-      <progress
-        aria-label="The song"
-        max={performance.night.song_ticks()}
-        value={performance.tick}
-      ></progress>
+    <div class="track" aria-hidden={true}>
+      <div class="played" style.width="{(@played * 100.0).round_to(1)}%"></div>
       for line in star_lines {
         <span
           class="mark"
           class.passed={is_too_late(performance, line)}
           style.left="{line * 100 / song.line_count}%"
-          aria-hidden={true}
         >
           "★"
         </span>
