@@ -10,7 +10,7 @@
   --faint: #b3b0d8;
   --paper: #fbf6e9;
   --ink: #2b1d3a;
-  --secondary: light-dark(#f5f3fd, #3a3370);
+  --secondary: light-dark(#f5f3fd, #322b64);
   --font-size: 16px;
   --font-heading: "Iowan Old Style", "Palatino Linotype", Palatino, Georgia, serif;
 }

@@ -20,7 +20,14 @@ pub type Performance {
 
 pub fn Performance.new(night: Night) -> Performance {
   claim result.night == night and result.tick == 0
-  claim every seat in result.seats { seat.best is none }
+  claim every seat in result.seats {
+    seat.best is none and night.arrival(seat.chair) == seat.arrival
+  }
+
+  // No parent is left out.
+  claim every chair in 0..chair_count {
+    night.arrival(chair) is none or result.seats.any(seat => seat.chair == chair)
+  }
 
   var seats = List<Seat>()
   for chair in 0..chair_count {
@@ -44,7 +51,11 @@ pub fn Performance.is_won(self) -> Bool {
   @seats.all(seat => seat.has_eclipse())
 }
 
-pub fn Performance.is_over(self) -> Bool { @ticks_left() == 0 or @is_won() }
+pub fn Performance.is_over(self) -> Bool {
+  claim result == (@tick == @night.song_ticks() or every seat in @seats { seat.has_eclipse() })
+
+  @ticks_left() == 0 or @is_won()
+}
 
 // Plays one tick, after which every parent takes a picture.
 pub fn Performance.advance(edit self, is_moon_still: Bool) {
@@ -75,6 +86,7 @@ spec fn has_watched(before: Seat, after: Seat, tick: Int, scene: Scene) -> Bool 
   seen = before.sight_of(scene)
   is_seated = tick >= before.arrival
   after.chair == before.chair
+    and after.arrival == before.arrival
     and after.best_coverage()
       == max(before.best_coverage(), if is_seated { seen.coverage } else { 0 })
     and after.has_eclipse() == (before.has_eclipse() or (is_seated and seen.eclipse == :total))
