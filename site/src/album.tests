@@ -30,6 +30,7 @@ test "when the song runs out, everyone still takes a picture home" {
   tab.key_up("space")
   tab.key_down("space")
   wait(2s)
+  tab.key_repeat("space")
   tab.key_up("space")
   expect tab.is_visible("Polite applause") and tab.is_visible(role(:img, "0 of 3 stars"))
   expect tab.has_text(css("#summary"), "3 of 6 parents saw a total eclipse.")
@@ -46,4 +47,13 @@ test "the album says what a missing star would take" {
   expect advice(:rehearsal, 1) == "Do it in 22.4 s for another star."
   expect advice(:rehearsal, 2) == "Do it in 16.8 s for another star."
   expect headline(Score { missed: 1, ticks: 3360 }, 6) == "So very nearly"
+}
+
+test "Enter that's still down from the song doesn't skip the album" {
+  tab = open_game()
+  tab.key_down("enter")
+  wait_for_album(tab)
+  tab.key_repeat("enter")
+  tab.key_up("enter")
+  expect tab.is_visible("Polite applause")
 }

@@ -20,3 +20,12 @@ test "each seat's best picture is its own, and a second sweep counts nobody twic
       == "translate(123.5 0) scale(1.528)"
   }
 }
+
+test "a picture keeps the moon's face as it was, after she has walked on" {
+  tab = open_game()
+  tab.key_down("space")
+  wait(8s)
+  tab.key_up("space")
+  expect tab.count(css(".contact-sheet .shut-eyes")) == 6
+  expect tab.count(css(".hall .shut-eyes")) == 0
+}

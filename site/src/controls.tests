@@ -81,6 +81,7 @@ test "Escape pauses, and letting go of the key that was held doesn't carry on" {
   tab = start_game()
   tab.key_down("space")
   tab.press("escape")
+  tab.key_repeat("space")
   tab.key_up("space")
   expect movement(tab) == nobody and tab.is_visible("Paused")
   tab.click("Carry on")

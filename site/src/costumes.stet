@@ -57,6 +57,7 @@ view StatueFace() {
   <circle cx="-26" cy="18" r="13" fill="#f07f72"/>
   <circle cx="26" cy="18" r="13" fill="#f07f72"/>
   <path
+    class="shut-eyes"
     d="M-25-6l14 6l-14 5M25-6l-14 6l14 5M-5 24h10"
     fill="none"
     stroke={ink}

@@ -1,4 +1,5 @@
-import test_tabs { css, open_tab }
+import test_tabs { css, open_tab, wait }
+import ./player { open_game }
 
 with test_tabs
 
@@ -31,4 +32,25 @@ test "the shadow starts down the aisle, and the phones that it would sweep over 
   // In row C, its middle gets 1857 from the aisle and it's 413 wide, so it just covers C6 at 2000.
   expect tab.count(css(".in-reach")) == 3
   for chair in ["A5", "C4", "C6"] { expect tab.count(css(".in-reach[data-chair={chair}]")) == 1 }
+}
+
+test "the sweep's corners are the shadow's tip at each end of the sun's run" {
+  tab = open_tab("/")
+
+  // The tip goes 1900 * 480 / 280 = 3257 to each side, where a millimeter is drawn as 0.1279.
+  expect tab.attribute(css(".sweep"), "points") == "505.5,367.6 594.5,367.6 966.5,963.9 133.5,963.9"
+}
+
+test "a phone with an eclipse keeps it and loses its ring, while the others stay live" {
+  tab = open_game()
+  tab.key_down("space")
+  wait(8s)
+  expect tab.count(css(".phone.done")) == 3 and tab.count(css(".in-reach")) == 0
+
+  // The sun is back in the middle, so B3's moon is 2839 from it, which is 3735 in its thousandths.
+  // Its best was 1235. The sun moves by 100 of those in a frame.
+  moon_x = tab.attribute(css("[data-chair=B3] .moon-seen"), "cx")?.to_int() else 0
+  expect 3535 <= moon_x <= 3935
+  kept_x = tab.attribute(css("[data-chair=A5] .moon-seen"), "cx")?.to_int() else 9999
+  expect kept_x.abs() < 20
 }
