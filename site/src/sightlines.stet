@@ -56,8 +56,6 @@ pub proof fn otherwise_some_sun_shows(eye: Spot, scene: Scene) {
 proof fn scaling_keeps_within(x: Int, y: Int, radius: Int, factor: Int) {
   require is_within(x, y, radius)
   claim is_within(x * factor, y * factor, radius * factor)
-
-  mul_monotonic(x * x + y * y, radius * radius, factor * factor)
 }
 
 proof fn within_bounds_x(x: Int, y: Int, radius: Int) {
@@ -70,6 +68,4 @@ proof fn shifted_disc_fits(x: Int, y: Int, small: Int, shift: Int, large: Int) {
   claim is_within(x + shift, y, large)
 
   within_bounds_x(x, y, small)
-  prove x * shift <= small * shift.abs()
-  product_grows(shift.abs() + small, shift.abs() + small, large, large)
 }
