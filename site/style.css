@@ -10,7 +10,6 @@
   --faint: #b3b0d8;
   --paper: #fbf6e9;
   --ink: #2b1d3a;
-  --secondary: light-dark(#f5f3fd, #322b64);
   --font-size: 16px;
   --font-heading: "Iowan Old Style", "Palatino Linotype", Palatino, Georgia, serif;
 }
@@ -20,4 +19,11 @@ body,
 .page {
   background: var(--night);
   color: var(--moon);
+}
+
+/* The look's plain buttons are gray, which doesn't suit a night sky. */
+.album header button:not(.primary),
+dialog button:not(.primary) {
+  background: #453d85;
+  color: #fff;
 }
