@@ -33,6 +33,16 @@ pub fn sight_from(eye: Spot, scene: Scene) -> Sight {
   claim (result.coverage == full_coverage) == (result.eclipse == :total)
   claim (result.coverage == 0) == (result.eclipse == :missed)
 
+  // A picture that's drawn from these sizes agrees with its caption. It shows none of the sun just
+  // if the eclipse is total, and all of it just if the eclipse was missed.
+  spec apart = result.moon_offset.abs()
+  claim (apart + 1000 <= result.moon_radius) == (result.eclipse == :total)
+  claim if result.eclipse == :missed {
+    result.moon_radius == 0 or apart >= 1000 + result.moon_radius
+  } else {
+    apart < 1000 + result.moon_radius
+  }
+
   if not is_moon_nearer(eye, scene) { return moon_out_of_sight }
 
   outlines = outlines_from(eye, scene)
@@ -43,12 +53,15 @@ pub fn sight_from(eye: Spot, scene: Scene) -> Sight {
     :total => full_coverage
   }
 
-  Sight {
-    eclipse,
-    coverage,
-    moon_offset: outlines.offset * 1000 / outlines.sun_radius,
-    moon_radius: outlines.moon_radius * 1000 / outlines.sun_radius,
+  moon_offset = outlines.offset * 1000 / outlines.sun_radius
+  var moon_radius = outlines.moon_radius * 1000 / outlines.sun_radius
+
+  // Rounding can put the moon's rim right on the sun's, which would lose a sliver or a nibble.
+  if eclipse is :partial | :ring {
+    moon_radius = moon_radius.clamp(moon_offset.abs() - 999, moon_offset.abs() + 999)
   }
+
+  Sight { eclipse, coverage, moon_offset, moon_radius }
 }
 
 fn is_moon_nearer(eye: Spot, scene: Scene) -> Bool {

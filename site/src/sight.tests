@@ -1,3 +1,6 @@
+import ./nights { Night }
+import ./seating { eye_at }
+
 fn disc(x: Millimeters, y: Millimeters, radius: Radius) -> Disc {
   Disc { center: Spot { x, y }, radius }
 }
@@ -22,6 +25,16 @@ test "one millimeter outside the shadow isn't total" {
   expect seen(200, 8000, moon).eclipse == :total
   expect seen(201, 8000, moon).eclipse == :partial
   expect seen(201, 8000, moon).coverage == 999
+}
+
+test "the thinnest sliver of sun, and the smallest nibble, are still there to be drawn" {
+  // On Wednesday, C6 sees a moon that's 1000.2 thousandths of the sun, and 0.9 off center.
+  sliver = sight_from(eye_at(21), Night.matinee.scene(338, 128))
+  expect sliver == Sight { eclipse: :partial, coverage: 999, moon_offset: 0, moon_radius: 999 }
+
+  // This one is 1250.94 thousandths, and 2250.87 off center.
+  nibble = seen(1798, 8000, disc(0, 4003, 500))
+  expect nibble == Sight { eclipse: :partial, coverage: 1, moon_offset: -2250, moon_radius: 1251 }
 }
 
 test "a moon that looks too small leaves a ring" {

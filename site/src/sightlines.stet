@@ -1,5 +1,5 @@
-// The rule for a total eclipse, put in terms of lines of sight, and the proof that `sight_from`
-// keeps it. Nothing here runs.
+// The rules for what a seat sees, put in terms of lines of sight, and the proofs that `sight_from`
+// keeps them. Nothing here runs.
 import ./sight { Scene, Spot, sight_from }
 
 // A point on the sun's plane is given by how far it is to the right of the sun's center, and how
@@ -51,6 +51,23 @@ pub proof fn otherwise_some_sun_shows(eye: Spot, scene: Scene) {
   shift = (scene.sun.center.x - eye.x) * near - (scene.moon.center.x - eye.x) * far
   within_bounds_x(shift - scene.sun.radius * near, 0, scene.moon.radius * far)
   within_bounds_x(shift + scene.sun.radius * near, 0, scene.moon.radius * far)
+}
+
+// The moon is drawn where it's seen, to a thousandth of the sun's radius, and as large as it looks,
+// to two thousandths.
+pub proof fn the_moon_is_drawn_true(eye: Spot, scene: Scene) {
+  require scene.sun.center.y < scene.moon.center.y < eye.y
+
+  // The moon is carried back along the lines of sight to the sun's plane. These lengths are
+  // multiplied by `near`, so that nothing is divided.
+  spec near = eye.y - scene.moon.center.y
+  spec far = eye.y - scene.sun.center.y
+  spec offset = eye.x * near + (scene.moon.center.x - eye.x) * far - scene.sun.center.x * near
+  spec sun_radius = scene.sun.radius * near
+  spec moon_radius = scene.moon.radius * far
+  spec drawn = sight_from(eye, scene)
+  claim (drawn.moon_offset * sun_radius - offset * 1000).abs() < sun_radius
+  claim (drawn.moon_radius * sun_radius - moon_radius * 1000).abs() < 2 * sun_radius
 }
 
 proof fn scaling_keeps_within(x: Int, y: Int, radius: Int, factor: Int) {
