@@ -53,6 +53,23 @@ pub proof fn otherwise_some_sun_shows(eye: Spot, scene: Scene) {
   within_bounds_x(shift + scene.sun.radius * near, 0, scene.moon.radius * far)
 }
 
+// If the eclipse was missed, the moon hides no point inside the sun's rim.
+pub proof fn a_miss_hides_nothing(eye: Spot, scene: Scene, right: Int, up: Int) {
+  require sight_from(eye, scene).eclipse == :missed
+  require right * right + up * up < scene.sun.radius * scene.sun.radius
+  claim not is_hidden(eye, scene, right, up)
+
+  near = eye.y - scene.moon.center.y
+  far = eye.y - scene.sun.center.y
+  shift = (scene.sun.center.x - eye.x) * near - (scene.moon.center.x - eye.x) * far
+  prove -scene.sun.radius < right < scene.sun.radius
+  if 0 < near < far {
+    prove (right * near).abs() < scene.sun.radius * near
+    prove shift.abs() >= scene.sun.radius * near + scene.moon.radius * far
+    within_bounds_x(shift + right * near, up * near, scene.moon.radius * far)
+  }
+}
+
 // The moon is drawn where it's seen, to a thousandth of the sun's radius, and as large as it looks,
 // to two thousandths.
 pub proof fn the_moon_is_drawn_true(eye: Spot, scene: Scene) {
