@@ -1,6 +1,6 @@
 // The five performances, and how the two children move in each. Time is counted in ticks.
 import math { tau }
-import ./seating { Chair, chairs_per_row }
+import ./seating { Chair, chairs_per_row, eye_at }
 import ./sight { Disc, Millimeters, Radius, Scene, Spot }
 import ./song
 
@@ -41,6 +41,8 @@ pub fn Night.next(self) -> Night? { Night.all.get(Int(self) + 1) }
 
 // Returns the tick at which someone sits down in this chair, or none if nobody does.
 pub fn Night.arrival(self, chair: Chair) -> Int? {
+  claim if result is some(tick) { tick < @song_ticks() }
+
   mark = chart(self)[chair / chairs_per_row][chair % chairs_per_row]
   if mark == 'o' { return 0 }
   Int(try mark.to_digit(10)) * @ticks_per_line()
@@ -48,6 +50,10 @@ pub fn Night.arrival(self, chair: Chair) -> Int? {
 
 // The sun moves on every tick. The moon's steps are the ticks on which it wasn't standing still.
 pub fn Night.scene(self, tick: Int, moon_steps: Int) -> Scene {
+  // The moon never strays behind the sun or among the chairs, and neither costume changes size.
+  claim every chair: Chair { result.sun.center.y < result.moon.center.y < eye_at(chair).y }
+  claim result.sun.radius == sun_radius and result.moon.radius == @moon_radius
+
   Scene { sun: @sun_at(tick), moon: @moon_after(moon_steps) }
 }
 

@@ -1,7 +1,7 @@
 // One performance, from the first note to the last. It moves in whole ticks, so a slow screen
 // can't make the shadow jump over a seat.
 import ./nights { Night }
-import ./seat { Instant, Seat }
+import ./seat { Instant, Seat, outshines }
 import ./seating { chair_count }
 import ./sight { Scene }
 import ./song { Beat }
@@ -11,23 +11,33 @@ pub type Performance {
   pub readonly tick: Int = 0,
   pub readonly moon_steps: Int = 0,
   pub readonly seats: List<Seat>,
+  // What was on the stage at each tick so far. Only the proofs keep it.
+  pub readonly history: ProofOnly<List<Instant>> = proof_only([]),
 }
   claim 0 <= @moon_steps <= @tick <= @night.song_ticks()
   // No chair is listed twice, so none can be counted twice.
   claim every later in 0..@seats.size {
     every earlier in 0..later { @seats[earlier].chair < @seats[later].chair }
   }
+  // The audience is this night's own, from the first tick to the last, and no parent is left out.
+  claim every seat in @seats { @night.arrival(seat.chair) == seat.arrival }
+  claim every chair in 0..chair_count {
+    @night.arrival(chair) is none or @seats.any(seat => seat.chair == chair)
+  }
+  // The history has every tick. On each, the sun is where the song has got to, and the moon has
+  // taken a step for each tick on which it wasn't held.
+  claim @history.size == @tick and @moon_steps == steps_in(@history)
+  claim every i, instant in @history {
+    instant.tick == i + 1 and instant.scene == @night.scene(i + 1, steps_in(@history[..i + 1]))
+  }
+  // Each picture is of a moment that really happened, and is the best that its seat has seen.
+  claim every seat in @seats { keeps_best_of(seat, @history) }
+  // What has happened is never rewritten.
+  claim every method { @night == old @night and @history.starts_with(old @history) }
 
 pub fn Performance.new(night: Night) -> Performance {
   claim result.night == night and result.tick == 0
-  claim every seat in result.seats {
-    seat.best is none and night.arrival(seat.chair) == seat.arrival
-  }
-
-  // No parent is left out.
-  claim every chair in 0..chair_count {
-    night.arrival(chair) is none or result.seats.any(seat => seat.chair == chair)
-  }
+  claim every seat in result.seats { seat.best is none }
 
   var seats = List<Seat>()
   for chair in 0..chair_count {
@@ -54,6 +64,11 @@ pub fn Performance.is_won(self) -> Bool {
 pub fn Performance.is_over(self) -> Bool {
   claim result == (@tick == @night.song_ticks() or every seat in @seats { seat.has_eclipse() })
 
+  // Nobody goes home without a snapshot, however late they came.
+  claim if result {
+    every seat in @seats { seat.best is not none }
+  }
+
   @ticks_left() == 0 or @is_won()
 }
 
@@ -63,6 +78,10 @@ pub fn Performance.advance(edit self, is_moon_still: Bool) {
   claim if old @is_over() { identical(self, old self) } else { @tick == old @tick + 1 }
   claim if is_moon_still { @scene().moon == old @scene().moon }
   claim if not is_moon_still and not old @is_over() { @moon_steps == old @moon_steps + 1 }
+  claim if not old @is_over() {
+    @history == old @history + [Instant { tick: @tick, scene: @scene(), is_moon_still }]
+  }
+
   claim if not old @is_over() {
     every i, seat in @seats { has_watched(old @seats[i], seat, @tick, @scene()) }
   }
@@ -78,7 +97,23 @@ pub fn Performance.advance(edit self, is_moon_still: Bool) {
   @tick += 1
   if not is_moon_still { @moon_steps += 1 }
   instant = Instant { tick: @tick, scene: @night.scene(@tick, @moon_steps), is_moon_still }
+  @history = proof_only(@history + [instant])
   for edit seat in @seats { seat.watch(instant) }
+}
+
+spec fn steps_in(history: [Instant]) -> Int { history.count(instant => not instant.is_moon_still) }
+
+// A parent has a picture once they've sat through a tick. It beats all that they saw before it, and
+// nothing that they've seen since beats it.
+spec fn keeps_best_of(seat: Seat, history: [Instant]) -> Bool {
+  picture = seat.best else return history.all(instant => instant.tick < seat.arrival)
+  history.get(picture.instant.tick - 1) == picture.instant and every instant in history {
+    seen = seat.sight_of(instant.scene)
+    if instant.tick >= seat.arrival {
+      not outshines(seen, picture.sight)
+        and if instant.tick < picture.instant.tick { outshines(picture.sight, seen) }
+    }
+  }
 }
 
 // A seat gains only by what it sees for itself, and it misses nothing that it sees.

@@ -37,6 +37,10 @@ pub fn Seat.watch(edit self, instant: Instant) {
   claim @has_eclipse() == (old @has_eclipse() or (is_seated and seen.eclipse == :total))
   claim if is_seated { @best is not none }
 
+  // The picture is this very instant or else the old one, which wins a tie.
+  spec is_new_best = is_seated and if old @best is some(kept) { outshines(seen, kept.sight) }
+  claim if is_new_best { @best == Picture { instant, sight: seen } } else { @best == old @best }
+
   if not @is_taken_at(instant.tick) { return }
 
   sight = @sight_of(instant.scene)
@@ -47,4 +51,10 @@ pub fn Seat.watch(edit self, instant: Instant) {
 // The more of the sun is hidden, the better. If that's the same, the better centered moon wins.
 fn is_better(sight: Sight, other: Sight) -> Bool {
   (sight.coverage, -sight.moon_offset.abs()) > (other.coverage, -other.moon_offset.abs())
+}
+
+// The same rule for the claims, which is written apart so that one slip can't change both.
+pub spec fn outshines(sight: Sight, other: Sight) -> Bool {
+  if sight.coverage != other.coverage { return sight.coverage > other.coverage }
+  sight.moon_offset.abs() < other.moon_offset.abs()
 }
