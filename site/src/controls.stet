@@ -1,9 +1,10 @@
 // The one button, and the other ways to hold it down.
 import icons { Icon }
+import ./game { Phase }
 import ./show
 import ./sound
 
-table button_label(phase: show.Phase, is_moon_still: Bool) -> Str {
+table button_label(phase: Phase, is_moon_still: Bool) -> Str {
   :ready   | _     => "Start the song"
   :playing | false => "Hold to stop the moon"
   :playing | true  => "Let go to walk on"

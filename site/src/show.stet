@@ -1,53 +1,42 @@
 // The state of the page: which night it is, how far the song has got, and what's being held down.
 import storage
+import ./game { Game, Hold }
 import ./nights { Night, ticks_per_second }
-import ./performance { Performance }
 import ./records { Records }
 import ./score { Score }
 import ./sound
 
-pub type Phase = ready | playing | paused | bowing | over
-
-// The moon stands still until every one of these has been let go.
-pub type Hold = pointer(id: Int) | key(name: Text)
-
 live saved = storage.slot("eclipse-records", Records {})
 pub live records = @saved.value
 
-pub var phase = Phase.ready
-pub var performance = Performance(@records.first_unwon())
-var holds = Set<Hold>()
+// A Game's claims hold whatever the handlers and tasks do.
+var game = Game(@records.first_unwon())
 
-pub live is_moon_still = @phase == :playing and not @holds.is_empty()
-pub live can_press = @phase is :ready | :playing | :paused
+pub live phase = @game.phase
+pub live performance = @game.performance
+pub live is_moon_still = @game.is_moon_still()
+pub live can_press = @game.can_press()
 
-pub fn choose(night: Night) {
-  @performance = Performance(night)
-  @holds = Set()
-  @phase = :ready
-}
+pub fn choose(night: Night) { @game = Game(night) }
 
 pub fn start() {
   sound.wake()
   if @phase == :ready { sound.play_beat(0) }
-  if @can_press { @phase = :playing }
+  @game.start()
 }
 
 // A press starts the song too, so that a paused player can come back with the moon still.
 pub fn press(hold: Hold) {
   start()
-  if @phase == :playing { @holds.add(hold) }
+  @game.press(hold)
 }
 
 pub fn release(hold: Hold) {
-  if @holds.has(hold) { sound.wake() }
-  @holds.swap_remove(hold)
+  if @game.is_holding(hold) { sound.wake() }
+  @game.release(hold)
 }
 
-pub fn pause() {
-  if @phase == :playing { @phase = :paused }
-  @holds = Set()
-}
+pub fn pause() { @game.pause() }
 
 // The page isn't told about a key that's let go in another window.
 task pause_when_away {
@@ -66,7 +55,7 @@ task play {
   run while @phase == :playing
 
   var last_frame = await Window.next_frame(), unplayed_ms = 0.0
-  while not @performance.is_over() {
+  loop {
     now = await Window.next_frame()
     unplayed_ms += min(now - last_frame, longest_frame_ms)
     last_frame = now
@@ -75,23 +64,20 @@ task play {
       play_tick()
     }
   }
-
-  finish()
 }
 
 fn play_tick() {
   (beat, eclipses) = (@performance.beat(), @performance.eclipse_count())
-  @performance.advance(@is_moon_still)
+  is_last = @game.play_tick()
   if @performance.beat() > beat { sound.play_beat(@performance.beat()) }
   if @performance.eclipse_count() > eclipses { sound.play_shutter(@performance.eclipse_count()) }
+  if is_last { finish() }
 }
 
 fn finish() {
   sound.play_applause(@performance.eclipse_count())
   (night, score) = (@performance.night, Score.of(@performance))
   @saved.change(it => it.enter(night, score))
-  @holds = Set()
-  @phase = :bowing
 }
 
 // The bow also keeps a late press from landing on one of the album's buttons.
@@ -99,5 +85,5 @@ task take_a_bow {
   run while @phase == :bowing
 
   await sleep(2s)
-  @phase = :over
+  @game.end_bow()
 }

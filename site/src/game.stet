@@ -1,0 +1,106 @@
+// One try at a night: whether the song is playing, and what the player is holding down.
+import ./nights { Night }
+import ./performance { Performance }
+
+pub type Phase = ready | playing | paused | bowing | over
+
+// The moon stands still until every one of these has been let go.
+pub type Hold = pointer(id: Int) | key(name: Text)
+
+pub type Game {
+  pub readonly phase: Phase = :ready,
+  pub readonly performance: Performance,
+  holds: Set<Hold> = Set(),
+}
+  // Nothing is held unless the song is playing, so no hold outlasts a pause or the last note.
+  claim @phase == :playing or @holds.is_empty()
+  claim if @phase == :ready { @performance.tick == 0 }
+  // The bow and the album come when the performance is over, and at no other time.
+  claim (@phase is :bowing | :over) == @performance.is_over()
+  // Nothing moves unless the song is playing, and then only by a tick's being played.
+  claim every method {
+    old @phase == :playing or identical(@performance, old @performance)
+  }
+  claim every method except [play_tick] { identical(@performance, old @performance) }
+
+pub fn Game.new(night: Night) -> Game {
+  claim result.phase == :ready and result.performance.night == night
+
+  Game { performance: Performance(night) }
+}
+
+pub fn Game.is_moon_still(self) -> Bool {
+  claim result == (@phase == :playing and @holds.size > 0)
+
+  not @holds.is_empty()
+}
+
+pub fn Game.is_holding(self, hold: Hold) -> Bool { @holds.has(hold) }
+
+pub fn Game.can_press(self) -> Bool {
+  claim result == not @performance.is_over()
+
+  @phase is :ready | :playing | :paused
+}
+
+pub fn Game.start(edit self) {
+  claim @phase == if @performance.is_over() { old @phase } else { :playing }
+  claim @holds == old @holds
+
+  if @can_press() { @phase = :playing }
+}
+
+pub fn Game.press(edit self, hold: Hold) {
+  claim @phase == old @phase
+  claim @is_holding(hold) == (@phase == :playing)
+  claim every other: Hold {
+    other == hold or @is_holding(other) == old @is_holding(other)
+  }
+
+  if @phase == :playing { @holds.add(hold) }
+}
+
+pub fn Game.release(edit self, hold: Hold) {
+  claim @phase == old @phase
+  claim every other: Hold {
+    @is_holding(other) == (other != hold and old @is_holding(other))
+  }
+
+  @holds.swap_remove(hold)
+}
+
+pub fn Game.pause(edit self) {
+  claim @phase == if old @phase == :playing { :paused } else { old @phase }
+
+  if @phase == :playing { @phase = :paused }
+  @holds = Set()
+}
+
+// Returns true on the one tick that ends the performance.
+pub fn Game.play_tick(edit self) -> Bool {
+  claim result == (@performance.is_over() and not old @performance.is_over())
+  claim if result { @phase == :bowing } else { @phase == old @phase and @holds == old @holds }
+
+  // The moon stands still for this tick just if something is held.
+  claim if old @phase == :playing {
+    @performance.night == old @performance.night
+      and @performance.tick == old @performance.tick + 1
+      and @performance.history.last()?.is_moon_still == old @is_moon_still()
+  }
+
+  if @phase != :playing { return false }
+
+  @performance.advance(@is_moon_still())
+  if not @performance.is_over() { return false }
+
+  @holds = Set()
+  @phase = :bowing
+  true
+}
+
+pub fn Game.end_bow(edit self) {
+  claim @phase == if old @phase == :bowing { :over } else { old @phase }
+  claim @holds == old @holds
+
+  if @phase == :bowing { @phase = :over }
+}
