@@ -9,7 +9,11 @@ import ./score { Score, in_seconds }
 import ./script
 import ./show
 import ./song_sheet { SongSheet }
+import ./sound
 import ./week { Week }
+
+// The page saves nothing but a finished night's record, and whether the sound is on.
+claim never uses Storage.set except [show.save_record, sound.toggle]
 
 view Page() {
   <div class="page dark" on.keydown={controls.key_down(event)} on.keyup={controls.key_up(event)}>

@@ -1,6 +1,6 @@
 fn kept(scores: [(Size, Size)]) -> Score? {
   var records = Records {}
-  for (missed, ticks) in scores { records.enter(:opening, Score { missed, ticks }) }
+  for (missed, ticks) in scores { records.keep_better(:opening, Score { missed, ticks }) }
   expect records.best_on(:rehearsal) is none
   records.best_on(:opening)
 }

@@ -2,11 +2,11 @@
 import storage
 import ./game { Game, Hold }
 import ./nights { Night, ticks_per_second }
+import ./performance { Performance }
 import ./records { Records }
-import ./score { Score }
 import ./sound
 
-live saved = storage.slot("eclipse-records", Records {})
+live saved = storage.slot("eclipse-records", Records())
 pub live records = @saved.value
 
 // A Game's claims hold whatever the handlers and tasks do.
@@ -68,16 +68,19 @@ task play {
 
 fn play_tick() {
   (beat, eclipses) = (@performance.beat(), @performance.eclipse_count())
-  is_last = @game.play_tick()
+  if @game.play_tick() {
+    save_record(@game.performance)
+    sound.play_applause(@performance.eclipse_count())
+  }
+
   if @performance.beat() > beat { sound.play_beat(@performance.beat()) }
   if @performance.eclipse_count() > eclipses { sound.play_shutter(@performance.eclipse_count()) }
-  if is_last { finish() }
 }
 
-fn finish() {
-  sound.play_applause(@performance.eclipse_count())
-  (night, score) = (@performance.night, Score.of(@performance))
-  @saved.change(it => it.enter(night, score))
+fn save_record(finished: Performance) {
+  proved require finished.is_over()
+
+  @saved.change(it => it.enter(finished))
 }
 
 // The bow also keeps a late press from landing on one of the album's buttons.

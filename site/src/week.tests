@@ -28,6 +28,58 @@ test "a night that fell short is remembered too" {
   expect tab.texts(css(".record")) == ["Your best: all but 3"]
 }
 
+test "a night that's left before its end isn't recorded" {
+  set_time_limit(120s)
+  tab = open_game()
+  play(tab, [0s])
+  wait(33s)
+  tab.key_up("space")
+  tab.click("Pause")
+  wait(5s)
+  tab.click("Start again")
+  for leave in ["Tue", "Mon"] {
+    play(tab, [])
+    wait(8s)
+    tab.click(css(".day", text: leave))
+  }
+
+  play(tab, [])
+  wait(8s)
+  tab.reload()
+  expect tab.stored(:local, "eclipse-records") is none
+
+  play(tab, [0s])
+  wait_for_album(tab)
+  expect tab.stored(:local, "eclipse-records") == `{"best":{"rehearsal":{"missed":3,"ticks":3360}}}`
+}
+
+test "tabs that play at the same time keep each other's records" {
+  set_time_limit(120s)
+  (winner, loser, other) = (open_game(), open_game(), open_game())
+  other.click(css(".day", text: "Tue"))
+  play(loser, [0s])
+  play(other, [0s])
+  play(winner, [500ms, 3.5s])
+  for tab in [winner, loser, other] { wait_for_album(tab) }
+  expect loser.is_visible("Polite applause")
+
+  // On Tuesday, a moon that never moves reaches B4, B5, C3 and C6, of twelve.
+  for tab in [winner, loser, other] {
+    tab.reload()
+    expect tab.texts(css(".record")) == ["Your best: all but 8"]
+    tab.click(css(".day", text: "Mon"))
+    expect tab.texts(css(".record")) == ["Your best: everyone, in 10.5 s"]
+  }
+}
+
+test "a night still ends with its album when the record can't be saved" {
+  tab = open_game()
+  tab.set_storage_full(true)
+  play(tab, [500ms, 3.5s])
+  wait_for_album(tab)
+  expect tab.is_visible("A standing ovation") and tab.stored(:local, "eclipse-records") is none
+}
+
 test "records that can't be read don't stop the game" {
   tab = open_game()
   tab.store(:local, "eclipse-records", `{"best":{"rehearsal":{"missed":-1}}}`)
