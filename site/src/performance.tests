@@ -1,8 +1,8 @@
-// Plays to the end. The player presses at the first of these ticks, lets go at the second, and so
-// on.
-pub fn played(night: Night, cues: [Int]) -> Performance {
+// Plays to the end, or until the given tick. The player presses at the first of the cues, lets go at
+// the second, and so on.
+pub fn played(night: Night, cues: [Int], until: Int? = none) -> Performance {
   var performance = Performance(night)
-  while not performance.is_over() {
+  while not performance.is_over() and performance.tick != until {
     performance.advance(cues.count(cue => cue <= performance.tick) % 2 == 1)
   }
 

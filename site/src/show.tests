@@ -1,0 +1,86 @@
+// The page is compared with the rules, which are played a tick at a time and have no frames.
+import test_tabs { BrowserTab, css, wait }
+import ./captions
+import ./performance { played }
+import ./perspective { stand_at }
+import ./player { open_game, place_of, play, wait_for_album }
+import ./seating { chair_name }
+import ./sight { Disc }
+
+with test_tabs
+
+// Expects the children to be where they are in this performance, and each seat to have its picture.
+fn expect_shown(tab: BrowserTab, performance: Performance) {
+  expect place_of(tab, ".sun") == place(performance.scene().sun)
+  expect place_of(tab, ".moon") == place(performance.scene().moon)
+  for i, seat in performance.seats {
+    picture = seat.best else panic("everyone should have a picture by now")
+    (print, sight) = (".contact-sheet li:nth-child({i + 1})", picture.sight)
+    expect tab.texts(css("{print} p")) == ["{chair_name(seat.chair)} {captions.verdict(sight)}"]
+    expect tab.attribute(css("{print} .moon-seen"), "transform")
+      == "translate({F64(sight.moon_offset) / 10.0} 0) scale({F64(sight.moon_radius) / 1000.0})"
+    expect (tab.count(css("{print} .shut-eyes")) == 1) == picture.instant.is_moon_still
+  }
+}
+
+fn place(disc: Disc) -> Text { stand_at(disc.center, unit: F64(disc.radius) / 100.0) }
+
+// The sun is fastest on Friday, so a tick that nobody looked at would change some of the pictures.
+fn open_friday(frame_rate: Int) -> BrowserTab {
+  tab = open_game()
+  tab.set_frame_rate(frame_rate)
+  tab.click(css(".day", text: "Fri"))
+  tab
+}
+
+test "the same presses give the same pictures at any frame rate" {
+  set_time_limit(120s)
+  tab = open_friday(each(10, 24, 60, 144))
+  play(tab, [0s, 1.3s, 2.5s])
+  wait(1.5s)
+  expect_shown(tab, played(:closing, [0, 130, 250], until: 400))
+}
+
+test "a win is timed to its tick, wherever in a frame it comes" {
+  set_time_limit(120s)
+  tab = open_game()
+  tab.set_frame_rate(each(10, 24, 60))
+  play(tab, [500ms, 3.5s])
+  wait_for_album(tab)
+  ticks = played(:rehearsal, [50, 350]).tick
+  expect tab.stored(:local, "eclipse-records")
+    == `{"best":{"rehearsal":{"missed":0,"ticks":` + "{ticks}" + `}}}`
+}
+
+test "the song waits for a frame that stalls, and doesn't hurry afterward" {
+  tab = open_friday(20)
+  play(tab, [0s])
+  wait(1s)
+
+  // This second is a single frame, which plays only a tenth of a second.
+  tab.set_frame_rate(1)
+  wait(1s)
+  expect_shown(tab, played(:closing, [0], until: 110))
+
+  tab.set_frame_rate(20)
+  wait(1s)
+  expect_shown(tab, played(:closing, [0], until: 210))
+}
+
+test "no seat is skipped even if every frame stalls" {
+  tab = open_friday(1)
+  play(tab, [0s])
+  wait(40s)
+  expect_shown(tab, played(:closing, [0], until: 400))
+}
+
+test "no time passes in a pause" {
+  tab = open_friday(20)
+  play(tab, [])
+  wait(1s)
+  tab.press("escape")
+  wait(1m)
+  tab.key_down("space")
+  wait(1s)
+  expect_shown(tab, played(:closing, [100], until: 200))
+}
