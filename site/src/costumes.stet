@@ -9,16 +9,18 @@ pub fn stride(ticks: Int) -> F64 { (F64(ticks) / 8.0).sin() }
 
 pub view Sun(stride: F64, gaze: F64 = 0.0) {
   <Legs length={143.0} width={13.0} stride={stride} tights="#f7b733" shoes="#d8432f"/>
-  <circle r="100" fill="#f58a1f"/>
-  <polygon points={painted_rays} fill="#ffd84a"/>
-  <circle r="60" fill="#ffe98f"/>
-  <circle r="38" fill="#8d5a3b" stroke="#f0a52b" stroke-width="5"/>
-  <path d="M-33-15a36 36 0 0 1 66 0q-8 2-13-6q-9 7-20 0q-11 7-20 0q-5 8-13 6" fill="#21140f"/>
-  <g transform="translate({gaze * 5.0} 0)">
-    <circle cx="-13" cy="-3" r="4" fill={ink}/>
-    <circle cx="13" cy="-3" r="4" fill={ink}/>
-    <path d="M-16 9h32a16 16 0 0 1-32 0" fill="#5a1620"/>
-    <path d="M-13 9h10v6h-9zM3 9h10l-1 6h-9z" fill="#fff"/>
+  <g class="sun-costume">
+    <circle class="sun-disc" r="100" fill="#f58a1f"/>
+    <polygon points={painted_rays} fill="#ffd84a"/>
+    <circle r="60" fill="#ffe98f"/>
+    <circle r="38" fill="#8d5a3b" stroke="#f0a52b" stroke-width="5"/>
+    <path d="M-33-15a36 36 0 0 1 66 0q-8 2-13-6q-9 7-20 0q-11 7-20 0q-5 8-13 6" fill="#21140f"/>
+    <g transform="translate({gaze * 5.0} 0)">
+      <circle cx="-13" cy="-3" r="4" fill={ink}/>
+      <circle cx="13" cy="-3" r="4" fill={ink}/>
+      <path d="M-16 9h32a16 16 0 0 1-32 0" fill="#5a1620"/>
+      <path d="M-13 9h10v6h-9zM3 9h10l-1 6h-9z" fill="#fff"/>
+    </g>
   </g>
 }
 
@@ -26,7 +28,7 @@ const painted_rays = star_points(14, 97.0, 64.0)
 
 pub view Moon(stride: F64, is_still: Bool) {
   <Legs length={175.0} width={20.0} stride={stride} tights="#aab4dc" shoes="#2b2b45"/>
-  <circle r="100" fill="#a9b3d6"/>
+  <circle class="moon-disc" r="100" fill="#a9b3d6"/>
   <circle cx="-5" cy="-5" r="91" fill="#dfe4f5"/>
   <g fill="#b7c0e0">
     <circle cx="-62" cy="-38" r="15"/>

@@ -9,6 +9,22 @@ test "the sun starts in the middle of the stage, with the moon in front of it" {
   expect tab.attribute(css(".moon"), "transform") == "translate(550.0 367.6) scale(0.4454)"
 }
 
+// A millimeter is drawn as 0.08 on the sun's track, and as 0.0928 where the moon starts.
+test "the costumes in the hall are as wide as the rules have them, on every night" {
+  set_time_limit(120s)
+  tab = open_game()
+  for (day, moon_radius) in [("Mon", 480), ("Tue", 460), ("Wed", 438), ("Thu", 455), ("Fri", 440)] {
+    tab.click(css(".day", text: day))
+    pixel = 1100.0 / tab.bounding_box(css(".hall svg[role=img]")).width
+    for (disc, width) in [
+      (".sun-disc", 1520.0 * 0.08),
+      (".moon-disc", F64(moon_radius * 2) * 0.0928),
+    ] {
+      expect (tab.bounding_box(css(".hall {disc}")).width * pixel - width).abs() < 0.02
+    }
+  }
+}
+
 test "each parent's phone shows the moon where it is from their own seat" {
   tab = open_tab("/")
   expect tab.count(css(".sitter")) == 6 and tab.count(css(".phone")) == 6

@@ -31,7 +31,7 @@ pub view Photo(chair: Chair, picture: Picture, ...svg) {
         <Moon stride={if @is_moon_still { 0.0 } else { -@stride }} is_still={@is_moon_still}/>
       </g>
     </g>
-    <quirks.InTheWay chair={chair}/>
+    <g class="in-the-way"><quirks.InTheWay chair={chair}/></g>
   </svg>
 }
 

@@ -1,0 +1,98 @@
+// These measure the discs as the browser has laid them out, after every style and transform.
+import test_tabs { BoundingBox, BrowserTab, css, wait }
+import ./nights { Night }
+import ./performance { Performance, played }
+import ./player { open_game, play, wait_for_album }
+import ./seating { chair_name }
+
+with test_tabs
+
+// Both are in thousandths of the drawn sun's radius, as a Sight's are.
+data DrawnMoon { offset: Int, radius: Int }
+
+fn measure(tab: BrowserTab, sun_target: Str, moon_target: Str) -> DrawnMoon {
+  (sun, moon) = (tab.bounding_box(css(sun_target)), tab.bounding_box(css(moon_target)))
+  right = moon.x + moon.width / 2.0 - (sun.x + sun.width / 2.0)
+  down = moon.y + moon.height / 2.0 - (sun.y + sun.height / 2.0)
+
+  // A tilt makes a box wider by the sum of its sine and cosine. Adding the two parts of the offset
+  // makes that longer by as much.
+  offset = if right < 0.0 { right - down.abs() } else { right + down.abs() }
+  DrawnMoon {
+    offset: (offset / sun.width * 2000.0).round().to_int_clamped(),
+    radius: (moon.width / sun.width * 1000.0).round().to_int_clamped(),
+  }
+}
+
+fn is_inside(inner: BoundingBox, outer: BoundingBox) -> Bool {
+  slack = 0.001
+  inner.x >= outer.x - slack
+    and inner.y >= outer.y - slack
+    and inner.x + inner.width <= outer.x + outer.width + slack
+    and inner.y + inner.height <= outer.y + outer.height + slack
+}
+
+// `list` has a snapshot for each seat of the performance.
+fn expect_true_snapshots(tab: BrowserTab, list: Str, performance: Performance) {
+  expect tab.count(css("{list} li")) == performance.seats.size
+  for i, seat in performance.seats {
+    sight = seat.best?.sight else panic("everyone should have a picture by now")
+    print = "{list} li:nth-child({i + 1})"
+    moon = measure(tab, "{print} .sun-disc", "{print} .moon-disc")
+    expect moon == DrawnMoon { offset: sight.moon_offset, radius: sight.moon_radius }
+
+    // The corona is wider than the moon, so it would cover a sliver of sun.
+    is_marked_total = tab.texts(css("{print} b")) == ["Total"]
+    expect (moon.offset.abs() + 1000 <= moon.radius) == is_marked_total
+    expect (tab.count(css("{print} .corona")) == 1) == is_marked_total
+
+    // The sun is all in its disc and all in the frame, and only the moon is in front of it.
+    sun = tab.bounding_box(css("{print} .sun-disc"))
+    expect is_inside(tab.bounding_box(css("{print} .sun-costume")), sun)
+    expect is_inside(sun, tab.bounding_box(css("{print} svg")))
+    expect tab.count(css("{print} .sun-costume ~ .moon-seen > .moon-disc")) == 1
+    if tab.count(css("{print} .in-the-way > *")) > 0 {
+      for box in tab.bounding_boxes(css("{print} .in-the-way > *")) { expect not box.overlaps(sun) }
+    }
+  }
+}
+
+// Friday has every photographer. On Wednesday, this stop leaves C6 the thinnest sliver of sun.
+test "a snapshot marked Total shows none of the sun's disc, and any other shows some" {
+  set_time_limit(120s)
+  (day, night, stop) = each(("Fri", Night.closing, 40), ("Wed", Night.matinee, 128))
+  tab = open_game()
+  tab.click(css(".day", text: day))
+  play(tab, [10ms * stop])
+  wait(3s)
+  expect_true_snapshots(tab, ".contact-sheet", played(night, [stop], until: stop + 300))
+  expect tab.count(css(".contact-sheet b", text: "Total")) > 0
+  if night == :matinee { expect tab.is_visible("C6 99%") }
+}
+
+test "the album's snapshots are drawn as truly" {
+  set_time_limit(120s)
+  tab = open_game()
+  tab.set_frame_rate(10)
+  play(tab, [0s])
+  wait_for_album(tab)
+  expect_true_snapshots(tab, ".album", played(:rehearsal, [0]))
+}
+
+test "the sun can't be seen through the moon" {
+  tab = open_game()
+  expect tab.attribute(css(".example:first-of-type .moon-disc"), "fill") == "#a9b3d6"
+  expect tab.count(css(".moon-disc[opacity], .moon-disc[fill-opacity], [opacity] .moon-disc")) == 0
+}
+
+test "each phone's discs are the sizes that its seat sees" {
+  set_time_limit(120s)
+  tab = open_game()
+  performance = Performance(:rehearsal)
+  for seat in performance.seats {
+    phone = "[data-chair={chair_name(seat.chair)}]"
+    sight = seat.sight_of(performance.scene())
+    expect measure(tab, "{phone} .sun-seen", "{phone} .moon-seen")
+      == DrawnMoon { offset: sight.moon_offset, radius: sight.moon_radius }
+  }
+}
