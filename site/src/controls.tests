@@ -60,6 +60,26 @@ test "a finger on the hall holds the moon" {
   expect movement(tab) == both
 }
 
+test "two fingers each hold the moon, and a touch that's interrupted lets go" {
+  set_time_limit(120s)
+  tab = open_blank_tab()
+  tab.add_touch_screen()
+  tab.visit("/")
+  tab.tap("Start the song")
+  tab.finger_down(css(".hall"), 100.0, 100.0)
+  tab.finger_down(css(".hall"), 200.0, 100.0, finger: 2)
+  tab.finger_up()
+  expect movement(tab) == only_the_sun
+  tab.cancel_touch()
+  expect movement(tab) == both
+}
+
+test "the mouse's other button doesn't start the song" {
+  tab = open_game()
+  tab.right_click("Start the song")
+  expect movement(tab) == nobody
+}
+
 test "with a key and the pointer both down, the moon waits for both" {
   tab = start_game()
   tab.key_down("space")

@@ -1,4 +1,5 @@
 import test_tabs { css }
+import ./performance { played }
 import ./player { open_game, play, wait_for_album }
 
 with test_tabs
@@ -10,7 +11,9 @@ test "a snapshot opens at full size, is saved as a picture, and closes again" {
   wait_for_album(tab)
   tab.click("Enlarge the picture from seat B3")
   expect tab.texts(css("#keepsake text"))[0] == "“I'm not crying. It's the hall.”"
-  expect tab.has_text(css("#keepsake"), "Ms Byrne, seat B3 · Total · ")
+  tick = played(:rehearsal, [50, 350]).seats[2].best?.instant.tick else panic("B3 has no picture")
+  expect tab.texts(css("#keepsake text"))[1]
+    == "Ms Byrne, seat B3 · Total · {in_seconds(tick)} into the song"
   expect tab.attribute(css("#keepsake .moon-seen"), "transform")
     == tab.attribute(css(".album li:nth-child(3) .moon-seen"), "transform")
 

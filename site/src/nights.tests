@@ -11,6 +11,13 @@ test "the moon starts nearest the audience, and circles" {
     == [(0, 4400), (1400, 3000), (0, 1600), (-1400, 3000), (0, 4400)]
 }
 
+test "the sun runs one lap to each of the moon's, and two on Friday" (night: Night) {
+  expect night.scene(night.moon_lap, night.moon_lap) == night.scene(0, 0)
+  xs = List.filled_by(night.moon_lap + 1, tick => night.scene(tick, 0).sun.center.x)
+  crossings = List.filled_by(night.moon_lap, tick => xs[tick] > 0 and xs[tick + 1] <= 0)
+  expect crossings.count(it => it) == if night == :closing { 2 } else { 1 }
+}
+
 test "the audience grows through the week" {
   sizes = Night.all.map(night => chairs().count(chair => night.arrival(chair) is not none))
   expect sizes == [6, 12, 16, 18, 24]

@@ -1,5 +1,5 @@
-// Plays to the end, or until the given tick. The player presses at the first of the cues, lets go at
-// the second, and so on.
+// Plays to the end, or until the given tick. The player presses at the first of the cues, lets go
+// at the second, and so on.
 pub fn played(night: Night, cues: [Int], until: Int? = none) -> Performance {
   var performance = Performance(night)
   while not performance.is_over() and performance.tick != until {

@@ -23,3 +23,9 @@ pub fn chair_name(chair: Chair) -> Text {
 expect chair_name(0) == "A1" and eye_at(0) == Spot { x: -4400, y: 6300 }
 expect chair_name(12) == "B5" and eye_at(12) == Spot { x: 800, y: 7500 }
 expect chair_name(23) == "C8" and eye_at(23) == Spot { x: 4400, y: 8700 }
+
+test "the rows and chairs are 1200 apart, with a wider aisle down the middle" (chair: Chair) {
+  (row, column) = (chair / 8, chair % 8)
+  aisle = if column < 4 { 0 } else { 400 }
+  expect eye_at(chair) == Spot { x: -4400 + 1200 * column + aisle, y: 6300 + 1200 * row }
+}

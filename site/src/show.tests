@@ -2,17 +2,49 @@
 import test_tabs { BrowserTab, css, wait }
 import ./captions
 import ./performance { played }
-import ./perspective { stand_at }
+import ./perspective { polygon, stand_at }
 import ./player { open_game, place_of, play, wait_for_album }
-import ./seating { chair_name }
-import ./sight { Disc }
+import ./reach { is_in_reach }
+import ./seating { chair_name, eye_at }
+import ./shadow
+import ./sight { Disc, Scene }
 
 with test_tabs
 
-// Expects the children to be where they are in this performance, and each seat to have its picture.
 fn expect_shown(tab: BrowserTab, performance: Performance) {
-  expect place_of(tab, ".sun") == place(performance.scene().sun)
-  expect place_of(tab, ".moon") == place(performance.scene().moon)
+  expect_stage(tab, performance.scene())
+  expect_phones(tab, performance)
+  expect_pictures(tab, performance)
+}
+
+fn expect_stage(tab: BrowserTab, scene: Scene) {
+  expect place_of(tab, ".sun") == place(scene.sun)
+  expect place_of(tab, ".moon") == place(scene.moon)
+  expect tab.attribute(css(".umbra"), "points") == polygon(shadow.umbra(scene))
+  expect tab.attribute(css(".umbra-on-top"), "points") == polygon(shadow.umbra(scene))
+  expect tab.attribute(css(".penumbra"), "points") == polygon(shadow.penumbra(scene))
+  expect tab.attribute(css(".sweep"), "points") == polygon(shadow.sweep(scene))
+}
+
+fn expect_phones(tab: BrowserTab, performance: Performance) {
+  for seat in performance.seats {
+    (phone, eye) = ("[data-chair={chair_name(seat.chair)}]", eye_at(seat.chair))
+    expect place_of(tab, phone) == stand_at(eye, unit: 10.0)
+    expect (tab.count(css("{phone}.done")) == 1) == seat.has_eclipse()
+    is_ringed = tab.count(css("{phone}.in-reach")) == 1
+    if seat.has_eclipse() {
+      expect not is_ringed
+      continue
+    }
+
+    expect is_ringed == is_in_reach(eye, performance.night, performance.moon_steps)
+    sight = seat.sight_of(performance.scene())
+    expect tab.attribute(css("{phone} .moon-seen"), "cx") == "{sight.moon_offset}"
+    expect tab.attribute(css("{phone} .moon-seen"), "r") == "{sight.moon_radius}"
+  }
+}
+
+fn expect_pictures(tab: BrowserTab, performance: Performance) {
   for i, seat in performance.seats {
     picture = seat.best else panic("everyone should have a picture by now")
     (print, sight) = (".contact-sheet li:nth-child({i + 1})", picture.sight)

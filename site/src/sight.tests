@@ -43,6 +43,11 @@ test "a moon that looks too small leaves a ring" {
     == Sight { eclipse: :ring, coverage: 250, moon_offset: 0, moon_radius: 500 }
 }
 
+test "coverage is rounded down" {
+  // A radius of 203 looks like 406, and (406 / 800)² is 0.25756.
+  expect seen(0, 8000, disc(0, 4000, 203)).coverage == 257
+}
+
 test "a disc of the sun's size with its rim on the sun's center hides 39.1%" {
   expect seen(800, 8000, disc(0, 4000, 400)).coverage == 391
 }

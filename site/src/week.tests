@@ -125,3 +125,13 @@ test "latecomers sit down after the first line and the second" {
     expect tab.count(css(".reserved")) == late
   }
 }
+
+test "a latecomer's chair counts down to when they arrive" {
+  tab = open_game()
+  tab.click(css(".day", text: "Thu"))
+  play(tab, [])
+
+  // A1 and B8 are due at 10.4 seconds, and A8 and C2 at 5.2.
+  wait(3s)
+  expect tab.texts(css(".reserved text:last-child")) == ["8 s", "3 s", "8 s", "3 s"]
+}
