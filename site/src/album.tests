@@ -43,6 +43,19 @@ test "when the song runs out, everyone still takes a picture home" {
   expect tab.is_visible("34 s left") and tab.count(css(".phone.done")) == 0
 }
 
+// Thursday's third line ends at 15.6 seconds, and Monday's at 16.8.
+test "a win is rated by its own night's song" {
+  set_time_limit(120s)
+  tab = open_game()
+  tab.click(css(".day", text: "Thu"))
+  play(tab, [7.5s, 10.3s])
+  wait_for_album(tab)
+  expect tab.texts(css("#summary"))
+    == ["All 18 parents saw a total eclipse, in 16.0 s. Do it in 15.6 s for another star."]
+  expect tab.texts(css(".rating .earned")) == ["★★"]
+  expect tab.texts(css(".week .earned")) == ["", "", "", "★★", ""]
+}
+
 test "the album says what a missing star would take" {
   expect advice(:rehearsal, 1) == "Do it in 22.4 s for another star."
   expect advice(:rehearsal, 2) == "Do it in 16.8 s for another star."
