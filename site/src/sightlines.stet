@@ -64,7 +64,6 @@ pub proof fn a_miss_hides_nothing(eye: Spot, scene: Scene, right: Int, up: Int) 
   shift = (scene.sun.center.x - eye.x) * near - (scene.moon.center.x - eye.x) * far
   prove -scene.sun.radius < right < scene.sun.radius
   if 0 < near < far {
-    prove (right * near).abs() < scene.sun.radius * near
     prove shift.abs() >= scene.sun.radius * near + scene.moon.radius * far
     within_bounds_x(shift + right * near, up * near, scene.moon.radius * far)
   }
