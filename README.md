@@ -25,26 +25,61 @@ Where the brief is silent, these were decided:
 - A ring of sun around the moon isn't total. Percentages are rounded down.
 - A latecomer sees nothing until they've sat down.
 - A night ends as soon as everyone has had an eclipse.
-- Time moves in hundredths of a second, and every seat is looked at on each one, whatever the screen's frame rate.
+- A snapshot marked Total shows none of the sun's disc, and any other shows some. That may be a sliver of a thousandth of its radius, which you'd have to zoom in on a saved picture to see.
+- Time moves in hundredths of a second, and every seat is looked at on each one, whatever the screen's frame rate. A press takes effect from the next frame. If a frame takes over a tenth of a second, the song waits for it.
+- Nothing moves or is held unless the song is playing.
+- A night's record is the fewest parents missed, and then the shortest time. A night that's left before its end isn't recorded.
 
 ### Proved
 
-- An eclipse is total only if the moon is nearer than the sun and blocks the line of sight to all of it, taken at every millimeter. If it isn't total, an edge of the sun can be seen. Coverage is full only in a total eclipse. (sight.stet, sightlines.stet)
-- A kept picture has the coverage that its own chair had of the scene that it records, from a time when its owner was seated. (seat.stet)
-- Each parent is listed once, and none is left out. A night is won just when they all have an eclipse. (performance.stet)
-- On each tick, a seat's coverage becomes the greater of what it had and what it sees, and it gains an eclipse just when it sees a total one. Nothing takes either away.
-- On a tick when the moon is held, it doesn't move. Once the song has ended or the night is won, nothing changes.
-- A night with a parent missed earns no stars, and a new score never lowers the stars of any night. (score.stet, records.stet)
+**What a seat sees** (sight.stet, sightlines.stet)
+
+- An eclipse is total only if the moon is nearer than the sun and blocks the line of sight to all of it, taken at every millimeter. If it isn't total, an edge of the sun can be seen. If it's missed, nothing inside the sun's rim is hidden.
+- Coverage is full just in a total eclipse, and zero just in a missed one. The figures in between are only tested.
+- The place and size that a picture gives the moon are right to two thousandths of the sun's radius. They hide all of the sun just in a total eclipse, and none of it just in a missed one. Drawing a picture from them is only tested.
+
+**A performance** (performance.stet, seat.stet, nights.stet)
+
+- Each parent on the night's seating chart is listed once, and nobody else is. A night is won just when they all have an eclipse. The charts themselves are only tested.
+- A kept picture is of a moment that really happened in that performance: its tick, where both children were, and whether the moon was still. It shows what its own chair saw then, and its owner was seated.
+- It's the best of all that its seat has seen, with ties settled as above. A seat gains an eclipse just when it sees a total one, and nothing takes that away. When a night ends, everyone has a picture.
+- The moon takes one step on each tick when it isn't held, and doesn't move when it is. It's always between the sun and the chairs. The paths that the children follow are only tested.
+- Once the song has ended or the night is won, nothing changes.
+
+**Stars and records** (score.stet, records.stet)
+
+- A win earns a star, even on the last note, and a night with a parent missed earns none. Two stars are for a win by the end of the fourth line, and three by the third.
+- A night's record becomes the score just played if that's better, and otherwise stays as it was. The other nights' records don't change, and no night loses a star.
+
+**The page's state** (game.stet, show.stet, app.stet)
+
+These cover every handler and task, and assume that Stet's experimental model of a page is right.
+
+- Nothing is held, and no tick is played, unless the song is playing. Starting again or choosing a night puts a new game in the old one's place.
+- The moon stands still for a tick just if something is held, and letting go of one hold leaves the others. Which keys and touches are holds is only tested.
+- The game goes to the bow and the album just when the performance is over.
+- A record is written only for a night that was played to its end. Only the function that saves it and the Mute button write to the browser's storage. That the record does get saved, and is read back, is only tested.
 
 ### Only tested
 
-- The coverage of a partial eclipse or a ring, against a slow model that traces lines of sight, and the tie between pictures.
-- Where the chairs are, who comes on each night and how the children move.
-- That every night can be won with three stars, that doing nothing never wins, and that every seat leaves at least 0.3 seconds in which to stop the moon.
-- That the shadow is drawn over just the seats that see an eclipse, and that the white rings tell the truth.
-- All of the page: turning presses into holds, pausing, the figures and pictures that it shows, saving, and fitting small screens.
+No claim says what the page draws, or when a tick is played.
 
-The sound is run by a test, but nothing checks how it sounds.
+- The coverage of a partial eclipse or a ring, against a slow model that traces lines of sight, and its rounding.
+- Where the chairs are, how many come on each night and when, and how the children move.
+- That every night can be won with three stars, and that doing nothing never wins.
+- That every seat leaves at least 0.3 seconds, in one stretch, in which to stop the moon, and that the white rings tell the truth. Both are tried for every night, seat and place on the moon's path.
+- That the shadow is drawn over just the seats that see an eclipse.
+- That the page shows the same children, shadows, rings and pictures as the rules at 10, 24, 60 and 144 frames a second, and after a stall or a pause.
+- That the costumes are drawn at the rules' sizes, that each snapshot agrees with its caption, and that no thumb, head or tree covers the sun. The tests measure the shapes in Chromium, and don't look at pixels.
+- Saving: after a reload, from several tabs at once, and when storage is full or can't be read. A browser has no lock on its storage, so if two tabs finish within a few milliseconds, one record may be lost.
+- The rest of the page: turning presses into holds, pausing, its figures and words, and fitting small screens.
+
+The sound is run by a test, but nothing checks how it sounds. Hiding the tab is tested, but a test can't move to another window and leave the page in view, which should pause it too.
+
+### Checked as it runs
+
+- The limits on a chair's number, a beat, a place, a radius and a coverage, wherever they aren't proved.
+- That the page connects to no other site (package.stet).
 
 ## The code
 
@@ -52,7 +87,7 @@ It's all in site/src.
 
 | Part | Files |
 |-|-|
-| Rules, with no vars or views | sight, sightlines, seat, performance, nights, seating, song, score, records, reach |
+| Rules, with no vars or views | sight, sightlines, seat, performance, game, nights, seating, song, score, records, reach |
 | State, input and sound | show, controls, sound |
 | The hall | hall, audience, costumes, scenery, backdrop, shadow, perspective |
 | The snapshots | photo, quirks, contact_sheet, album, keepsake |
