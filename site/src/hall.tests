@@ -1,5 +1,5 @@
 import test_tabs { css, open_tab, wait }
-import ./player { open_game }
+import ./player { open_game, play }
 
 with test_tabs
 
@@ -69,4 +69,20 @@ test "a phone with an eclipse keeps it and loses its ring, while the others stay
   expect 3535 <= moon_x <= 3935
   kept_x = tab.attribute(css("[data-chair=A5] .moon-seen"), "cx")?.to_int() else 9999
   expect kept_x.abs() < 20
+}
+
+// On Wednesday, a moon that stops at 30 seconds needs the sun to run further than it has time to.
+test "near the end of the song, a phone is ringed just if holding gets it an eclipse" {
+  set_time_limit(120s)
+  (stop, eclipses) = each((30s, 0), (31.3s, 1))
+  tab = open_game()
+  tab.set_frame_rate(10)
+  tab.click(css(".day", text: "Wed"))
+  play(tab, [stop])
+  rings = tab.count(css("[data-chair=C5].in-reach"))
+  wait(34s - stop)
+  expect tab.is_visible("The song is over")
+  expect tab.count(css("[data-chair=C5].done")) == eclipses
+  expect rings == eclipses
+  expect tab.count(css(".in-reach")) == 0
 }
