@@ -31,12 +31,21 @@ pub view Hall(performance: Performance, is_moon_still: Bool) {
       <Sun stride={stride(performance.tick * 3 / 2)} gaze={sun_heading(performance)}/>
     </g>
     <polygon class="penumbra" points={polygon(shadow.penumbra(@scene))}/>
-    <polygon class="sweep" class.still={is_moon_still} points={polygon(shadow.sweep(@scene))}/>
+    <polygon
+      class="sweep"
+      class.still={is_moon_still}
+      points={polygon(shadow.sweep(performance.night, performance.tick, performance.moon_steps))}
+    />
     <polygon class="umbra" points={@umbra}/>
     for seat in performance.seats {
       if not seat.is_taken_at(performance.tick) { continue }
       is_next = not seat.has_eclipse()
-        and is_in_reach(eye_at(seat.chair), performance.night, performance.moon_steps)
+        and is_in_reach(
+          eye_at(seat.chair),
+          performance.night,
+          performance.tick,
+          performance.moon_steps,
+        )
       <Phone seat={seat} scene={@scene} is_in_reach={is_next}/>
     }
     // The shadow is drawn again over the phones, so that a near miss can be seen to be one.

@@ -2,22 +2,40 @@ import ./seating { Chair, chair_count, eye_at }
 
 // Every chair is tried at every place on the moon's path, since a ring that lies for a few ticks
 // would get past a sample.
-test "a seat is in reach just if waiting a whole lap gives it an eclipse" {
+test "a seat is in reach from the start, until the last tick that would give it an eclipse" {
   set_time_limit(120s)
   night = each(Night.all)
   for steps in 0..night.moon_lap {
-    scenes = List.filled_by(night.sun_lap, tick => night.scene(tick, steps))
+    first = night.song_ticks() - night.sun_lap + 1
+    last_lap = List.filled_by(night.sun_lap, i => night.scene(first + i, steps))
     for chair in 0..chair_count {
       eye = eye_at(chair)
-      is_reached = scenes.any(scene => sight_from(eye, scene).eclipse == :total)
-      expect is_in_reach(eye, night, steps) == is_reached
+      found = last_lap.find_last_where(scene => sight_from(eye, scene).eclipse == :total)
+      last_chance = found.map(i => first + i) else 0
+      for tick in [0, max(last_chance - 1, 0), last_chance, night.song_ticks()] {
+        expect is_in_reach(eye, night, tick, steps) == (tick < last_chance)
+      }
+    }
+  }
+}
+
+test "on any tick, a seat is in reach just if holding to the end gives it an eclipse" (
+  night: Night,
+  steps: u16,
+) {
+  for chair in 0..chair_count {
+    eye = eye_at(chair)
+    var is_reached = false
+    for tick in reverse night.song_ticks() - 2 * night.sun_lap..=night.song_ticks() {
+      expect is_in_reach(eye, night, tick, steps) == is_reached
+      if sight_from(eye, night.scene(tick, steps)).eclipse == :total { is_reached = true }
     }
   }
 }
 
 test "the rings are the same on every lap of the moon" (night: Night, chair: Chair, steps: u16) {
   eye = eye_at(chair)
-  expect is_in_reach(eye, night, steps) == is_in_reach(eye, night, steps % night.moon_lap)
+  expect is_in_reach(eye, night, 0, steps) == is_in_reach(eye, night, 0, steps % night.moon_lap)
 }
 
 test "the player has at least 0.3 seconds in one stretch to stop the moon for any seat" {
@@ -26,7 +44,8 @@ test "the player has at least 0.3 seconds in one stretch to stop the moon for an
     if night.arrival(chair) is none { continue }
 
     // A stretch may run on past the end of a lap, so this follows the moon round twice.
-    reaches = List.filled_by(2 * night.moon_lap, steps => is_in_reach(eye_at(chair), night, steps))
+    reaches =
+      List.filled_by(2 * night.moon_lap, steps => is_in_reach(eye_at(chair), night, 0, steps))
     expect longest_stretch(reaches) >= 30
   }
 }

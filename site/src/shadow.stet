@@ -1,5 +1,5 @@
 // The shapes that the moon's shadow makes at eye level, for drawing. They decide nothing.
-import ./nights { sun_run }
+import ./nights { Night, sun_run }
 import ./perspective { Point }
 import ./sight { Disc, Scene }
 
@@ -22,8 +22,9 @@ pub fn penumbra(scene: Scene) -> List<Point> {
   ]
 }
 
-// What the umbra would sweep over, as the sun runs, if the moon stayed where it is.
-pub fn sweep(scene: Scene) -> List<Point> {
+// What the umbra would sweep over, in the rest of the song, if the moon stayed where it is.
+pub fn sweep(night: Night, tick: Int, moon_steps: Int) -> List<Point> {
+  scene = night.scene(tick, moon_steps)
   run = F64(sun_run)
   [left_edge(scene.moon), right_edge(scene.moon), tip(scene, -run), tip(scene, run)]
 }

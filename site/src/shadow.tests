@@ -1,4 +1,3 @@
-import ./nights { Night }
 import ./perspective { project }
 import ./seating { chair_count, eye_at }
 import ./sight { sight_from }
@@ -34,10 +33,22 @@ test "the sweep is drawn over every seat that a still moon gives an eclipse" (
   tick: u16,
   steps: u16,
 ) {
-  outline = sweep(night.scene(0, steps))
+  outline = sweep(night, 0, steps)
   for chair in 0..chair_count {
     if sight_from(eye_at(chair), night.scene(tick, steps)).eclipse == :total {
       expect is_drawn_inside(Point.of(eye_at(chair)), outline) != false
     }
+  }
+}
+
+test "the sweep goes just as far as the shadow's tip will before the song ends" {
+  night = each(Night.all)
+  steps = night.moon_lap / 8
+  var (left, right) = (F64.infinity(), -F64.infinity())
+  for tick in reverse 0..=night.song_ticks() {
+    shape = umbra(night.scene(tick, steps))
+    (left, right) = (min(left, shape[2].x), max(right, shape[2].x))
+    expect sweep(night, tick, steps)
+      == [shape[0], shape[1], Point { x: right, y: shape[2].y }, Point { x: left, y: shape[2].y }]
   }
 }

@@ -7,23 +7,25 @@ import ./player { open_game, place_of, play, wait_for_album }
 import ./reach { is_in_reach }
 import ./seating { chair_name, eye_at }
 import ./shadow
-import ./sight { Disc, Scene }
+import ./sight { Disc }
 
 with test_tabs
 
 fn expect_shown(tab: BrowserTab, performance: Performance) {
-  expect_stage(tab, performance.scene())
+  expect_stage(tab, performance)
   expect_phones(tab, performance)
   expect_pictures(tab, performance)
 }
 
-fn expect_stage(tab: BrowserTab, scene: Scene) {
+fn expect_stage(tab: BrowserTab, performance: Performance) {
+  scene = performance.scene()
   expect place_of(tab, ".sun") == place(scene.sun)
   expect place_of(tab, ".moon") == place(scene.moon)
   expect tab.attribute(css(".umbra"), "points") == polygon(shadow.umbra(scene))
   expect tab.attribute(css(".umbra-on-top"), "points") == polygon(shadow.umbra(scene))
   expect tab.attribute(css(".penumbra"), "points") == polygon(shadow.penumbra(scene))
-  expect tab.attribute(css(".sweep"), "points") == polygon(shadow.sweep(scene))
+  expect tab.attribute(css(".sweep"), "points")
+    == polygon(shadow.sweep(performance.night, performance.tick, performance.moon_steps))
 }
 
 fn expect_phones(tab: BrowserTab, performance: Performance) {
@@ -37,7 +39,8 @@ fn expect_phones(tab: BrowserTab, performance: Performance) {
       continue
     }
 
-    expect is_ringed == is_in_reach(eye, performance.night, performance.moon_steps)
+    expect is_ringed
+      == is_in_reach(eye, performance.night, performance.tick, performance.moon_steps)
     sight = seat.sight_of(performance.scene())
     expect tab.attribute(css("{phone} .moon-seen"), "cx") == "{sight.moon_offset}"
     expect tab.attribute(css("{phone} .moon-seen"), "r") == "{sight.moon_radius}"
