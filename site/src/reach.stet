@@ -13,11 +13,24 @@ pub fn is_in_reach(eye: Spot, night: Night, tick: Int, moon_steps: Int) -> Bool 
     }
   }
 
-  moon = night.scene(0, moon_steps).moon.center
-
-  // The sun has its best chance on the ticks just before and after it lines up behind the moon.
+  moon = night.scene(tick, moon_steps).moon.center
   lined_up_x = F64(eye.x) + F64(moon.x - eye.x) * F64(eye.y) / F64(eye.y - moon.y)
-  laps = 1.0 + (lined_up_x / F64(sun_run)).clamp(-1.0, 1.0).asin() / tau
-  before = (laps * F64(night.sun_lap)).floor().to_int_clamped()
-  [before, before + 1].any(best => sight_from(eye, night.scene(best, moon_steps)).eclipse == :total)
+  ticks_nearest(lined_up_x, night, from: tick + 1).any(later => {
+    sight_from(eye, night.scene(later, moon_steps)).eclipse == :total
+  })
+}
+
+// Returns a few ticks from the rest of the song. On one of them, the sun is as near to this x as it
+// will get.
+pub fn ticks_nearest(x: F64, night: Night, from: Int) -> List<Int> {
+  (lap, last) = (night.sun_lap, night.song_ticks())
+
+  // It passes x between two ticks as it runs to the right, and two more as it runs back.
+  laps = (x / F64(sun_run)).clamp(-1.0, 1.0).asin() / tau
+  before = (laps * F64(lap)).floor().to_int_clamped()
+  passes = [before, before + 1, lap / 2 - before - 1, lap / 2 - before]
+  next_passes = passes.map(pass => from + (pass - from).floor_mod(lap))
+
+  // If the song ends first, it's nearest either now or on the last note.
+  (next_passes + [from, last]).filter(tick => from <= tick <= last)
 }

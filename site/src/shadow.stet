@@ -1,6 +1,7 @@
 // The shapes that the moon's shadow makes at eye level, for drawing. They decide nothing.
 import ./nights { Night, sun_run }
 import ./perspective { Point }
+import ./reach { ticks_nearest }
 import ./sight { Disc, Scene }
 
 const back_wall = 11_000.0
@@ -25,8 +26,14 @@ pub fn penumbra(scene: Scene) -> List<Point> {
 // What the umbra would sweep over, in the rest of the song, if the moon stayed where it is.
 pub fn sweep(night: Night, tick: Int, moon_steps: Int) -> List<Point> {
   scene = night.scene(tick, moon_steps)
-  run = F64(sun_run)
-  [left_edge(scene.moon), right_edge(scene.moon), tip(scene, -run), tip(scene, run)]
+  (left, right) = (furthest_sun(-sun_run, night, tick), furthest_sun(sun_run, night, tick))
+  [left_edge(scene.moon), right_edge(scene.moon), tip(scene, left), tip(scene, right)]
+}
+
+// How far the sun will get toward this end of its run, in the rest of the song.
+fn furthest_sun(end: Int, night: Night, tick: Int) -> F64 {
+  xs = ticks_nearest(F64(end), night, from: tick).map(later => night.scene(later, 0).sun.center.x)
+  F64(xs.min_by(x => (x - end).abs()) else panic("the tick is past the end of the song"))
 }
 
 fn tip(scene: Scene, sun_x: F64) -> Point {
