@@ -1,5 +1,5 @@
 import test_tabs { BrowserTab, css, open_blank_tab, wait }
-import ./player { open_game, place_of }
+import ./player { open_game, place_of, play }
 
 with test_tabs
 
@@ -156,5 +156,23 @@ test "muting is remembered, and Space holds the moon without pressing Unmute" {
   expect movement(tab) == only_the_sun
   tab.key_up("space")
   tab.reload()
+  expect tab.is_visible("Unmute")
+}
+
+test "after a press on the hall, Space still carries on from a pause" {
+  tab = start_game()
+  tab.click(css(".hall"))
+  tab.press("escape")
+  tab.key_down("space")
+  expect movement(tab) == only_the_sun
+}
+
+test "Space that comes just after the win doesn't turn the sound back on" {
+  tab = open_game()
+  play(tab, [500ms, 3.5s])
+  tab.focus("Unmute")
+  wait(7.5s)
+  expect tab.is_visible("Everyone saw it!")
+  tab.press("space")
   expect tab.is_visible("Unmute")
 }
