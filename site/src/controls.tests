@@ -176,3 +176,47 @@ test "Space that comes just after the win doesn't turn the sound back on" {
   tab.press("space")
   expect tab.is_visible("Unmute")
 }
+
+// The big button is the last place that the Tab key stops, and the night's tab is the first.
+fn move_focus_back(tab: BrowserTab, stops: Int) {
+  for _ in 0..stops {
+    if tab.count(css("[role=tab]:focus")) == 0 { tab.press("shift+tab") }
+  }
+}
+
+const most_stops = 5
+
+test "Space holds the moon wherever the focus is, or presses a small button if the song is stopped" {
+  set_time_limit(120s)
+  (phase, stops) = (each(Phase.ready, Phase.playing, Phase.paused), each(0..=most_stops))
+  tab = open_game()
+  if phase != :ready { tab.click("Start the song") }
+  if phase == :paused { tab.press("escape") }
+  move_focus_back(tab, stops)
+  if stops == most_stops { expect tab.count(css("[role=tab]:focus")) == 1 }
+
+  if phase != :playing and tab.count(css(".side-buttons :focus")) == 1 {
+    before = tab.screen()
+    tab.press("space")
+    expect movement(tab) == nobody and tab.screen() != before
+  } else {
+    tab.key_down("space")
+    expect movement(tab) == only_the_sun
+  }
+}
+
+test "Space does nothing during the bow, wherever the focus is" {
+  set_time_limit(120s)
+  tab = open_game()
+  play(tab, [500ms, 3.5s])
+  wait(7.5s)
+  before = tab.screen()
+  expect tab.is_visible("Everyone saw it!")
+  for _ in 0..=most_stops {
+    tab.press("space")
+    expect tab.screen() == before
+    move_focus_back(tab, 1)
+  }
+
+  expect tab.count(css("[role=tab]:focus")) == 1
+}
