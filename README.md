@@ -11,7 +11,7 @@ It's written in Stet, whose pages are experimental. It has only been tried in Ch
 
 ## How to play
 
-- **Hold** the big button or Space, or press on the hall. Escape pauses, and so does leaving the page.
+- **Hold** the big button or Space, or press on the hall. Escape pauses, and so does leaving the page. Space also starts the song and carries on from a pause, unless one of the small buttons has the focus.
 - Each parent's phone shows their own view. They get a total eclipse when the dark shadow crosses the middle of it.
 - The dashed outline is what the shadow would sweep before the song ends if the moon stopped now, and the phones that it would reach get a white ring. When the moon is far upstage, its shadow is too short to reach anyone.
 - There are five nights, in any order. Reaching everyone earns a star. Doing it by the end of the song's fourth line earns two, and by the third line, three. The browser keeps your best for each night.

@@ -30,7 +30,7 @@ pub view HoldButton() {
 }
 
 pub view SideButtons() {
-  <div class="side-buttons">
+  <div class="side-buttons" on.keydown={keep_space(event)}>
     <button
       class="ghost icon"
       aria-label="Pause"
@@ -63,6 +63,13 @@ pub view SideButtons() {
   </div>
 }
 
+// Before the song and in a pause, a new press of Space is for the button that has the focus.
+fn keep_space(event: KeyEvent) {
+  if event.key == " " and not event.repeat and show.phase is :ready | :paused {
+    event.stop_propagation()
+  }
+}
+
 // Pressing on the children holds the moon still, wherever the pointer goes before it's lifted.
 pub view Holdable(children: view(), is_enabled: Bool = true) {
   <div
@@ -79,12 +86,12 @@ pub view Holdable(children: view(), is_enabled: Bool = true) {
   </div>
 }
 
-// During the song, Space is the game's wherever the focus is. At other times, a control keeps it.
+// Until the album comes, Space is the game's wherever the focus is, unless a control has kept it.
 pub fn key_down(event: KeyEvent) {
   match event.key {
     // A key that's still down from the song mustn't press whatever has the focus next.
     " " | "Enter" if event.repeat => event.prevent_default()
-    " " if show.phase == :playing or (show.can_press and event.target_is_self) => hold_key(event)
+    " " if show.phase != :over => hold_key(event)
     "Escape" => show.pause()
     else => return
   }
@@ -96,7 +103,7 @@ pub fn key_up(event: KeyEvent) {
   show.release(:key(event.key))
 }
 
-pub fn hold_key(event: KeyEvent) {
+fn hold_key(event: KeyEvent) {
   event.prevent_default()
 
   // A key that was already down mustn't undo a pause.

@@ -1,17 +1,12 @@
 // The five nights to choose from, with the stars that each has earned.
 import widgets/tabs
-import ./controls
 import ./nights { Night }
 import ./script
 import ./show
 import ./stars { Stars }
 
 pub view Week() {
-  // The chosen tab has no use for Space, so it can start the song.
-  <div
-    class="week"
-    on.keydown={if event.key == " " and show.can_press { controls.hold_key(event) }}
-  >
+  <div class="week">
     <tabs.Tabs
       id="nights"
       aria-label="Nights"
