@@ -96,3 +96,13 @@ test "each phone's discs are the sizes that its seat sees" {
       == DrawnMoon { offset: sight.moon_offset, radius: sight.moon_radius }
   }
 }
+
+// Her ring is 0.4% of the sun's radius wide, and her phone's blur reaches ten times as far.
+test "Gran's thin ring of sun isn't blurred away" {
+  tab = open_game()
+  tab.click(css(".day", text: "Tue"))
+  play(tab, [5.75s])
+  wait(3s)
+  expect tab.is_visible("C1 Ring 99%") and tab.count(css("[filter*=blur]")) == 1
+  expect tab.count(css("[filter*=blur] .sun-disc")) == 0
+}
