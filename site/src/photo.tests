@@ -32,9 +32,15 @@ fn is_inside(inner: BoundingBox, outer: BoundingBox) -> Bool {
     and inner.y + inner.height <= outer.y + outer.height + slack
 }
 
+// Measuring a shape doesn't see these effects. The two filters are allowed, since they only
+// recolor.
+const recolored = `[filter="grayscale(1)"], [filter="brightness(0.75) sepia(1)"]`
+const smudged = ":is([filter]:not({recolored}), [mask], [clip-path], [opacity])"
+
 // `list` has a snapshot for each seat of the performance.
 fn expect_true_snapshots(tab: BrowserTab, list: Str, performance: Performance) {
   expect tab.count(css("{list} li")) == performance.seats.size
+  expect tab.count(css("{list} :is({smudged}, {smudged} *):is(.sun-disc, .moon-disc)")) == 0
   for i, seat in performance.seats {
     sight = seat.best?.sight else panic("everyone should have a picture by now")
     print = "{list} li:nth-child({i + 1})"
