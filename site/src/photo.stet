@@ -14,10 +14,12 @@ pub view Photo(chair: Chair, picture: Picture, ...svg) {
   live stride = costumes.stride(picture.instant.tick)
 
   <svg viewBox="-280 -250 560 560" ...>
-    <g transform={quirks.framing(chair)} filter={quirks.filter(chair)}>
-      <rect x="-600" y="-600" width="1200" height="1200" fill="#7d1a2c"/>
-      <g transform={backdrop_seen(eye_at(chair), picture.instant.scene.sun)}><Backdrop/></g>
-      <rect x="-600" y="122" width="1200" height="480" fill="#b9773f"/>
+    <g transform={quirks.framing(chair)} filter={quirks.tint(chair)}>
+      <g filter={quirks.blur(chair)}>
+        <rect x="-600" y="-600" width="1200" height="1200" fill="#7d1a2c"/>
+        <g transform={backdrop_seen(eye_at(chair), picture.instant.scene.sun)}><Backdrop/></g>
+        <rect x="-600" y="122" width="1200" height="480" fill="#b9773f"/>
+      </g>
       <circle r="150" fill="#ffe27a" opacity="0.17"/>
       <circle r="122" fill="#ffe27a" opacity="0.17"/>
       <Sun stride={@stride}/>

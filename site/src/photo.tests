@@ -103,7 +103,7 @@ test "each phone's discs are the sizes that its seat sees" {
   }
 }
 
-// Her ring is 0.4% of the sun's radius wide, and her phone's blur reaches ten times as far.
+// Her ring is 0.4% of the sun's radius wide, which is far thinner than her phone's blur.
 test "Gran's thin ring of sun isn't blurred away" {
   tab = open_game()
   tab.click(css(".day", text: "Tue"))

@@ -30,13 +30,17 @@ pub fn framing(chair: Chair) -> Text {
   }
 }
 
-pub fn filter(chair: Chair) -> Literal? {
+pub fn tint(chair: Chair) -> Literal? {
   match quirk(parent_in(chair)) {
     :sepia => "brightness(0.75) sepia(1)"
     :gray => "grayscale(1)"
-    :blurred => "blur(4px)"
     else => none
   }
+}
+
+// This is for the scenery alone, since it would wipe out a thin sliver of sun.
+pub fn blur(chair: Chair) -> Literal? {
+  if quirk(parent_in(chair)) == :blurred { "blur(8px)" } else { none }
 }
 
 // Whatever is between the lens and the stage.
