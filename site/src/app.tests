@@ -1,4 +1,4 @@
-import test_tabs { css, wait }
+import test_tabs { BrowserTab, css, wait }
 import ./player { open_game, play, wait_for_album }
 
 with test_tabs
@@ -18,17 +18,27 @@ test "the marks on the song go out as each star's time passes" {
   }
 }
 
+fn expect_fit(tab: BrowserTab, width: Int, height: Int) {
+  tab.resize(width, height)
+  expect not tab.overflows_horizontally(css("html"))
+  for part in [".hall", "#hold"] {
+    box = tab.bounding_box(css(part))
+    expect box.y >= 0.0 and box.y + box.height <= F64(height)
+  }
+}
+
 test "the hall and the button fit in the window together" {
   set_time_limit(120s)
   tab = open_game()
   for (width, height) in [(1280, 720), (1920, 1080), (900, 700), (360, 640), (844, 390)] {
-    tab.resize(width, height)
-    expect not tab.overflows_horizontally(css("html"))
-    for part in [".hall", "#hold"] {
-      box = tab.bounding_box(css(part))
-      expect box.y >= 0.0 and box.y + box.height <= F64(height)
-    }
+    expect_fit(tab, width, height)
   }
+}
+
+test "the game fits a small phone, either way up" {
+  set_time_limit(120s)
+  (width, height) = each((568, 320), (320, 568))
+  expect_fit(open_game(), width, height)
 }
 
 test "clicking about at random breaks nothing" {
