@@ -41,6 +41,21 @@ test "the game fits a small phone, either way up" {
   expect_fit(open_game(), width, height)
 }
 
+// These sizes are on both sides of each of the style sheets' limits. Tuesday has the longest line.
+test "the game fits every window from a small phone's up, with a hall that's large enough to play" {
+  set_time_limit(120s)
+  width = each(320, 400, 559, 568, 639, 640, 700, 767, 768, 991, 992, 1400)
+  tab = open_game()
+  tab.click(css(".day", text: "Tue"))
+  for height in [320, 360, 480, 543, 544, 568, 700, 1000] {
+    if max(width, height) < 568 { continue }
+
+    expect_fit(tab, width, height)
+    expect tab.bounding_box(css(".hall")).width >= 240.0
+    expect not tab.overflows_horizontally(css(".sheet"))
+  }
+}
+
 test "clicking about at random breaks nothing" {
   set_time_limit(120s)
   tab = open_game()
