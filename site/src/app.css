@@ -101,8 +101,10 @@ p { margin: 0; }
   .console { grid-template-columns: minmax(0, 1fr); }
 }
 
-@media (width < 62rem) and (orientation: portrait), (width < 40rem) {
+@media (width < 62rem) and (orientation: portrait), (width < 40rem) and (height >= 34rem), (width < 35rem) {
   .page {
+    --hall-width: max(15rem, (100dvh - 16.5rem) * 1100 / 780);
+
     max-width: none;
     padding-inline: 0.75rem;
   }
@@ -114,21 +116,29 @@ p { margin: 0; }
   .programme { margin-top: 0.5rem; }
 
   .hall {
-    margin-inline: -0.75rem;
+    justify-self: center;
+    width: min(100% + 1.5rem, var(--hall-width));
     border-radius: 0;
   }
 }
 
 /* On a phone that's on its side, the button goes beside the hall. */
-@media (height < 34rem) and (width >= 40rem) {
+@media (height < 34rem) and (width >= 35rem) {
   .page {
     --hall-width: calc((100dvh - 4.5rem) * 1100 / 780);
 
     gap: 0.4rem;
-    padding-top: 0.4rem;
+    padding: 0.4rem 0.75rem 1rem;
   }
 
-  .theater { grid-template-areas: "hall console" "hall programme"; }
+  header { flex-wrap: nowrap; }
+  h1 { font-size: clamp(1.1rem, 3.4vw, 1.9rem); }
+
+  .theater {
+    grid-template-areas: "hall console" "hall programme";
+    column-gap: 1rem;
+  }
+
   .console { grid-template-columns: minmax(0, 1fr); }
   .hall { align-self: start; }
 }

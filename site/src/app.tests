@@ -52,7 +52,7 @@ test "the game fits every window from a small phone's up, with a hall that's lar
 
     expect_fit(tab, width, height)
     expect tab.bounding_box(css(".hall")).width >= 240.0
-    expect not tab.overflows_horizontally(css(".sheet"))
+    for part in [".sheet", ".lyric"] { expect not tab.overflows_horizontally(css(part)) }
   }
 }
 

@@ -1,6 +1,7 @@
 .sheet {
+  container-type: inline-size;
   display: grid;
-  grid-template-columns: 1fr auto;
+  grid-template-columns: minmax(0, 1fr) auto;
   gap: 0.5rem 0.75rem;
   align-items: baseline;
 }
@@ -8,7 +9,8 @@
 p { margin: 0; }
 
 .lyric {
-  font: italic clamp(1.05rem, 1.9vw, 1.5rem) var(--font-heading);
+  /* The longest line takes up to 16 ems, and has to leave room for the clock. */
+  font: italic min(clamp(1.05rem, 1.9vw, 1.5rem), (100cqi - 4.75rem) / 16) var(--font-heading);
   white-space: nowrap;
 }
 
@@ -23,7 +25,7 @@ p { margin: 0; }
 .track {
   position: relative;
   grid-column: 1 / -1;
-  margin-right: 0.6rem;
+  margin-right: 0.7rem;
   border-radius: 1rem;
   background: #3a3370;
 }

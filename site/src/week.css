@@ -13,7 +13,7 @@
   justify-items: center;
   height: auto;
   margin: 0;
-  padding: 0.3rem 0.75rem;
+  padding: 0.3rem clamp(0.3rem, 1.2vw, 0.75rem);
   border: 0;
   border-radius: 10px;
   color: var(--faint);
@@ -32,7 +32,7 @@
   font-weight: 700;
 }
 
-@media (width < 40rem), (width < 48rem) and (orientation: portrait) {
+@media (width < 35rem), (width < 40rem) and (height >= 34rem), (width < 48rem) and (orientation: portrait) {
   .week {
     order: 1;
     width: 100%;
