@@ -220,3 +220,10 @@ test "Space does nothing during the bow, wherever the focus is" {
 
   expect tab.count(css("[role=tab]:focus")) == 1
 }
+
+// `hide` also takes the focus from the window, which would pause the song by itself.
+test "a change of visibility is enough to pause the song" {
+  tab = start_game()
+  tab.fire_event(css("h1"), "visibilitychange")
+  expect movement(tab) == nobody and tab.is_visible("Paused")
+}
