@@ -9,6 +9,13 @@ It's written in Stet, whose pages are experimental. It has only been tried in Ch
     stet prove          # the proofs
     stet release        # writes the site to site/dist
 
+## Questions for the owner
+
+- **Should the snapshots be kept?** Today only the score is. A night's album goes for good on a reload, on playing again or on choosing another night, unless each picture was saved by hand.
+- **Should leaving a night in mid-song ask first?** Today it doesn't. After a click on a night, that tab has the focus, so an arrow key chooses the next night and ends the try.
+- **Should a thin sliver of sun be drawn thicker than it is?** Today it's drawn true, so a snapshot marked 99% can look as if the whole sun is hidden. Only the caption and the missing corona say otherwise. To see one, do nothing on Friday and look at A1.
+- **Should there be a way to play without holding?** A screen reader's click starts the song, but can't stop the moon. A click could stop her and the next one start her again.
+
 ## How to play
 
 - **Hold** the big button or Space, or press on the hall. Escape pauses, and so does leaving the page. Space also starts the song and carries on from a pause, unless one of the small buttons has the focus.
@@ -21,12 +28,12 @@ It's written in Stet, whose pages are experimental. It has only been tried in Ch
 Where the brief is silent, these were decided:
 
 - The costumes are flat discs that face the hall at eye level, and a parent watches from a single point. The sun is its disc, so legs don't count.
-- The best picture is the one with the most sun hidden. A tie goes to the better centered moon, and then to the earlier picture.
+- The best picture is the one with the most sun hidden, to a tenth of a percent. A tie goes to the better centered moon, and then to the earlier picture.
 - A ring of sun around the moon isn't total. Percentages are rounded down.
 - A latecomer sees nothing until they've sat down.
 - A night ends as soon as everyone has had an eclipse.
 - A snapshot marked Total shows none of the sun's disc, and any other shows some. That may be a sliver of a thousandth of its radius, which you'd have to zoom in on a saved picture to see.
-- Time moves in hundredths of a second, and every seat is looked at on each one, whatever the screen's frame rate. A press takes effect from the next frame. If a frame takes over a tenth of a second, the song waits for it.
+- Time moves in hundredths of a second, and every seat is looked at on each one, whatever the screen's frame rate. A press takes effect from the next frame, so one that's over before then does nothing. If a frame takes over a tenth of a second, the song waits for it.
 - Nothing moves or is held unless the song is playing.
 - A night's record is the fewest parents missed, and then the shortest time. A night that's left before its end isn't recorded.
 
@@ -45,6 +52,10 @@ Where the brief is silent, these were decided:
 - It's the best of all that its seat has seen, with ties settled as above. A seat gains an eclipse just when it sees a total one, and nothing takes that away. When a night ends, everyone has a picture.
 - The moon takes one step on each tick when it isn't held, and doesn't move when it is. It's always between the sun and the chairs. The paths that the children follow are only tested.
 - Once the song has ended or the night is won, nothing changes.
+
+**The white rings** (reach.stet)
+
+- If a seat has a ring, holding from that tick on gives it a total eclipse before the song ends. That every such seat gets a ring, and that it's drawn on the right phone, is only tested.
 
 **Stars and records** (score.stet, records.stet)
 
@@ -67,14 +78,14 @@ No claim says what the page draws, or when a tick is played.
 - The coverage of a partial eclipse or a ring, against a slow model that traces lines of sight, and its rounding.
 - Where the chairs are, how many come on each night and when, and how the children move.
 - That every night can be won with three stars, and that doing nothing never wins.
-- That every seat leaves at least 0.3 seconds, in one stretch, in which to stop the moon, and that the white rings tell the truth. Both are tried for every night, seat and place on the moon's path.
-- That the shadow is drawn over just the seats that see an eclipse.
+- That every seat leaves at least 0.3 seconds, in one stretch, in which to stop the moon, and that it has a ring for as long as stopping would reach it. Both are tried for every night, seat and place on the moon's path.
+- That the shadow is drawn over just the seats that see an eclipse, and that the dashed outline goes as far as the shadow will.
 - That the page shows the same children, shadows, rings and pictures as the rules at 10, 24, 60 and 144 frames a second, and after a stall or a pause.
-- That the costumes are drawn at the rules' sizes, that each snapshot agrees with its caption, and that no thumb, head or tree covers the sun. The tests measure the shapes in Chromium, and don't look at pixels.
+- That the costumes are drawn at the rules' sizes, that each snapshot agrees with its caption, and that no thumb, head, tree or blur covers the sun. The tests measure the shapes in Chromium, and don't look at pixels.
 - Saving: after a reload, from several tabs at once, and when storage is full or can't be read. A browser has no lock on its storage, so if two tabs finish within a few milliseconds, one record may be lost.
-- The rest of the page: turning presses into holds, pausing, its figures and words, and fitting small screens.
+- The rest of the page: turning presses into holds, pausing, its figures and words, and fitting windows from 320 by 568 pixels, either way up.
 
-The sound is run by a test, but nothing checks how it sounds. Hiding the tab is tested, but a test can't move to another window and leave the page in view, which should pause it too.
+The sound is run by a test, but nothing checks how it sounds. Hiding the tab is tested, but a test can't move to another window and leave the page in view. That pauses it too, as tried by hand.
 
 ### Checked as it runs
 
