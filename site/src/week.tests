@@ -1,4 +1,4 @@
-import test_tabs { css, wait }
+import test_tabs { BrowserTab, css, wait }
 import ./player { open_game, play, wait_for_album }
 
 with test_tabs
@@ -112,6 +112,53 @@ test "choosing a night during the bow doesn't bring up the album" {
   tab.click(css(".day", text: "Wed"))
   wait(3s)
   expect tab.is_visible("Start the song") and tab.texts(css(".week .earned"))[0] == "★★★"
+}
+
+// The click leaves the focus on the night's tab, and Space doesn't move it.
+fn start_with_space(day: Str) -> BrowserTab {
+  tab = open_game()
+  tab.click(css(".day", text: day))
+  tab.press("space")
+  tab
+}
+
+fn win_monday_with_space() -> BrowserTab {
+  tab = start_with_space("Mon")
+  wait(500ms)
+  tab.key_down("space")
+  wait(3s)
+  tab.key_up("space")
+  wait(7.5s)
+  expect tab.is_visible("Everyone saw it!")
+  tab
+}
+
+test "a stray arrow key doesn't throw away the try" {
+  set_time_limit(120s)
+  tab = start_with_space("Tue")
+  wait(5s)
+  for key in ["right", "left", "home", "end"] {
+    tab.press(key)
+    expect tab.is_visible("Opening night") and tab.is_visible("29 s left")
+  }
+
+  wait_for_album(tab)
+  expect tab.texts(css("[aria-selected=true] .day")) == ["Tue"] and tab.count(css("q")) == 12
+}
+
+test "in a pause, an arrow key goes to the next night" {
+  tab = start_with_space("Tue")
+  wait(5s)
+  tab.press("escape")
+  tab.press("right")
+  expect tab.is_visible("Wednesday") and tab.is_visible("Start the song")
+}
+
+test "a stray arrow key in the bow doesn't lose the album" {
+  tab = win_monday_with_space()
+  tab.press("right")
+  wait(2s)
+  expect tab.has_text(css("#summary"), "All 6 parents saw a total eclipse, in 10.5 s.")
 }
 
 test "latecomers sit down after the first line and the second" {
