@@ -1,5 +1,6 @@
-import test_tabs { BrowserTab, css, wait }
-import ./player { open_game, play, wait_for_album }
+import test_tabs { BrowserTab, css, open_blank_tab, wait }
+import ./game { Phase }
+import ./player { open_game, place_of, play, wait_for_album }
 
 with test_tabs
 
@@ -159,6 +160,81 @@ test "a stray arrow key in the bow doesn't lose the album" {
   tab.press("right")
   wait(2s)
   expect tab.has_text(css("#summary"), "All 6 parents saw a total eclipse, in 10.5 s.")
+}
+
+fn monday_in(phase: Phase) -> BrowserTab {
+  tab = match phase {
+    :ready => open_game()
+    :playing | :paused => start_with_space("Mon")
+    :bowing | :over => win_monday_with_space()
+  }
+
+  if phase == :paused { tab.press("escape") }
+  if phase == :over { wait_for_album(tab) }
+  tab
+}
+
+fn night_tab(number: Int) -> Text { css("[role=tab]:nth-child({number})") }
+
+const keys = [
+  "left", "right", "up", "down", "home", "end", "pageup", "pagedown", "enter", "space", "w", "3",
+  "backspace", "delete", "shift+left", "shift+end", "shift+enter", "ctrl+right", "ctrl+enter",
+  "alt+enter", "meta+enter",
+]
+
+// Any night's tab can have the focus, since a press that slides off one leaves it there.
+test "no key leaves the night in the song or the bow, or moves the focus among the nights" {
+  set_time_limit(120s)
+  tab = monday_in(each(Phase.playing, Phase.bowing))
+  sun = place_of(tab, ".sun")
+  others = ["Unmute", css("[role=tabpanel]"), css("#hold")]
+  for target in List.filled_by(5, i => night_tab(i + 1)) + others {
+    for key in keys {
+      // That would turn on the sound.
+      if target == "Unmute" and key.ends_with("enter") { continue }
+
+      tab.press_in(target, key)
+      expect tab.is_visible("Dress rehearsal") and not tab.is_disabled("Start again")
+      expect place_of(tab, ".sun") == sun and tab.is_focused(target)
+    }
+  }
+}
+
+test "before the song, in a pause and in the album, the keys move among the nights" {
+  set_time_limit(120s)
+  tab = monday_in(each(Phase.ready, Phase.paused, Phase.over))
+  (focus, key, day) = each(
+    (1, "right", "Tuesday"),
+    (1, "left", "Friday"),
+    (1, "end", "Friday"),
+    (3, "enter", "Wednesday"),
+  )
+  tab.press_in(night_tab(focus), key)
+  expect tab.texts(css("hgroup p")) == [day] and tab.is_visible("Start the song")
+  tab.press_in(css("[aria-selected=true]"), "home")
+  expect tab.texts(css("hgroup p")) == ["Monday"]
+}
+
+test "a click on a night or on Start again leaves at once, even after a stray key" {
+  set_time_limit(120s)
+  tab = monday_in(each(Phase.playing, Phase.bowing))
+  (target, day) = each((night_tab(3), "Wednesday"), ("Start again", "Monday"))
+  tab.press_in(night_tab(1), "right")
+  tab.click(target)
+  expect tab.texts(css("hgroup p")) == [day] and tab.is_visible("Start the song")
+}
+
+test "a tap on a night leaves at once, even while a key is held" {
+  set_time_limit(120s)
+  tab = open_blank_tab()
+  tab.add_touch_screen()
+  tab.visit("/")
+  tab.tap(css(".day", text: "Tue"))
+  tab.press("space")
+  tab.key_down("right")
+  expect tab.is_visible("Tuesday") and tab.is_visible("Hold to stop the moon")
+  tab.tap(css(".day", text: "Fri"))
+  expect tab.is_visible("Friday") and tab.is_visible("Start the song")
 }
 
 test "latecomers sit down after the first line and the second" {
