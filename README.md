@@ -12,7 +12,6 @@ It's written in Stet, whose pages are experimental. It has only been tried in Ch
 ## Questions for the owner
 
 - **Should the snapshots be kept?** Today only the score is. A night's album goes for good on a reload, on playing again or on choosing another night, unless each picture was saved by hand.
-- **Should leaving a night in mid-song ask first?** Today it doesn't. After a click on a night, that tab has the focus, so an arrow key chooses the next night and ends the try.
 - **Should a thin sliver of sun be drawn thicker than it is?** Today it's drawn true, so a snapshot marked 99% can look as if the whole sun is hidden. Only the caption and the missing corona say otherwise. To see one, do nothing on Friday and look at A1.
 - **Should there be a way to play without holding?** A screen reader's click starts the song, but can't stop the moon. A click could stop her and the next one start her again.
 
@@ -35,6 +34,7 @@ Where the brief is silent, these were decided:
 - A snapshot marked Total shows none of the sun's disc, and any other shows some. That may be a sliver of a thousandth of its radius, which you'd have to zoom in on a saved picture to see.
 - Time moves in hundredths of a second, and every seat is looked at on each one, whatever the screen's frame rate. A press takes effect from the next frame, so one that's over before then does nothing. If a frame takes over a tenth of a second, the song waits for it.
 - Nothing moves or is held unless the song is playing.
+- While the song is playing or the children are bowing, only a click or a tap on a night, or Start again, leaves the night. It leaves at once, without asking, since a try is only half a minute. Before the song, in a pause and in the album, Left, Right, Home and End move among the nights too.
 - A night's record is the fewest parents missed, and then the shortest time. A night that's left before its end isn't recorded.
 
 ### Proved
@@ -82,6 +82,7 @@ No claim says what the page draws, or when a tick is played.
 - That the shadow is drawn over just the seats that see an eclipse, and that the dashed outline goes as far as the shadow will.
 - That the page shows the same children, shadows, rings and pictures as the rules at 10, 24, 60 and 144 frames a second, and after a stall or a pause.
 - That the costumes are drawn at the rules' sizes, that each snapshot agrees with its caption, and that no thumb, head, tree or blur covers the sun. The tests measure the shapes in Chromium, and don't look at pixels.
+- That no key leaves a night in the song or the bow. Some twenty keys are tried, from every night's tab.
 - Saving: after a reload, from several tabs at once, and when storage is full or can't be read. A browser has no lock on its storage, so if two tabs finish within a few milliseconds, one record may be lost.
 - The rest of the page: turning presses into holds, pausing, its figures and words, and fitting windows from 320 by 568 pixels, either way up.
 

@@ -99,7 +99,7 @@ pub fn key_down(event: KeyEvent) {
 
 pub fn key_up(event: KeyEvent) {
   // Some browsers click the focused button when Space comes up, whatever happened as it went down.
-  if show.phase == :playing { event.prevent_default() }
+  if show.is_under_way { event.prevent_default() }
   show.release(:key(event.key))
 }
 

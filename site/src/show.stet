@@ -13,6 +13,7 @@ pub live records = @saved.value
 var game = Game(@records.first_unwon())
 
 pub live phase = @game.phase
+pub live is_under_way = @phase is :playing | :bowing
 pub live performance = @game.performance
 pub live is_moon_still = @game.is_moon_still()
 pub live can_press = @game.can_press()

@@ -179,7 +179,7 @@ fn night_tab(number: Int) -> Text { css("[role=tab]:nth-child({number})") }
 const keys = [
   "left", "right", "up", "down", "home", "end", "pageup", "pagedown", "enter", "space", "w", "3",
   "backspace", "delete", "shift+left", "shift+end", "shift+enter", "ctrl+right", "ctrl+enter",
-  "alt+enter", "meta+enter",
+  "alt+enter", "meta+enter", "alt+right", "meta+right",
 ]
 
 // Any night's tab can have the focus, since a press that slides off one leaves it there.
