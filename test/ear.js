@@ -49,8 +49,6 @@ async function untilHeard() {
   await until(() => secondsHeard() > 0);
 }
 
-function shows(text) { return document.body.innerText.includes(text); }
-
 function press(label) {
   mark();
   document.querySelector(`[aria-label="${label}"]`).click();
@@ -64,11 +62,22 @@ function space(type) {
 // Monday's song is 33.6 seconds long.
 function songSeconds() { return parseFloat(document.querySelector(".played").style.width) * 0.336; }
 
-async function playMonday(isTimeToStop) {
+async function winMonday() {
   for (const [seconds, type] of [[0, "keydown"], [0, "keyup"], [0.5, "keydown"], [3.5, "keyup"]]) {
     await until(() => songSeconds() >= seconds);
     space(type);
   }
 
-  await until(isTimeToStop);
+  await until(() => document.body.innerText.includes("Everyone saw it!"));
+}
+
+async function untilAnotherEclipse() {
+  const before = document.querySelectorAll(".phone.done").length;
+  await until(() => document.querySelectorAll(".phone.done").length > before);
+}
+
+function fillStorage() {
+  for (let size = 2 ** 23; size >= 1; size /= 2) {
+    try { localStorage.filler = (localStorage.filler ?? "") + "x".repeat(size); } catch {}
+  }
 }

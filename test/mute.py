@@ -81,11 +81,57 @@ class Tab:
 
 def mute_stops_the_applause(open_tab):
     tab = open_tab()
-    tab.run("playMonday(() => shows('Everyone saw it!')).then(untilHeard).then(() => press('Mute'))")
+    tab.run("winMonday().then(untilHeard).then(() => press('Mute'))")
     tab.expect_silence(3)
 
 
-TESTS = [mute_stops_the_applause]
+def nothing_is_heard_from_mute_until_unmute(open_tab):
+    tab = open_tab()
+
+    # These are the first note before the browser has allowed it, a camera, a later note, and a note
+    # that rings on into a pause.
+    for moment in [
+        "Promise.resolve(space('keydown'))",
+        "untilAnotherEclipse()",
+        "untilHeard()",
+        "untilHeard().then(() => press('Pause'))",
+    ]:
+        tab.run(f"{moment}.then(() => press('Mute'))")
+        tab.expect_silence(0.5)
+        tab.run("space('keyup'); space('keydown')")
+        tab.expect_silence(1)
+        tab.run("press('Unmute'); untilHeard()")
+
+
+def unmute_does_not_bring_back_what_was_cut_off(open_tab):
+    tab = open_tab()
+    tab.run("space('keydown'); untilHeard().then(() => { press('Pause'); press('Mute') })")
+    tab.expect_silence(0.3)
+    tab.run("press('Unmute')")
+    tab.expect_silence(1)
+
+
+def mute_works_when_it_cannot_be_saved(open_tab):
+    tab = open_tab()
+    tab.run("fillStorage(); space('keydown'); untilHeard().then(() => press('Mute'))")
+    tab.expect_silence(1.5)
+    assert tab.run("localStorage.getItem('eclipse-muted')") is None
+
+
+def mute_in_one_tab_silences_the_others(open_tab):
+    tab = open_tab()
+    tab.run("addEventListener('storage', mark); space('keydown'); untilHeard()")
+    open_tab().run("press('Mute')")
+    tab.expect_silence(1.5)
+
+
+TESTS = [
+    mute_stops_the_applause,
+    nothing_is_heard_from_mute_until_unmute,
+    unmute_does_not_bring_back_what_was_cut_off,
+    mute_works_when_it_cannot_be_saved,
+    mute_in_one_tab_silences_the_others,
+]
 
 
 class QuietHandler(http.server.SimpleHTTPRequestHandler):
