@@ -5,7 +5,7 @@ A one-button game in a web page. The sun runs back and forth upstage, and the mo
 It's written in Stet, whose pages are experimental. It has only been tried in Chromium.
 
     stet run --watch    # serves it at http://127.0.0.1:8080, and needs Node 22.15 or later
-    stet test           # the tests, some of which need Chromium
+    stet test           # the tests, some of which need Chromium. --scripts adds one in Python
     stet prove          # the proofs
     stet release        # writes the site to site/dist
 
@@ -35,6 +35,7 @@ Where the brief is silent, these were decided:
 - Time moves in hundredths of a second, and every seat is looked at on each one, whatever the screen's frame rate. A press takes effect from the next frame, so one that's over before then does nothing. If a frame takes over a tenth of a second, the song waits for it.
 - Nothing moves or is held unless the song is playing.
 - While the song is playing or the children are bowing, only a click or a tap on a night, or Start again, leaves the night. It leaves at once, without asking, since a try is only half a minute. Before the song, in a pause and in the album, Left, Right, Home and End move among the nights too.
+- Mute cuts off whatever is sounding, in every tab of the game, and nothing is heard until Unmute. What was cut off doesn't come back.
 - A night's record is the fewest parents missed, and then the shortest time. A night that's left before its end isn't recorded.
 
 ### Proved
@@ -86,7 +87,7 @@ No claim says what the page draws, or when a tick is played.
 - Saving: after a reload, from several tabs at once, and when storage is full or can't be read. A browser has no lock on its storage, so if two tabs finish within a few milliseconds, one record may be lost.
 - The rest of the page: turning presses into holds, pausing, its figures and words, and fitting windows from 320 by 568 pixels, either way up.
 
-The sound is run by a test, but nothing checks how it sounds. Hiding the tab is tested, but a test can't move to another window and leave the page in view. That pauses it too, as tried by hand.
+A script, test/mute.py, listens to the built page in Chromium. It checks that there's sound, and silence within a tenth of a second of Mute, but nothing checks how it sounds. Hiding the tab is tested, but a test can't move to another window and leave the page in view. That pauses it too, as tried by hand.
 
 ### Checked as it runs
 

@@ -13,6 +13,15 @@ pub fn toggle() {
   wake()
 }
 
+// Closing the context cuts off all that's sounding or still to come, and `wake` makes a new one.
+// It's a task because Mute may have been pressed in another tab.
+task fall_silent {
+  run while not @is_on
+
+  context = @audio.take() else return
+  await context.close() catch _ { return }  // It was closed already.
+}
+
 // A browser allows sound only after a press, and a finger's press counts only once it's lifted.
 pub action wake() {
   overlap if running
