@@ -12,7 +12,6 @@ It's written in Stet, whose pages are experimental. It has only been tried in Ch
 ## Questions for the owner
 
 - **Should the snapshots be kept?** Today only the score is. A night's album goes for good on a reload, on playing again or on choosing another night, unless each picture was saved by hand.
-- **Should a thin sliver of sun be drawn thicker than it is?** Today it's drawn true, so a snapshot marked 99% can look as if the whole sun is hidden. Only the caption and the missing corona say otherwise. To see one, do nothing on Friday and look at A1.
 - **Should there be a way to play without holding?** A screen reader's click starts the song, but can't stop the moon. A click could stop her and the next one start her again.
 
 ## How to play
@@ -31,7 +30,8 @@ Where the brief is silent, these were decided:
 - A ring of sun around the moon isn't total. Percentages are rounded down.
 - A latecomer sees nothing until they've sat down.
 - A night ends as soon as everyone has had an eclipse.
-- A snapshot marked Total shows none of the sun's disc, and any other shows some. That may be a sliver of a thousandth of its radius, which you'd have to zoom in on a saved picture to see.
+- A snapshot marked Total shows none of the sun's disc, and any other shows some. A sliver is drawn as thin as it is, which may be a thousandth of the sun's radius.
+- A snapshot has a corona just when it's total. It has a white glint just when it isn't total and hides 90% or more. The glint is at the moon's rim, behind both discs, on the side where most of the sun shows. It's on the left if the moon is dead center, as drawn to a thousandth of the sun's radius.
 - Time moves in hundredths of a second, and every seat is looked at on each one, whatever the screen's frame rate. A press takes effect from the next frame, so one that's over before then does nothing. If a frame takes over a tenth of a second, the song waits for it.
 - Nothing moves or is held unless the song is playing.
 - While the song is playing or the children are bowing, only a click or a tap on a night, or Start again, leaves the night. It leaves at once, without asking, since a try is only half a minute. Before the song, in a pause and in the album, Left, Right, Home and End move among the nights too.
@@ -45,6 +45,10 @@ Where the brief is silent, these were decided:
 - An eclipse is total only if the moon is nearer than the sun and blocks the line of sight to all of it, taken at every millimeter. If it isn't total, an edge of the sun can be seen. If it's missed, nothing inside the sun's rim is hidden.
 - Coverage is full just in a total eclipse, and zero just in a missed one. The figures in between are only tested.
 - The place and size that a picture gives the moon are right to two thousandths of the sun's radius. They hide all of the sun just in a total eclipse, and none of it just in a missed one. Drawing a picture from them is only tested.
+
+**The glint** (glint.stet)
+
+- A picture is given a glint just when it isn't total and its coverage is 90% or more. The glint's side is the one with the wider sliver, or the left in a tie, and some sun always shows there. Drawing the glint and the corona is only tested.
 
 **A performance** (performance.stet, seat.stet, nights.stet)
 
@@ -82,7 +86,7 @@ No claim says what the page draws, or when a tick is played.
 - That every seat leaves at least 0.3 seconds, in one stretch, in which to stop the moon, and that it has a ring for as long as stopping would reach it. Both are tried for every night, seat and place on the moon's path.
 - That the shadow is drawn over just the seats that see an eclipse, and that the dashed outline goes as far as the shadow will.
 - That the page shows the same children, shadows, rings and pictures as the rules at 10, 24, 60 and 144 frames a second, and after a stall or a pause.
-- That the costumes are drawn at the rules' sizes, that each snapshot agrees with its caption, and that no thumb, head, tree or blur covers the sun. The tests measure the shapes in Chromium, and don't look at pixels.
+- That the costumes are drawn at the rules' sizes, that each snapshot and its glint or corona agree with its caption, and that no thumb, head, tree or blur covers the sun. The tests measure the shapes in Chromium, and don't look at pixels.
 - That no key leaves a night in the song or the bow. Some twenty keys are tried, from every night's tab.
 - Saving: after a reload, from several tabs at once, and when storage is full or can't be read. A browser has no lock on its storage, so if two tabs finish within a few milliseconds, one record may be lost.
 - The rest of the page: turning presses into holds, pausing, its figures and words, and fitting windows from 320 by 568 pixels, either way up.
@@ -100,7 +104,7 @@ It's all in site/src.
 
 | Part | Files |
 |-|-|
-| Rules, with no vars or views | sight, sightlines, seat, performance, game, nights, seating, song, score, records, reach |
+| Rules, with no vars or views | sight, sightlines, glint, seat, performance, game, nights, seating, song, score, records, reach |
 | State, input and sound | show, controls, sound |
 | The hall | hall, audience, costumes, scenery, backdrop, shadow, perspective |
 | The snapshots | photo, quirks, contact_sheet, album, keepsake |

@@ -7,8 +7,11 @@ const ink = "#2b1d3a"
 // This goes from -1 to 1 and back as a child runs. One who's standing has a stride of 0.
 pub fn stride(ticks: Int) -> F64 { (F64(ticks) / 8.0).sin() }
 
-pub view Sun(stride: F64, gaze: F64 = 0.0) {
+pub view SunLegs(stride: F64) {
   <Legs length={143.0} width={13.0} stride={stride} tights="#f7b733" shoes="#d8432f"/>
+}
+
+pub view Sun(gaze: F64 = 0.0) {
   <g class="sun-costume">
     <circle class="sun-disc" r="100" fill="#f58a1f"/>
     <polygon points={painted_rays} fill="#ffd84a"/>

@@ -1,7 +1,7 @@
 // The whole hall, as it is at one tick of a performance.
 import math { tau }
 import ./audience { Audience, Phone }
-import ./costumes { Moon, Sun, stride }
+import ./costumes { Moon, Sun, SunLegs, stride }
 import ./nights { orbit_center, orbit_radius }
 import ./performance { Performance }
 import ./perspective { Point, polygon, stand_at }
@@ -28,7 +28,8 @@ pub view Hall(performance: Performance, is_moon_still: Bool) {
     <g class="sun" transform={stand_costume(@scene.sun)}>
       <circle class="glow" r="150"/>
       <circle class="glow" r="122"/>
-      <Sun stride={stride(performance.tick * 3 / 2)} gaze={sun_heading(performance)}/>
+      <SunLegs stride={stride(performance.tick * 3 / 2)}/>
+      <Sun gaze={sun_heading(performance)}/>
     </g>
     <polygon class="penumbra" points={polygon(shadow.penumbra(@scene))}/>
     <polygon

@@ -1,10 +1,11 @@
 // A parent's snapshot. The sun is in the middle, with a radius of 100. It's styled by attributes
 // alone, so that it looks the same outside the page.
 import ./backdrop { Backdrop }
-import ./costumes { Moon, Sun, star_points }
+import ./costumes { Moon, Sun, SunLegs, star_points }
+import ./glint { Side, glint_side }
 import ./seat { Picture }
 import ./seating { Chair, eye_at }
-import ./sight { Disc, Spot }
+import ./sight { Disc, Sight, Spot }
 import ./quirks
 
 pub view Photo(chair: Chair, picture: Picture, ...svg) {
@@ -22,12 +23,11 @@ pub view Photo(chair: Chair, picture: Picture, ...svg) {
       </g>
       <circle r="150" fill="#ffe27a" opacity="0.17"/>
       <circle r="122" fill="#ffe27a" opacity="0.17"/>
-      <Sun stride={@stride}/>
-      <path
-        d="M-600-600h1200v1200h-1200zM-100 0a100 100 0 0 0 200 0a100 100 0 0 0-200 0"
-        fill="#0b0826"
-        opacity={gloom(picture)}
-      />
+      <SunLegs stride={@stride}/>
+      <rect x="-600" y="-600" width="1200" height="1200" fill="#0b0826" opacity={gloom(picture)}/>
+      // The glint is behind both discs, so it can't hide the sliver of sun.
+      if glint_side(picture.sight) is some(side) { <Glint x={moon_rim(picture.sight, side)}/> }
+      <Sun/>
       <g class="moon-seen" transform="translate({@moon_x} 0) scale({@moon_scale})">
         if picture.sight.eclipse == :total { <Corona/> }
         <Moon stride={if @is_moon_still { 0.0 } else { -@stride }} is_still={@is_moon_still}/>
@@ -48,6 +48,23 @@ fn backdrop_seen(eye: Spot, sun: Disc) -> Text {
 // As in a real eclipse, it hardly gets dark until most of the sun has gone.
 fn gloom(picture: Picture) -> Text {
   (0.7 * (F64(picture.sight.coverage) / 1000.0).powi(4)).to_fixed(2)
+}
+
+fn moon_rim(sight: Sight, side: Side) -> F64 {
+  radius = if side == :left { -sight.moon_radius } else { sight.moon_radius }
+  F64(sight.moon_offset + radius) / 10.0
+}
+
+const glint_rays = star_points(4, 135.0, 24.0)
+
+// It's pure white and all in one place, where the corona is cream and goes all the way round.
+view Glint(x: F64) {
+  <g class="glint" transform="translate({x} 0)" fill="#fff">
+    <circle r="76" opacity="0.15"/>
+    <circle r="61" opacity="0.35"/>
+    <circle class="bead" r="48"/>
+    <polygon points={glint_rays}/>
+  </g>
 }
 
 const long_streamers = star_points(12, 172.0, 100.0)

@@ -60,7 +60,22 @@ fn expect_true_snapshots(tab: BrowserTab, list: Str, performance: Performance) {
     if tab.count(css("{print} .in-the-way > *")) > 0 {
       for box in tab.bounding_boxes(css("{print} .in-the-way > *")) { expect not box.overlaps(sun) }
     }
+
+    is_near_miss = not is_marked_total and sight.coverage >= 900
+    expect tab.count(css("{print} .glint")) == if is_near_miss { 1 } else { 0 }
+    if is_near_miss { expect_true_glint(tab, print, moon) }
   }
+}
+
+// The glint is on the moon's rim, where the sliver is widest. It's behind the sun, and sticks out
+// past it by at least a fifth of the sun's radius.
+fn expect_true_glint(tab: BrowserTab, print: Str, moon: DrawnMoon) {
+  bead = measure(tab, "{print} .sun-disc", "{print} .bead")
+  expect bead.offset == moon.offset + if moon.offset < 0 { moon.radius } else { -moon.radius }
+  expect bead.offset.abs() + bead.radius >= 1200
+  expect tab.count(css("{print} .glint + .sun-costume")) == 1
+  expect tab.count(css("{print} :is({smudged}, {smudged} *).bead")) == 0
+  expect is_inside(tab.bounding_box(css("{print} .bead")), tab.bounding_box(css("{print} svg")))
 }
 
 // Friday has every photographer. On Wednesday, this stop leaves C6 the thinnest sliver of sun.
@@ -74,6 +89,21 @@ test "a snapshot marked Total shows none of the sun's disc, and any other shows 
   expect_true_snapshots(tab, ".contact-sheet", played(night, [stop], until: stop + 300))
   expect tab.count(css(".contact-sheet b", text: "Total")) > 0
   if night == :matinee { expect tab.is_visible("C6 99%") }
+}
+
+// Doing nothing makes A8 glint beside the tree, and holding makes C3 glint in black and white.
+test "a glint is drawn truly in the small pictures, whoever takes them" {
+  set_time_limit(120s)
+  is_held = each(false, true)
+  tab = open_game()
+  tab.set_frame_rate(10)
+  tab.click(css(".day", text: "Fri"))
+  if is_held { tab.key_down("space") } else { tab.press("space") }
+  wait(8s)
+  performance = played(:closing, if is_held { [0] } else { [] }, until: 800)
+  expect_true_snapshots(tab, ".contact-sheet", performance)
+  expect tab.count(css(".glint")) == if is_held { 2 } else { 6 }
+  if is_held { expect tab.count(css("[filter*=grayscale] .glint")) == 1 }
 }
 
 test "the album's snapshots are drawn as truly" {

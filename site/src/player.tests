@@ -36,3 +36,13 @@ pub fn wait_for_album(tab: BrowserTab) {
 
   panic("the album never came")
 }
+
+// Does nothing on this night, until its album comes.
+pub fn idle_album(day: Str) -> BrowserTab {
+  tab = open_game()
+  tab.set_frame_rate(10)
+  tab.click(css(".day", text: day))
+  play(tab, [])
+  wait_for_album(tab)
+  tab
+}
