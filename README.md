@@ -28,6 +28,7 @@ Where the brief is silent, these were decided:
 - The costumes are flat discs that face the hall at eye level, and a parent watches from a single point. The sun is its disc, so legs don't count.
 - The best picture is the one with the most sun hidden, to a tenth of a percent. A tie goes to the better centered moon, and then to the earlier picture.
 - A ring of sun around the moon isn't total. Percentages are rounded down.
+- A small picture with none of the sun hidden says "Not yet" in the song and in a pause, and "Missed" from the bow on.
 - A latecomer sees nothing until they've sat down.
 - A night ends as soon as everyone has had an eclipse.
 - A snapshot marked Total shows none of the sun's disc, and any other shows some. A sliver is drawn as thin as it is, which may be a thousandth of the sun's radius.

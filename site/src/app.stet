@@ -74,7 +74,7 @@ view Programme() {
         <strong>"{show.performance.eclipse_count()} of {show.performance.seats.size}"</strong>
         " have seen a total eclipse"
       </p>
-      <ContactSheet seats={show.performance.seats}/>
+      <ContactSheet seats={show.performance.seats} is_night_over={show.performance.is_over()}/>
     }
   </aside>
 }

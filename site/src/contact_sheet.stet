@@ -4,13 +4,16 @@ import ./photo { Photo }
 import ./seat { Seat }
 import ./seating { chair_name }
 
-pub view ContactSheet(seats: [Seat]) {
+pub view ContactSheet(seats: [Seat], is_night_over: Bool) {
   <ul class="contact-sheet" class.few={seats.size <= 12} aria-label="Best pictures so far">
     for seat in seats {
       <li class.done={seat.has_eclipse()}>
         if seat.best is some(picture) {
           <Photo chair={seat.chair} picture={picture} aria-hidden={true}/>
-          <p>"{chair_name(seat.chair)} " <b>{captions.verdict(picture.sight)}</b></p>
+          <p>
+            "{chair_name(seat.chair)} "
+            <b>{captions.verdict_so_far(picture.sight, is_night_over)}</b>
+          </p>
         } else {
           <div class="blank"></div>
           <p>

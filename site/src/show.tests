@@ -51,7 +51,8 @@ fn expect_pictures(tab: BrowserTab, performance: Performance) {
   for i, seat in performance.seats {
     picture = seat.best else panic("everyone should have a picture by now")
     (print, sight) = (".contact-sheet li:nth-child({i + 1})", picture.sight)
-    expect tab.texts(css("{print} p")) == ["{chair_name(seat.chair)} {captions.verdict(sight)}"]
+    verdict = captions.verdict_so_far(sight, performance.is_over())
+    expect tab.texts(css("{print} p")) == ["{chair_name(seat.chair)} {verdict}"]
     expect tab.attribute(css("{print} .moon-seen"), "transform")
       == "translate({F64(sight.moon_offset) / 10.0} 0) scale({F64(sight.moon_radius) / 1000.0})"
     expect (tab.count(css("{print} .shut-eyes")) == 1) == picture.instant.is_moon_still
