@@ -29,6 +29,7 @@ Where the brief is silent, these were decided:
 - The best picture is the one with the most sun hidden, to a tenth of a percent. A tie goes to the better centered moon, and then to the earlier picture.
 - A ring of sun around the moon isn't total. Percentages are rounded down.
 - A small picture with none of the sun hidden says "Not yet" in the song and in a pause, and "Missed" from the bow on.
+- In one album, no two parents say the same thing. Each has their own remark for a total eclipse, a ring, 90% or more, 50% or more, less than that, and a miss.
 - A latecomer sees nothing until they've sat down.
 - A night ends as soon as everyone has had an eclipse.
 - A snapshot marked Total shows none of the sun's disc, and any other shows some. A sliver is drawn as thin as it is, which may be a thousandth of the sun's radius.
@@ -50,6 +51,10 @@ Where the brief is silent, these were decided:
 **The glint** (glint.stet)
 
 - A picture is given a glint just when it isn't total and its coverage is 90% or more. The glint's side is the one with the wider sliver, or the left in a tie, and some sun always shows there. Drawing the glint and the corona is only tested.
+
+**The remarks** (remarks.stet)
+
+- Parents in different chairs never make the same remark, whatever their pictures show. Which remark goes with which picture is only tested.
 
 **A performance** (performance.stet, seat.stet, nights.stet)
 
@@ -110,6 +115,6 @@ It's all in site/src.
 | The hall | hall, audience, costumes, scenery, backdrop, shadow, perspective |
 | The snapshots | photo, quirks, contact_sheet, album, keepsake |
 | The rest of the page | app, week, song_sheet, instructions, stars |
-| Words | script, captions, families |
+| Words | script, captions, remarks, families |
 
 The page uses Stet's look, icons, tabs and dialog. It leaves widgets/shortcuts, which runs a command when a key goes down, because the game needs to know how long one is held.

@@ -5,6 +5,7 @@ import ./keepsake { Keepsake }
 import ./nights { Night }
 import ./performance { Performance }
 import ./photo { Photo }
+import ./remarks { remark }
 import ./score { Score, in_seconds, star_lines }
 import ./script
 import ./seat { Picture, Seat }
@@ -67,7 +68,7 @@ view Print(chair: Chair, picture: Picture, on.enlarge) {
       <Photo chair={chair} picture={picture} aria-hidden={true}/>
     </button>
     <b class="verdict">{captions.verdict(picture.sight)}</b>
-    <q>{captions.remark(chair, picture.sight)}</q>
+    <q>{remark(chair, picture.sight)}</q>
     <cite>"{parent_in(chair).label}, seat {chair_name(chair)}"</cite>
   </li>
 }

@@ -4,6 +4,7 @@ import widgets/dialog
 import ./captions
 import ./families { parent_in }
 import ./photo { Photo }
+import ./remarks { remark }
 import ./score { in_seconds }
 import ./seat { Picture }
 import ./seating { Chair, chair_name }
@@ -16,7 +17,7 @@ pub view Keepsake(chair: Chair, picture: Picture, on.close) {
       <rect width="620" height="720" rx="6" fill="#fbf6e9"/>
       <Photo chair={chair} picture={picture} x="30" y="30" width="560" height="560"/>
       <text x="310" y="642" font-size="26" font-style="italic" fill="#2b1d3a">
-        "“{captions.remark(chair, picture.sight)}”"
+        "“{remark(chair, picture.sight)}”"
       </text>
       <text x="310" y="686" font-size="19" fill="#6a5d73">
         "{@owner} · {captions.verdict(picture.sight)} · {in_seconds(picture.instant.tick)} into the song"
