@@ -18,6 +18,7 @@ It's written in Stet, whose pages are experimental. It has only been tried in Ch
 
 - **Hold** the big button or Space, or press on the hall. Escape pauses, and so does leaving the page. Space also starts the song and carries on from a pause, unless one of the small buttons has the focus.
 - Each parent's phone shows their own view. They get a total eclipse when the dark shadow crosses the middle of it.
+- The rows' letters are down the aisle, and the chairs' numbers are along the back.
 - The dashed outline is what the shadow would sweep before the song ends if the moon stopped now, and the phones that it would reach get a white ring. When the moon is far upstage, its shadow is too short to reach anyone.
 - There are five nights, in any order. Reaching everyone earns a star. Doing it by the end of the song's fourth line earns two, and by the third line, three. The browser keeps your best for each night.
 
@@ -93,6 +94,7 @@ No claim says what the page draws, or when a tick is played.
 - That the shadow is drawn over just the seats that see an eclipse, and that the dashed outline goes as far as the shadow will.
 - That the page shows the same children, shadows, rings and pictures as the rules at 10, 24, 60 and 144 frames a second, and after a stall or a pause.
 - That the costumes are drawn at the rules' sizes, that each snapshot and its glint or corona agree with its caption, and that no thumb, head, tree or blur covers the sun. The tests measure the shapes in Chromium, and don't look at pixels.
+- That the hall's labels line up with their seats, and cover no phone or ring.
 - That no key leaves a night in the song or the bow. Some twenty keys are tried, from every night's tab.
 - Saving: after a reload, from several tabs at once, and when storage is full or can't be read. A browser has no lock on its storage, so if two tabs finish within a few milliseconds, one record may be lost.
 - The rest of the page: turning presses into holds, pausing, its figures and words, and fitting windows from 320 by 568 pixels, either way up.
@@ -112,7 +114,7 @@ It's all in site/src.
 |-|-|
 | Rules, with no vars or views | sight, sightlines, glint, seat, performance, game, nights, seating, song, score, records, reach |
 | State, input and sound | show, controls, sound |
-| The hall | hall, audience, costumes, scenery, backdrop, shadow, perspective |
+| The hall | hall, audience, seat_labels, costumes, scenery, backdrop, shadow, perspective |
 | The snapshots | photo, quirks, contact_sheet, album, keepsake |
 | The rest of the page | app, week, song_sheet, instructions, stars |
 | Words | script, captions, remarks, families |

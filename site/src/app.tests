@@ -9,6 +9,11 @@ test "the first screen shows one moment from three seats" {
   expect tab.texts(css(".example")) == ["C6 Total", "B6 61%", "B8 Missed"]
 }
 
+test "the instructions say what the dashed outline shows" {
+  expect open_game().texts(css("ol li"))[2]
+    == "The dashed outline shows where the shadow would go if the moon stopped now."
+}
+
 test "the marks on the song go out as each star's time passes" {
   tab = open_game()
   play(tab, [0s])

@@ -7,6 +7,7 @@ import ./performance { Performance }
 import ./perspective { Point, polygon, stand_at }
 import ./reach { is_in_reach }
 import ./scenery { Piano, Room, Tree }
+import ./seat_labels { SeatLabels }
 import ./seating { eye_at }
 import ./shadow
 import ./sight { Disc }
@@ -51,6 +52,7 @@ pub view Hall(performance: Performance, is_moon_still: Bool) {
     }
     // The shadow is drawn again over the phones, so that a near miss can be seen to be one.
     <polygon class="umbra-on-top" points={@umbra}/>
+    <SeatLabels/>
     <g class="moon" class.still={is_moon_still} transform={stand_costume(@scene.moon)}>
       <Moon
         stride={if is_moon_still { 0.0 } else { stride(performance.moon_steps) }}

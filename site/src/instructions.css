@@ -1,10 +1,12 @@
 ol {
   display: grid;
-  gap: 0.7rem;
+  gap: 0.4rem;
   margin: 0;
-  padding: 1rem 1rem 1rem 2.2rem;
+  padding: 0.7rem 0.8rem 0.7rem 2rem;
   border-radius: 14px;
   background: var(--panel);
+  font-size: 0.94rem;
+  line-height: 1.3;
 }
 
 li { margin: 0; }

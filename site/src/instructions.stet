@@ -15,6 +15,9 @@ pub view Instructions() {
       "Sweep the " <b>"dark shadow"</b> " over the middle of every phone before the song ends."
     </li>
     <li><b>"Hold the button"</b> " or Space, and the moon stands still. The sun keeps running."</li>
+    <li>
+      "The " <b>"dashed outline"</b> " shows where the shadow would go if the moon stopped now."
+    </li>
     <li>"When a phone gets a " <b>"white ring"</b> ", hold until the shadow gets there."</li>
   </ol>
   <figure>

@@ -16,9 +16,11 @@ pub fn eye_at(chair: Chair) -> Spot {
   Spot { x: column_xs[chair % chairs_per_row], y: row_ys[chair / chairs_per_row] }
 }
 
-pub fn chair_name(chair: Chair) -> Text {
-  "{row_names[chair / chairs_per_row]}{chair % chairs_per_row + 1}"
-}
+pub fn row_name(chair: Chair) -> Str { row_names[chair / chairs_per_row] }
+
+pub fn number_in_row(chair: Chair) -> Int { chair % chairs_per_row + 1 }
+
+pub fn chair_name(chair: Chair) -> Text { "{row_name(chair)}{number_in_row(chair)}" }
 
 expect chair_name(0) == "A1" and eye_at(0) == Spot { x: -4400, y: 6300 }
 expect chair_name(12) == "B5" and eye_at(12) == Spot { x: 800, y: 7500 }
