@@ -9,11 +9,6 @@ It's written in Stet, whose pages are experimental. It has only been tried in Ch
     stet prove          # the proofs
     stet release        # writes the site to site/dist
 
-## Questions for the owner
-
-- **Should the snapshots be kept?** Today only the score is. A night's album goes for good on a reload, on playing again or on choosing another night, unless each picture was saved by hand.
-- **Should there be a way to play without holding?** A screen reader's click starts the song, but can't stop the moon. A click could stop her and the next one start her again.
-
 ## How to play
 
 - **Hold** the big button or Space, or press on the hall. Escape pauses, and so does leaving the page. Space also starts the song and carries on from a pause, unless one of the small buttons has the focus.
@@ -40,6 +35,11 @@ Where the brief is silent, these were decided:
 - While the song is playing or the children are bowing, only a click or a tap on a night, or Start again, leaves the night. It leaves at once, without asking, since a try is only half a minute. Before the song, in a pause and in the album, Left, Right, Home and End move among the nights too.
 - Mute cuts off whatever is sounding, in every tab of the game, and nothing is heard until Unmute. What was cut off doesn't come back.
 - A night's record is the fewest parents missed, and then the shortest time. A night that's left before its end isn't recorded.
+
+There are two limits:
+
+- Holding is the only way to stop the moon, as the brief says. A screen reader's click starts the song, but can't stop her.
+- Albums aren't kept. One goes for good on a reload, on playing again or on choosing another night, apart from any pictures that were saved by hand.
 
 ### Proved
 
