@@ -55,14 +55,14 @@ class Browser:
 
 
 class Tab:
-    def __init__(self, browser, storage):
+    def __init__(self, browser, storage, url):
         self.browser = browser
         target = browser.send("Target.createTarget", url="about:blank", **storage)
         self.session = browser.send("Target.attachToTarget", flatten=True, **target)["sessionId"]
         self.send("Page.enable")
         self.send("Page.setBypassCSP", enabled=True)  # The ear's worklet is in a blob.
         self.send("Page.addScriptToEvaluateOnNewDocument", source=EAR)
-        self.send("Page.navigate", url=os.environ["URL"])
+        self.send("Page.navigate", url=url)
         self.run("until(() => document.querySelector('#hold'))")
 
     def send(self, method, **params):
@@ -141,7 +141,7 @@ class QuietHandler(http.server.SimpleHTTPRequestHandler):
 
 def main():
     handler = functools.partial(QuietHandler, directory=os.environ["SITE"])
-    server = http.server.ThreadingHTTPServer(("127.0.0.1", int(os.environ["PORT"])), handler)
+    server = http.server.ThreadingHTTPServer(("127.0.0.1", 0), handler)
     threading.Thread(target=server.serve_forever, daemon=True).start()
     signal.signal(signal.SIGALRM, lambda *_: sys.exit("what the test was waiting for never came"))
 
@@ -152,7 +152,7 @@ def main():
                 signal.alarm(120)
                 storage = browser.send("Target.createBrowserContext")
                 try:
-                    test(lambda: Tab(browser, storage))
+                    test(lambda: Tab(browser, storage, f"http://127.0.0.1:{server.server_port}"))
                     print(f"ok: {test.__name__}", flush=True)
                 except AssertionError as error:
                     failures += 1
