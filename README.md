@@ -16,6 +16,8 @@ It's written in Stet, whose pages are experimental. It has only been tried in Ch
 - The rows' letters are down the aisle, and the chairs' numbers are along the back.
 - The dashed outline is what the shadow would sweep before the song ends if the moon stopped now, and the phones that it would reach get a white ring. When the moon is far upstage, its shadow is too short to reach anyone.
 - There are five nights, in any order. Reaching everyone earns a star. Doing it by the end of the song's fourth line earns two, and by the third line, three. The browser keeps your best for each night.
+- **Tour** has a hundred more nights, called shows, in any order. In each, some parents leave early, and have to be reached before they go. A green sign on each of them counts down the seconds.
+- After a try with fewer than three stars, **Show me** has the teacher play that night.
 
 ## The rules
 
@@ -24,10 +26,10 @@ Where the brief is silent, these were decided:
 - The costumes are flat discs that face the hall at eye level, and a parent watches from a single point. The sun is its disc, so legs don't count.
 - The best picture is the one with the most sun hidden, to a tenth of a percent. A tie goes to the better centered moon, and then to the earlier picture.
 - A ring of sun around the moon isn't total. Percentages are rounded down.
-- A small picture with none of the sun hidden says "Not yet" in the song and in a pause, and "Missed" from the bow on.
+- A small picture with none of the sun hidden says "Not yet" in the song and in a pause, and "Missed" from the bow on, or once its owner has gone.
 - In one album, no two parents say the same thing. Each has their own remark for a total eclipse, a ring, 90% or more, 50% or more, less than that, and a miss.
 - A latecomer sees nothing until they've sat down.
-- A night ends as soon as everyone has had an eclipse.
+- A night ends as soon as every parent, latecomers included, has had an eclipse or has gone.
 - A snapshot marked Total shows none of the sun's disc, and any other shows some. A sliver is drawn as thin as it is, which may be a thousandth of the sun's radius.
 - A snapshot has a corona just when it's total. It has a white glint just when it isn't total and hides 90% or more. The glint is at the moon's rim, behind both discs, on the side where most of the sun shows. It's on the left if the moon is dead center, as drawn to a thousandth of the sun's radius.
 - Time moves in hundredths of a second, and every seat is looked at on each one, whatever the screen's frame rate. A press takes effect from the next frame, so one that's over before then does nothing. If a frame takes over a tenth of a second, the song waits for it.
@@ -36,7 +38,24 @@ Where the brief is silent, these were decided:
 - Mute cuts off whatever is sounding, in every tab of the game, and nothing is heard until Unmute. What was cut off doesn't come back.
 - A night's record is the fewest parents missed, and then the shortest time. A night that's left before its end isn't recorded.
 
-There are two limits:
+### The tour
+
+- Each show is a night, with its own stars, record and album. A number is the same show for everyone, always, and no two are alike. Show 1 is Monday, except that B8 leaves after the first line.
+- The Tour tab counts the shows won, and opens at the lowest unwon show, or else at 1. Once the week is won, so does the page. Winning Friday offers show 1, and winning a show offers the next, if any.
+- Every show can be won with three stars by copying the teacher, and none is won by doing nothing.
+- The shows get harder. Someone who holds whenever any ring shows, 0.3 seconds late, wins at least five of shows 1 to 10, and at most fifteen of shows 51 to 100.
+- Every show has a leaver, who goes when a given line ends, from the first to the fifth, and at least a line after sitting down. They see that line's last hundredth of a second, and nothing later. They wear a coat for that line, and then their chair is empty.
+- A leaver still counts once, and keeps their best picture from while they were seated. The album marks it "Left early".
+- A leaver's phone has a white ring just when holding would reach them before they go.
+- If they go without a total eclipse, the show is lost, and the page says so at once. The song goes on for the others.
+
+### The teacher
+
+- The teacher plays a night from its start and earns three stars, with at most five holds. Each hold and each gap is at least 0.3 seconds. The same holds, all a tenth of a second early or late, still earn three stars.
+- The player's holds don't stop the moon meanwhile. Pausing, Mute and leaving work as in any song. After the bow, or on Start again, that night is ready for the player, with no album.
+- Only the player's own finished try changes a record, and only that night's. The teacher never earns the player anything.
+
+### Two limits
 
 - Holding is the only way to stop the moon, as the brief says. A screen reader's click starts the song, but can't stop her.
 - Albums aren't kept. One goes for good on a reload, on playing again or on choosing another night, apart from any pictures that were saved by hand.
