@@ -66,7 +66,7 @@ fn stand_costume(disc: Disc) -> Text { stand_at(disc.center, unit: F64(disc.radi
 
 // This is 1 while the sun runs fastest to the right, and -1 to the left.
 fn sun_heading(performance: Performance) -> F64 {
-  (tau * F64(performance.tick) / F64(performance.night.sun_lap)).cos()
+  (tau * F64(performance.tick) / F64(performance.night.staging().sun_lap)).cos()
 }
 
 // The moon's path at eye level. The style sheet lowers it to the floor.

@@ -12,9 +12,9 @@ test "the moon starts nearest the audience, and circles" {
 }
 
 test "the sun runs one lap to each of the moon's, and two on Friday" (night: Night) {
-  expect night.scene(night.moon_lap, night.moon_lap) == night.scene(0, 0)
-  xs = List.filled_by(night.moon_lap + 1, tick => night.scene(tick, 0).sun.center.x)
-  crossings = List.filled_by(night.moon_lap, tick => xs[tick] > 0 and xs[tick + 1] <= 0)
+  expect night.scene(night.staging().moon_lap, night.staging().moon_lap) == night.scene(0, 0)
+  xs = List.filled_by(night.staging().moon_lap + 1, tick => night.scene(tick, 0).sun.center.x)
+  crossings = List.filled_by(night.staging().moon_lap, tick => xs[tick] > 0 and xs[tick + 1] <= 0)
   expect crossings.count(it => it) == if night == :closing { 2 } else { 1 }
 }
 

@@ -49,7 +49,9 @@ pub fn Performance.new(night: Night) -> Performance {
 
 pub fn Performance.scene(self) -> Scene { @night.scene(@tick, @moon_steps) }
 
-pub fn Performance.beat(self) -> Beat { min(@tick / @night.ticks_per_beat, song.beat_count - 1) }
+pub fn Performance.beat(self) -> Beat {
+  min(@tick / @night.staging().ticks_per_beat, song.beat_count - 1)
+}
 
 pub fn Performance.ticks_left(self) -> Int { @night.song_ticks() - @tick }
 

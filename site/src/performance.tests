@@ -29,7 +29,7 @@ test "doing nothing leaves most of the hall without an eclipse" (night: Night) {
 }
 
 test "no night is won by stopping once and never letting go" (night: Night) {
-  for tick in 0..night.moon_lap by 50 { expect not played(night, [tick]).is_won() }
+  for tick in 0..night.staging().moon_lap by 50 { expect not played(night, [tick]).is_won() }
 }
 
 test "the moon carries on from where it stood, and the sun never waits" {

@@ -23,7 +23,7 @@ pub fn is_in_reach(eye: Spot, night: Night, tick: Int, moon_steps: Int) -> Bool 
 // Returns a few ticks from the rest of the song. On one of them, the sun is as near to this x as it
 // will get.
 pub fn ticks_nearest(x: F64, night: Night, from: Int) -> List<Int> {
-  (lap, last) = (night.sun_lap, night.song_ticks())
+  (lap, last) = (night.staging().sun_lap, night.song_ticks())
 
   // It passes x between two ticks as it runs to the right, and two more as it runs back.
   laps = (x / F64(sun_run)).clamp(-1.0, 1.0).asin() / tau

@@ -5,9 +5,9 @@ import ./seating { Chair, chair_count, eye_at }
 test "a seat is in reach from the start, until the last tick that would give it an eclipse" {
   set_time_limit(120s)
   night = each(Night.all)
-  for steps in 0..night.moon_lap {
-    first = night.song_ticks() - night.sun_lap + 1
-    last_lap = List.filled_by(night.sun_lap, i => night.scene(first + i, steps))
+  for steps in 0..night.staging().moon_lap {
+    first = night.song_ticks() - night.staging().sun_lap + 1
+    last_lap = List.filled_by(night.staging().sun_lap, i => night.scene(first + i, steps))
     for chair in 0..chair_count {
       eye = eye_at(chair)
       found = last_lap.find_last_where(scene => sight_from(eye, scene).eclipse == :total)
@@ -26,7 +26,7 @@ test "on any tick, a seat is in reach just if holding to the end gives it an ecl
   for chair in 0..chair_count {
     eye = eye_at(chair)
     var is_reached = false
-    for tick in reverse night.song_ticks() - 2 * night.sun_lap..=night.song_ticks() {
+    for tick in reverse night.song_ticks() - 2 * night.staging().sun_lap..=night.song_ticks() {
       expect is_in_reach(eye, night, tick, steps) == is_reached
       if sight_from(eye, night.scene(tick, steps)).eclipse == :total { is_reached = true }
     }
@@ -35,7 +35,8 @@ test "on any tick, a seat is in reach just if holding to the end gives it an ecl
 
 test "the rings are the same on every lap of the moon" (night: Night, chair: Chair, steps: u16) {
   eye = eye_at(chair)
-  expect is_in_reach(eye, night, 0, steps) == is_in_reach(eye, night, 0, steps % night.moon_lap)
+  expect is_in_reach(eye, night, 0, steps)
+    == is_in_reach(eye, night, 0, steps % night.staging().moon_lap)
 }
 
 test "the player has at least 0.3 seconds in one stretch to stop the moon for any seat" {
@@ -44,8 +45,10 @@ test "the player has at least 0.3 seconds in one stretch to stop the moon for an
     if night.arrival(chair) is none { continue }
 
     // A stretch may run on past the end of a lap, so this follows the moon round twice.
-    reaches =
-      List.filled_by(2 * night.moon_lap, steps => is_in_reach(eye_at(chair), night, 0, steps))
+    reaches = List.filled_by(
+      2 * night.staging().moon_lap,
+      steps => is_in_reach(eye_at(chair), night, 0, steps),
+    )
     expect longest_stretch(reaches) >= 30
   }
 }
