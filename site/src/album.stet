@@ -37,7 +37,7 @@ pub view Album(performance: Performance, on.choose: Night) {
         </button>
         if @onward is some(next) {
           <button class="primary" autofocus aria-describedby="summary" on.click={on.choose(next)}>
-            "On to {script.day(next)}"
+            {invitation(next)}
           </button>
         }
       </div>
@@ -71,6 +71,10 @@ view Print(chair: Chair, picture: Picture, on.enlarge) {
     <q>{remark(chair, picture.sight)}</q>
     <cite>"{parent_in(chair).label}, seat {chair_name(chair)}"</cite>
   </li>
+}
+
+fn invitation(next: Night) -> Text {
+  if next is :tour(number) { "On to show {number}" } else { "On to {script.name(next)}" }
 }
 
 fn headline(score: Score, parents: Int) -> Str {

@@ -60,7 +60,7 @@ view Programme() {
 
   <aside class="programme">
     <hgroup>
-      <p>{script.day(@night)}</p>
+      <p>{script.name(@night)}</p>
       <h2>{script.title(@night)}</h2>
     </hgroup>
     if show.phase == :ready {

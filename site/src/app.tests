@@ -75,5 +75,7 @@ test "a full house can be won from the keyboard" {
   wait_for_album(tab)
   expect tab.texts(css(".verdict")) == List.filled(24, "Total")
   expect tab.texts(css(".week .earned")) == ["", "", "", "", "★★★"]
-  expect tab.texts(css(".album header button")) == ["Play it again"]
+  expect tab.texts(css(".album header button")) == ["Play it again", "On to show 1"]
+  tab.press("enter")
+  expect tab.texts(css("hgroup p")) == ["Show 1"] and tab.is_visible("Start the song")
 }

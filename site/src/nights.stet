@@ -1,13 +1,18 @@
-// The five performances, and how the two children move in each. Time is counted in ticks.
+// The nights of the week and of the tour, and how the two children move in each. Time is counted in
+// ticks.
 import math { tau }
 import ./seating { Chair, eye_at }
 import ./sight { Disc, Millimeters, Radius, Scene, Spot }
 import ./song
 import ./staging { Staging, Tempo, read_visits }
+import ./tour { ShowNumber, show_count }
 
 pub const ticks_per_second = 100
 
-pub type Night = rehearsal | opening | matinee | latecomers | closing
+pub type Night = rehearsal | opening | matinee | latecomers | closing | tour(ShowNumber)
+
+pub const week: List<Night> = [:rehearsal, :opening, :matinee, :latecomers, :closing]
+pub const shows = List.filled_by(show_count, index => Night.tour(index + 1))
 
 // In the week, the sun runs one lap or two to each of the moon's, which keeps the shadow near the
 // aisle until the player does something about it.
@@ -28,6 +33,7 @@ pub fn Night.staging(self) -> read Staging {
     :matinee => wednesday
     :latecomers => thursday
     :closing => friday
+    :tour(number) => tour.booking(number).staging
   }
 }
 
@@ -43,7 +49,14 @@ pub fn Night.ticks_per_line(self) -> Int { @staging().ticks_per_beat * song.beat
 
 pub fn Night.song_ticks(self) -> Int { @staging().ticks_per_beat * song.beat_count }
 
-pub fn Night.next(self) -> Night? { Night.all.get(Int(self) + 1) }
+pub table Night.next(self) -> Night? {
+  :rehearsal    => :opening
+  :opening      => :matinee
+  :matinee      => :latecomers
+  :latecomers   => :closing
+  :closing      => :tour(1)
+  :tour(number) => ShowNumber.of(number + 1).map(next => Night.tour(next))
+}
 
 // Returns the tick at which someone sits down in this chair, or none if nobody does.
 pub fn Night.arrival(self, chair: Chair) -> Int? {

@@ -11,7 +11,8 @@ test "the moon starts nearest the audience, and circles" {
     == [(0, 4400), (1400, 3000), (0, 1600), (-1400, 3000), (0, 4400)]
 }
 
-test "the sun runs one lap to each of the moon's, and two on Friday" (night: Night) {
+test "the sun runs one lap to each of the moon's, and two on Friday" {
+  night = each(week)
   expect night.scene(night.staging().moon_lap, night.staging().moon_lap) == night.scene(0, 0)
   xs = List.filled_by(night.staging().moon_lap + 1, tick => night.scene(tick, 0).sun.center.x)
   crossings = List.filled_by(night.staging().moon_lap, tick => xs[tick] > 0 and xs[tick + 1] <= 0)
@@ -19,7 +20,7 @@ test "the sun runs one lap to each of the moon's, and two on Friday" (night: Nig
 }
 
 test "the audience grows through the week" {
-  sizes = Night.all.map(night => chairs().count(chair => night.arrival(chair) is not none))
+  sizes = week.map(night => chairs().count(chair => night.arrival(chair) is not none))
   expect sizes == [6, 12, 16, 18, 24]
 }
 
@@ -29,3 +30,8 @@ test "four parents are late on Thursday, by one line or two" {
 }
 
 fn chairs() -> List<Chair> { List.filled_by(chair_count, chair => chair) }
+
+test "each night leads to the next, from Monday to the last show" {
+  all = week + shows
+  for index, night in all { expect night.next() == all.get(index + 1) }
+}

@@ -15,6 +15,7 @@ table winning_cues(night: Night) -> List<Int> {
   :matinee    => [25, 375]
   :latecomers => [25, 300]
   :closing    => [0, 125, 750, 875]
+  :tour(_)    => [50, 350]
 }
 
 test "every night can be won by halfway through the song" (night: Night) {

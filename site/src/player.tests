@@ -13,6 +13,11 @@ pub fn open_game(has_sound: Bool = false) -> BrowserTab {
   tab
 }
 
+// As the game saved them before it had a tour.
+pub const week_won = `{"best":{"rehearsal":{"missed":0,"ticks":1048},"opening":{"missed":0,`
+  + `"ticks":2000},"matinee":{"missed":0,"ticks":3360},"latecomers":{"missed":0,"ticks":1560},`
+  + `"closing":{"missed":0,"ticks":1441}}}`
+
 pub fn place_of(tab: BrowserTab, costume: Str) -> Text {
   tab.attribute(css(costume), "transform") else panic("the costume has no transform")
 }

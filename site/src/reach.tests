@@ -4,7 +4,7 @@ import ./seating { Chair, chair_count, eye_at }
 // would get past a sample.
 test "a seat is in reach from the start, until the last tick that would give it an eclipse" {
   set_time_limit(120s)
-  night = each(Night.all)
+  night = each(nights.week + nights.shows)
   for steps in 0..night.staging().moon_lap {
     first = night.song_ticks() - night.staging().sun_lap + 1
     last_lap = List.filled_by(night.staging().sun_lap, i => night.scene(first + i, steps))
@@ -40,7 +40,7 @@ test "the rings are the same on every lap of the moon" (night: Night, chair: Cha
 }
 
 test "the player has at least 0.3 seconds in one stretch to stop the moon for any seat" {
-  night = each(Night.all)
+  night = each(nights.week + nights.shows)
   for chair in 0..chair_count {
     if night.arrival(chair) is none { continue }
 

@@ -42,7 +42,7 @@ test "the sweep is drawn over every seat that a still moon gives an eclipse" (
 }
 
 test "the sweep goes just as far as the shadow's tip will before the song ends" {
-  night = each(Night.all)
+  night = each(nights.week + nights.shows)
   steps = night.staging().moon_lap / 8
   var (left, right) = (F64.infinity(), -F64.infinity())
   for tick in reverse 0..=night.song_ticks() {

@@ -32,6 +32,18 @@
   font-weight: 700;
 }
 
+.shows-won {
+  font-size: 0.7rem;
+  line-height: 1rem;
+  white-space: nowrap;
+}
+
+/* The tabs are set close wherever they might otherwise push the header onto another line. */
+@media (width < 62rem), (height < 34rem) {
+  .week :global([role="tablist"]) { gap: 0; }
+  .week :global([role="tab"]) { padding-inline: clamp(0.15rem, 1.4vw - 0.33rem, 0.4rem); }
+}
+
 @media (width < 35rem), (width < 40rem) and (height >= 34rem), (width < 48rem) and (orientation: portrait) {
   .week {
     order: 1;

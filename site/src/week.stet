@@ -1,26 +1,53 @@
-// The five nights to choose from, with the stars that each has earned.
+// The five nights of the week, with the stars that each has earned, and then the tour.
 import browser
 import widgets/tabs
 import ./nights { Night }
 import ./script
 import ./show
 import ./stars { Stars }
+import ./tour { show_count }
+
+type Tab = day(Night) | tour
+
+const all_tabs = nights.week.map(night => Tab.day(night)) + [Tab.tour]
 
 pub view Week() {
   <div class="week" on.mount={element.on_keydown(key => stop_stray_key(key), capture: true)}>
     <tabs.Tabs
       id="nights"
       aria-label="Nights"
-      items={Night.all}
-      selected={show.performance.night}
-      on.select={show.choose(value)}
+      items={all_tabs}
+      selected={tab_of(show.performance.night)}
+      on.select={open(value)}
     >
-      view label(night) {
-        <span class="day">{script.day(night).first_bytes(3)}</span>
-        <Stars count={show.records.stars_on(night)}/>
+      view label(tab) {
+        match tab {
+          :day(night) => {
+            <span class="day">{script.name(night).first_bytes(3)}</span>
+            <Stars count={show.records.stars_on(night)}/>
+          }
+          :tour => {
+            won = show.records.shows_won()
+            <span class="day">"Tour"</span>
+            <span class="shows-won" role="img" aria-label="{won} of {show_count} shows won">
+              "{won} won"
+            </span>
+          }
+        }
       }
     </tabs.Tabs>
   </div>
+}
+
+fn tab_of(night: Night) -> Tab {
+  if night is :tour(_) { :tour } else { :day(night) }
+}
+
+fn open(tab: Tab) {
+  match tab {
+    :day(night) => show.choose(night)
+    :tour => show.choose(:tour(show.records.first_unwon_show()))
+  }
 }
 
 // The tabs don't say whether a key or a click chose a night, so a key has to be stopped before it

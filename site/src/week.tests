@@ -188,7 +188,7 @@ test "no key leaves the night in the song or the bow, or moves the focus among t
   tab = monday_in(each(Phase.playing, Phase.bowing))
   sun = place_of(tab, ".sun")
   others = ["Unmute", css("[role=tabpanel]"), css("#hold")]
-  for target in List.filled_by(5, i => night_tab(i + 1)) + others {
+  for target in List.filled_by(6, i => night_tab(i + 1)) + others {
     for key in keys {
       // That would turn on the sound.
       if target == "Unmute" and key.ends_with("enter") { continue }
@@ -205,8 +205,9 @@ test "before the song, in a pause and in the album, the keys move among the nigh
   tab = monday_in(each(Phase.ready, Phase.paused, Phase.over))
   (focus, key, day) = each(
     (1, "right", "Tuesday"),
-    (1, "left", "Friday"),
-    (1, "end", "Friday"),
+    (1, "left", "Show 1"),
+    (1, "end", "Show 1"),
+    (6, "left", "Friday"),
     (3, "enter", "Wednesday"),
   )
   tab.press_in(night_tab(focus), key)

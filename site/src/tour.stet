@@ -1,0 +1,34 @@
+// The shows of the tour. tour.txt is read when the page is built, so a mistake in it stops the
+// build.
+import ./staging { Staging, read_visits }
+
+pub const show_count = 1
+pub type ShowNumber = Int where 1 <= it <= show_count
+
+pub data Booking { staging: Staging, venue: Text }
+
+const itinerary: Str = embed "tour.txt"
+const bookings = read_bookings(itinerary)
+
+pub fn booking(number: ShowNumber) -> read Booking { bookings[number - 1] }
+
+fn read_bookings(text: Str) -> List<Booking> {
+  rows = text.lines().filter(line => not line.starts_with("//"))
+  List.filled_by(show_count, index => read_booking(rows[index], number: index + 1))
+}
+
+fn read_booking(row: Str, number: Int) -> Booking {
+  [label, figures, chart, venue] = row.split('|').list() else panic("a show needs four columns")
+  if numbers_in(label) != [number] { panic("the shows are out of order") }
+
+  [moon_radius, moon_lap, sun_lap, beat] = numbers_in(figures) else panic("a figure is missing")
+  visits = read_visits(chart)
+  Booking {
+    staging: Staging { moon_radius, moon_lap, sun_lap, ticks_per_beat: beat, visits },
+    venue: venue.trim(),
+  }
+}
+
+fn numbers_in(text: Str) -> List<Int> {
+  text.words().list().map(word => word.to_int() else panic("a figure isn't a number"))
+}
