@@ -5,10 +5,8 @@ import ./costumes { Moon, Sun, SunLegs, stride }
 import ./nights { orbit_center, orbit_radius }
 import ./performance { Performance }
 import ./perspective { Point, polygon, stand_at }
-import ./reach { is_in_reach }
 import ./scenery { Piano, Room, Tree }
 import ./seat_labels { SeatLabels }
-import ./seating { eye_at }
 import ./shadow
 import ./sight { Disc }
 
@@ -41,14 +39,7 @@ pub view Hall(performance: Performance, is_moon_still: Bool) {
     <polygon class="umbra" points={@umbra}/>
     for seat in performance.seats {
       if not seat.is_taken_at(performance.tick) { continue }
-      is_next = not seat.has_eclipse()
-        and is_in_reach(
-          eye_at(seat.chair),
-          performance.night,
-          performance.tick,
-          performance.moon_steps,
-        )
-      <Phone seat={seat} scene={@scene} is_in_reach={is_next}/>
+      <Phone seat={seat} scene={@scene} is_in_reach={performance.has_ring(seat)}/>
     }
     // The shadow is drawn again over the phones, so that a near miss can be seen to be one.
     <polygon class="umbra-on-top" points={@umbra}/>

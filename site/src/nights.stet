@@ -23,7 +23,13 @@ const thursday = staged(455, moon_lap: 660, sun_lap: 660, beat: 65, "2oo.o.o1 o.
 const friday = staged(440, moon_lap: 800, sun_lap: 400, beat: 60, "oooooooo oooooooo oooooooo")
 
 fn staged(moon_radius: Radius, moon_lap: Int, sun_lap: Int, beat: Tempo, chart: Str) -> Staging {
-  Staging { moon_radius, moon_lap, sun_lap, ticks_per_beat: beat, visits: read_visits(chart) }
+  Staging {
+    moon_radius,
+    moon_lap,
+    sun_lap,
+    ticks_per_beat: beat,
+    visits: read_visits(chart, leavers: ""),
+  }
 }
 
 pub fn Night.staging(self) -> read Staging {
@@ -64,6 +70,20 @@ pub fn Night.arrival(self, chair: Chair) -> Int? {
 
   visit = try @staging().visits[chair]
   visit.arrives_after * @ticks_per_line()
+}
+
+// Returns the last tick that the parent in this chair sees, or none if they stay to the end.
+pub fn Night.departure(self, chair: Chair) -> Int? {
+  // A leaver stays for at least a line, and goes as one of the first five ends.
+  claim if result is some(tick) {
+    @arrival(chair) is some(arrival)
+      and arrival + @ticks_per_line() <= tick
+      and any line in 1..=5 { tick == line * @ticks_per_line() }
+  }
+
+  visit = try @staging().visits[chair]
+  line = try visit.leaves_after
+  line * @ticks_per_line()
 }
 
 // The sun moves on every tick. The moon's steps are the ticks on which it wasn't standing still.

@@ -1,8 +1,9 @@
 // One performance, from the first note to the last. It moves in whole ticks, so a slow screen
 // can't make the shadow jump over a seat.
 import ./nights { Night }
-import ./seat { Instant, Seat, outshines }
-import ./seating { chair_count }
+import ./reach { is_in_reach }
+import ./seat { Instant, Seat, is_seated, outshines }
+import ./seating { chair_count, eye_at }
 import ./sight { Scene }
 import ./song { Beat }
 
@@ -20,7 +21,9 @@ pub type Performance {
     every earlier in 0..later { @seats[earlier].chair < @seats[later].chair }
   }
   // The audience is this night's own, from the first tick to the last, and no parent is left out.
-  claim every seat in @seats { @night.arrival(seat.chair) == seat.arrival }
+  claim every seat in @seats {
+    @night.arrival(seat.chair) == seat.arrival and @night.departure(seat.chair) == seat.departure
+  }
   claim every chair in 0..chair_count {
     @night.arrival(chair) is none or @seats.any(seat => seat.chair == chair)
   }
@@ -41,7 +44,9 @@ pub fn Performance.new(night: Night) -> Performance {
 
   var seats = List<Seat>()
   for chair in 0..chair_count {
-    if night.arrival(chair) is some(arrival) { seats.push(Seat(chair, arrival)) }
+    if night.arrival(chair) is some(arrival) {
+      seats.push(Seat(chair, arrival, night.departure(chair)))
+    }
   }
 
   Performance { night, seats }
@@ -63,15 +68,47 @@ pub fn Performance.is_won(self) -> Bool {
   @seats.all(seat => seat.has_eclipse())
 }
 
-pub fn Performance.is_over(self) -> Bool {
-  claim result == (@tick == @night.song_ticks() or every seat in @seats { seat.has_eclipse() })
+// Someone has gone without an eclipse, though the song may go on for the others.
+pub fn Performance.is_lost(self) -> Bool {
+  claim result == any seat in @seats {
+    not seat.has_eclipse() and seat.departure is some(last) and last <= @tick
+  }
 
-  // Nobody goes home without a snapshot, however late they came.
+  claim if result { not @is_won() }
+
+  @seats.any(seat => seat.has_gone_by(@tick) and not seat.has_eclipse())
+}
+
+pub fn Performance.is_over(self) -> Bool {
+  claim result
+    == (@tick == @night.song_ticks() or every seat in @seats {
+      seat.has_eclipse() or (seat.departure is some(last) and last <= @tick)
+    })
+
+  // Nobody goes home without a snapshot, however late they came or early they left.
   claim if result {
     every seat in @seats { seat.best is not none }
   }
 
-  @ticks_left() == 0 or @is_won()
+  @ticks_left() == 0 or @seats.all(seat => seat.has_eclipse() or seat.has_gone_by(@tick))
+}
+
+// Whether this parent's phone has a white ring.
+pub fn Performance.has_ring(self, seat: Seat) -> Bool {
+  require seat.departure == @night.departure(seat.chair)
+
+  // The eclipse that a ring promises comes while the song is on, and they're there to see it.
+  claim if result {
+    any later in @tick + 1..=@night.song_ticks() {
+      is_seated(seat.arrival, seat.departure, later)
+        and seat.sight_of(@night.scene(later, @moon_steps)).eclipse == :total
+    }
+  }
+
+  last = seat.departure else @night.song_ticks()
+  seat.is_taken_at(@tick)
+    and not seat.has_eclipse()
+    and is_in_reach(eye_at(seat.chair), @night, @tick, @moon_steps, until: last)
 }
 
 // Plays one tick, after which every parent takes a picture.
@@ -94,6 +131,9 @@ pub fn Performance.advance(edit self, is_moon_still: Bool) {
       and if before.has_eclipse() { @seats[i].has_eclipse() }
   }
 
+  // Nor can anything win a show that has been lost.
+  claim if old @is_lost() { @is_lost() }
+
   if @is_over() { return }
 
   @tick += 1
@@ -108,10 +148,11 @@ spec fn steps_in(history: [Instant]) -> Int { history.count(instant => not insta
 // A parent has a picture once they've sat through a tick. It beats all that they saw before it, and
 // nothing that they've seen since beats it.
 spec fn keeps_best_of(seat: Seat, history: [Instant]) -> Bool {
-  picture = seat.best else return history.all(instant => instant.tick < seat.arrival)
+  picture = seat.best
+    else return history.all(instant => not is_seated(seat.arrival, seat.departure, instant.tick))
   history.get(picture.instant.tick - 1) == picture.instant and every instant in history {
     seen = seat.sight_of(instant.scene)
-    if instant.tick >= seat.arrival {
+    if is_seated(seat.arrival, seat.departure, instant.tick) {
       not outshines(seen, picture.sight)
         and if instant.tick < picture.instant.tick { outshines(picture.sight, seen) }
     }
@@ -121,10 +162,11 @@ spec fn keeps_best_of(seat: Seat, history: [Instant]) -> Bool {
 // A seat gains only by what it sees for itself, and it misses nothing that it sees.
 spec fn has_watched(before: Seat, after: Seat, tick: Int, scene: Scene) -> Bool {
   seen = before.sight_of(scene)
-  is_seated = tick >= before.arrival
+  is_there = is_seated(before.arrival, before.departure, tick)
   after.chair == before.chair
     and after.arrival == before.arrival
+    and after.departure == before.departure
     and after.best_coverage()
-      == max(before.best_coverage(), if is_seated { seen.coverage } else { 0 })
-    and after.has_eclipse() == (before.has_eclipse() or (is_seated and seen.eclipse == :total))
+      == max(before.best_coverage(), if is_there { seen.coverage } else { 0 })
+    and after.has_eclipse() == (before.has_eclipse() or (is_there and seen.eclipse == :total))
 }

@@ -50,8 +50,46 @@ test "each seat ends with the best of all that it saw" (night: Night, holds: [Bo
 
   for seat in performance.seats {
     coverages = scenes
-      .filter(((tick, _)) => tick >= seat.arrival)
+      .filter(((tick, _)) => seat.arrival <= tick <= (seat.departure else tick))
       .map(((_, scene)) => seat.sight_of(scene).coverage)
     expect seat.best_coverage() == (coverages.max() else 0)
   }
+}
+
+// On Monday and in show 1, B8 is the fourth parent.
+fn b8(performance: Performance) -> Seat { performance.seats[3] }
+
+test "a leaver who had an eclipse before going still counts" {
+  expect b8(played(:tour(1), [50, 350], until: 560)).has_eclipse()
+  performance = played(:tour(1), [50, 350])
+  expect performance.is_won() and performance.tick == 1050 and performance.eclipse_count() == 6
+}
+
+test "a show is lost as a leaver goes without one, and ends when the others have had theirs" {
+  expect not played(:tour(1), [50, 600], until: 559).is_lost()
+  expect played(:tour(1), [50, 600], until: 560).is_lost()
+
+  (monday, show) = (played(:rehearsal, [50, 600]), played(:tour(1), [50, 600]))
+  expect monday.is_won() and 1210 < monday.tick <= 1220
+  expect show.eclipse_count() == 5 and 1210 < show.tick <= 1220
+  expect not played(:tour(1), [50, 600], until: show.tick - 1).seats[2].has_eclipse()
+}
+
+test "a leaver's picture can be of their very last hundredth of a second" {
+  (monday, show) = (played(:rehearsal, [100]), played(:tour(1), [100]))
+  expect b8(monday).best_coverage() / 10 == 45 and b8(show).best_coverage() / 10 == 37
+  expect b8(show).best?.instant.tick == 560
+  for performance in [monday, show] {
+    expect performance.tick == 3360 and performance.eclipse_count() == 2
+  }
+}
+
+fn first_ring_for_b8(night: Night) -> Int {
+  var performance = Performance(night)
+  while not performance.has_ring(b8(performance)) { performance.advance(false) }
+  performance.tick
+}
+
+test "a leaver has no ring while the shadow would come too late" {
+  expect first_ring_for_b8(:rehearsal) == 126 and first_ring_for_b8(:tour(1)) == 130
 }

@@ -3,27 +3,27 @@ import math { tau }
 import ./nights { Night, sun_run }
 import ./sight { Spot, sight_from }
 
-// Whether a moon that stops after this tick will give this eye a total eclipse before the song
-// ends.
-pub fn is_in_reach(eye: Spot, night: Night, tick: Int, moon_steps: Int) -> Bool {
+// Whether a moon that stops after this tick will give this eye a total eclipse by the tick
+// `until`.
+pub fn is_in_reach(eye: Spot, night: Night, tick: Int, moon_steps: Int, until: Int) -> Bool {
   // A player who is told to hold never waits in vain.
   claim if result {
-    any later in tick + 1..=night.song_ticks() {
+    any later in tick + 1..=until {
       sight_from(eye, night.scene(later, moon_steps)).eclipse == :total
     }
   }
 
   moon = night.scene(tick, moon_steps).moon.center
   lined_up_x = F64(eye.x) + F64(moon.x - eye.x) * F64(eye.y) / F64(eye.y - moon.y)
-  ticks_nearest(lined_up_x, night, from: tick + 1).any(later => {
+  ticks_nearest(lined_up_x, night, from: tick + 1, until: until).any(later => {
     sight_from(eye, night.scene(later, moon_steps)).eclipse == :total
   })
 }
 
-// Returns a few ticks from the rest of the song. On one of them, the sun is as near to this x as it
-// will get.
-pub fn ticks_nearest(x: F64, night: Night, from: Int) -> List<Int> {
-  (lap, last) = (night.staging().sun_lap, night.song_ticks())
+// Returns a few ticks from this part of the song. On one of them, the sun is as near to this x as
+// it will get.
+pub fn ticks_nearest(x: F64, night: Night, from: Int, until: Int) -> List<Int> {
+  lap = night.staging().sun_lap
 
   // It passes x between two ticks as it runs to the right, and two more as it runs back.
   laps = (x / F64(sun_run)).clamp(-1.0, 1.0).asin() / tau
@@ -31,6 +31,6 @@ pub fn ticks_nearest(x: F64, night: Night, from: Int) -> List<Int> {
   passes = [before, before + 1, lap / 2 - before - 1, lap / 2 - before]
   next_passes = passes.map(pass => from + (pass - from).floor_mod(lap))
 
-  // If the song ends first, it's nearest either now or on the last note.
-  (next_passes + [from, last]).filter(tick => from <= tick <= last)
+  // If time runs out first, it's nearest on either the first tick or the last.
+  (next_passes + [from, until]).filter(tick => from <= tick <= until)
 }

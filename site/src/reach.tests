@@ -13,7 +13,8 @@ test "a seat is in reach from the start, until the last tick that would give it 
       found = last_lap.find_last_where(scene => sight_from(eye, scene).eclipse == :total)
       last_chance = found.map(i => first + i) else 0
       for tick in [0, max(last_chance - 1, 0), last_chance, night.song_ticks()] {
-        expect is_in_reach(eye, night, tick, steps) == (tick < last_chance)
+        expect is_in_reach(eye, night, tick, steps, until: night.song_ticks())
+          == (tick < last_chance)
       }
     }
   }
@@ -27,7 +28,7 @@ test "on any tick, a seat is in reach just if holding to the end gives it an ecl
     eye = eye_at(chair)
     var is_reached = false
     for tick in reverse night.song_ticks() - 2 * night.staging().sun_lap..=night.song_ticks() {
-      expect is_in_reach(eye, night, tick, steps) == is_reached
+      expect is_in_reach(eye, night, tick, steps, until: night.song_ticks()) == is_reached
       if sight_from(eye, night.scene(tick, steps)).eclipse == :total { is_reached = true }
     }
   }
@@ -35,8 +36,9 @@ test "on any tick, a seat is in reach just if holding to the end gives it an ecl
 
 test "the rings are the same on every lap of the moon" (night: Night, chair: Chair, steps: u16) {
   eye = eye_at(chair)
-  expect is_in_reach(eye, night, 0, steps)
-    == is_in_reach(eye, night, 0, steps % night.staging().moon_lap)
+  until = night.song_ticks()
+  expect is_in_reach(eye, night, 0, steps, until)
+    == is_in_reach(eye, night, 0, steps % night.staging().moon_lap, until)
 }
 
 test "the player has at least 0.3 seconds in one stretch to stop the moon for any seat" {
@@ -47,7 +49,7 @@ test "the player has at least 0.3 seconds in one stretch to stop the moon for an
     // A stretch may run on past the end of a lap, so this follows the moon round twice.
     reaches = List.filled_by(
       2 * night.staging().moon_lap,
-      steps => is_in_reach(eye_at(chair), night, 0, steps),
+      steps => is_in_reach(eye_at(chair), night, 0, steps, until: night.song_ticks()),
     )
     expect longest_stretch(reaches) >= 30
   }
@@ -64,3 +66,18 @@ fn longest_stretch(reaches: [Bool]) -> Int {
 }
 
 expect longest_stretch([true, false, true, true, false, true]) == 2
+
+test "a leaver is in reach just if holding gives them an eclipse by the tick at which they go" {
+  set_time_limit(120s)
+  night = each(nights.shows)
+  for chair in 0..chair_count {
+    (eye, until) = (eye_at(chair), night.departure(chair) else continue)
+    for steps in 0..night.staging().moon_lap by 17 {
+      var is_reached = false
+      for tick in reverse max(until - night.staging().sun_lap, 0)..=until {
+        expect is_in_reach(eye, night, tick, steps, until) == is_reached
+        if sight_from(eye, night.scene(tick, steps)).eclipse == :total { is_reached = true }
+      }
+    }
+  }
+}

@@ -8,8 +8,8 @@ fn moon_at(x: Millimeters, tick: Int) -> Instant {
   Instant { tick, scene: Scene { sun, moon }, is_moon_still: false }
 }
 
-fn kept_tick(xs: [Millimeters], arrival: Int = 0) -> Int? {
-  var seat = Seat(12, arrival)
+fn kept_tick(xs: [Millimeters], arrival: Int = 0, departure: Int? = none) -> Int? {
+  var seat = Seat(12, arrival, departure)
   for tick, x in xs { seat.watch(moon_at(x, tick)) }
   seat.best?.instant.tick
 }
@@ -31,4 +31,10 @@ test "a parent who saw no eclipse keeps their nearest miss" {
 test "a latecomer has no picture of what happened before they sat down" {
   expect kept_tick([400, 400], arrival: 2) is none
   expect kept_tick([400, 400, 0], arrival: 2) == 2
+}
+
+test "a leaver sees the tick at which they go, and nothing later" {
+  expect kept_tick([0, 100, 400], departure: 1) == 1
+  expect kept_tick([0, 100, 400], departure: 2) == 2
+  expect kept_tick([400, 0, 100, 400], arrival: 1, departure: 2) == 2
 }

@@ -32,7 +32,8 @@ pub fn sweep(night: Night, tick: Int, moon_steps: Int) -> List<Point> {
 
 // How far the sun will get toward this end of its run, in the rest of the song.
 fn furthest_sun(end: Int, night: Night, tick: Int) -> F64 {
-  xs = ticks_nearest(F64(end), night, from: tick).map(later => night.scene(later, 0).sun.center.x)
+  ticks = ticks_nearest(F64(end), night, from: tick, until: night.song_ticks())
+  xs = ticks.map(later => night.scene(later, 0).sun.center.x)
   F64(xs.min_by(x => (x - end).abs()) else panic("the tick is past the end of the song"))
 }
 

@@ -39,8 +39,9 @@ fn expect_phones(tab: BrowserTab, performance: Performance) {
       continue
     }
 
+    until = seat.departure else performance.night.song_ticks()
     expect is_ringed
-      == is_in_reach(eye, performance.night, performance.tick, performance.moon_steps)
+      == is_in_reach(eye, performance.night, performance.tick, performance.moon_steps, until)
     sight = seat.sight_of(performance.scene())
     expect tab.attribute(css("{phone} .moon-seen"), "cx") == "{sight.moon_offset}"
     expect tab.attribute(css("{phone} .moon-seen"), "r") == "{sight.moon_radius}"

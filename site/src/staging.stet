@@ -1,6 +1,7 @@
 // What makes one night play differently from another. Time is counted in ticks.
-import ./seating { chair_count }
+import ./seating { chair_count, chair_name }
 import ./sight { Radius }
+import ./song { line_count }
 
 // A lap is once round for the moon, or there and back for the sun. The two start in step.
 pub data Staging {
@@ -16,16 +17,27 @@ pub type Tempo = Int where 1 <= it <= 100
 // There's one for each chair, which is none if the chair stays empty.
 pub type Visits = List<Visit?> where it.size == chair_count
 
-// A parent sits down after this many lines of the song.
-pub data Visit { arrives_after: Int } where 0 <= arrives_after < 6
+// A parent sits down after so many lines of the song, and may leave after a later one.
+pub data Visit { arrives_after: Int, leaves_after: Int? }
+  where 0 <= arrives_after < line_count
+    and if leaves_after is some(line) { arrives_after < line < line_count }
 
 // A chart has the three rows, with spaces between them. A chair is empty (.), taken (o), or taken
-// late, after the given number of lines.
-pub fn read_visits(chart: Str) -> Visits {
-  chart.replace(" ", "").bytes.map(mark => match mark {
-    '.' => none
-    'o' => some(Visit { arrives_after: 0 })
-    else =>
-      some(Visit { arrives_after: mark.to_digit(10) else panic("the chart has a stray mark") })
-  })
+// late, after the given number of lines. The leavers are written as "B8:1 C2:4", with their lines.
+pub fn read_visits(chart: Str, leavers: Str) -> Visits {
+  marks = chart.replace(" ", "")
+  visits = List.filled_by(marks.size, chair => read_visit(marks[chair], chair_name(chair), leavers))
+  if visits.count(visit => visit?.leaves_after is not none) != leavers.words().list().size {
+    panic("a leaver isn't on the chart")
+  }
+
+  visits
+}
+
+fn read_visit(mark: u8, chair: Str, leavers: Str) -> Visit? {
+  if mark == '.' { return none }
+
+  arrives_after = if mark == 'o' { 0 } else { mark.to_digit(10) else panic("a mark is unknown") }
+  lines = leavers.words().list().filter_map(leaver => leaver.strip_prefix("{chair}:")?.to_int())
+  Visit { arrives_after, leaves_after: lines.first() }
 }

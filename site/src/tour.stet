@@ -18,11 +18,12 @@ fn read_bookings(text: Str) -> List<Booking> {
 }
 
 fn read_booking(row: Str, number: Int) -> Booking {
-  [label, figures, chart, venue] = row.split('|').list() else panic("a show needs four columns")
+  [label, figures, chart, leavers, venue] =
+    row.split('|').list() else panic("a show has a column missing")
   if numbers_in(label) != [number] { panic("the shows are out of order") }
 
   [moon_radius, moon_lap, sun_lap, beat] = numbers_in(figures) else panic("a figure is missing")
-  visits = read_visits(chart)
+  visits = read_visits(chart, leavers)
   Booking {
     staging: Staging { moon_radius, moon_lap, sun_lap, ticks_per_beat: beat, visits },
     venue: venue.trim(),
