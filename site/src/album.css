@@ -93,6 +93,16 @@ li :global(svg) {
   color: var(--ink);
 }
 
+.left-early {
+  align-self: start;
+  padding: 0 0.5rem;
+  border-radius: 3px;
+  background: #08602f;
+  color: #fff;
+  font-size: 0.8rem;
+  font-weight: 700;
+}
+
 q { font: italic 1rem/1.2 var(--font-heading); }
 
 cite {

@@ -2,6 +2,7 @@
 import ./captions
 import ./families { parent_in }
 import ./keepsake { Keepsake }
+import ./leavers { why_lost }
 import ./nights { Night }
 import ./performance { Performance }
 import ./photo { Photo }
@@ -24,7 +25,10 @@ pub view Album(performance: Performance, on.choose: Night) {
       <div class="rating"><Stars count={@stars}/></div>
       <div class="words">
         <h2>{headline(@score, performance.seats.size)}</h2>
-        <p id="summary">{summary(performance)} " " {advice(@night, @stars)}</p>
+        <p id="summary">
+          {summary(performance)} " "
+          if performance.is_lost() { {why_lost(performance)} } else { {advice(@night, @stars)} }
+        </p>
       </div>
       <div class="row">
         <button
@@ -45,17 +49,27 @@ pub view Album(performance: Performance, on.choose: Night) {
     <ul>
       for seat in performance.seats {
         if seat.best is some(picture) {
-          <Print chair={seat.chair} picture={picture} on.enlarge={@enlarged = seat}/>
+          <Print
+            chair={seat.chair}
+            picture={picture}
+            left_early={seat.has_gone_by(performance.tick)}
+            on.enlarge={@enlarged = seat}
+          />
         }
       }
     </ul>
     if @enlarged is some(seat) and seat.best is some(picture) {
-      <Keepsake chair={seat.chair} picture={picture} on.close={@enlarged = none}/>
+      <Keepsake
+        chair={seat.chair}
+        picture={picture}
+        left_early={seat.has_gone_by(performance.tick)}
+        on.close={@enlarged = none}
+      />
     }
   </section>
 }
 
-view Print(chair: Chair, picture: Picture, on.enlarge) {
+view Print(chair: Chair, picture: Picture, left_early: Bool, on.enlarge) {
   <li
     class.total={picture.sight.eclipse == :total}
     style.rotate="{F64(chair * 5 % 7 - 3) * 0.7}deg"
@@ -69,6 +83,7 @@ view Print(chair: Chair, picture: Picture, on.enlarge) {
     </button>
     <b class="verdict">{captions.verdict(picture.sight)}</b>
     <q>{remark(chair, picture.sight)}</q>
+    if left_early { <span class="left-early">"Left early"</span> }
     <cite>"{parent_in(chair).label}, seat {chair_name(chair)}"</cite>
   </li>
 }

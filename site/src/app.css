@@ -61,6 +61,13 @@ main > :global([role="tabpanel"]) {
   white-space: nowrap;
 }
 
+/* This one is up while the song plays, so it keeps clear of the sun and lets presses through. */
+.notice.slim {
+  padding-block: 0.1em;
+  font-size: clamp(0.8rem, min(2.2vw, 3.2dvh), 1.4rem);
+  pointer-events: none;
+}
+
 .console {
   grid-area: console;
   display: grid;
@@ -90,6 +97,11 @@ h2 { font: 700 1.6rem var(--font-heading); }
 p { margin: 0; }
 
 .record { color: var(--faint); }
+
+.lost {
+  display: block;
+  color: #ffb3a7;
+}
 
 .tally strong {
   color: var(--sun);

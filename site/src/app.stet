@@ -5,6 +5,8 @@ import ./contact_sheet { ContactSheet }
 import ./controls { HoldButton, Holdable, SideButtons }
 import ./hall { Hall }
 import ./instructions { Instructions }
+import ./leavers { Departures, why_lost }
+import ./performance { Performance }
 import ./score { Score, in_seconds }
 import ./script
 import ./show
@@ -40,12 +42,7 @@ view Theater() {
       <Holdable is_enabled={show.phase == :playing}>
         <Hall performance={show.performance} is_moon_still={show.is_moon_still}/>
       </Holdable>
-      if show.phase == :paused { <p class="notice">"Paused"</p> }
-      if show.phase == :bowing {
-        <p class="notice">
-          if show.performance.is_won() { "Everyone saw it!" } else { "The song is over" }
-        </p>
-      }
+      <Notice/>
     </div>
     <div class="console">
       <SongSheet performance={show.performance}/>
@@ -53,6 +50,20 @@ view Theater() {
     </div>
     <Programme/>
   </div>
+}
+
+view Notice() {
+  match show.phase {
+    :paused => <p class="notice">"Paused"</p>
+    :playing if show.performance.is_lost() => <p class="notice slim">"The show is lost"</p>
+    :bowing => <p class="notice">{last_word(show.performance)}</p>
+    else => {}
+  }
+}
+
+fn last_word(performance: Performance) -> Str {
+  if performance.is_won() { return "Everyone saw it!" }
+  if performance.ticks_left() == 0 { "The song is over" } else { "The show is lost" }
 }
 
 view Programme() {
@@ -64,6 +75,7 @@ view Programme() {
       <h2>{script.title(@night)}</h2>
     </hgroup>
     if show.phase == :ready {
+      if @night is :tour(_) { <Departures performance={show.performance}/> }
       <p>{script.blurb(@night)}</p>
       <Instructions/>
       if show.records.best_on(@night) is some(best) {
@@ -73,8 +85,9 @@ view Programme() {
       <p class="tally" role="status">
         <strong>"{show.performance.eclipse_count()} of {show.performance.seats.size}"</strong>
         " have seen a total eclipse"
+        if show.performance.is_lost() { " " <span class="lost">{why_lost(show.performance)}</span> }
       </p>
-      <ContactSheet seats={show.performance.seats} is_night_over={show.performance.is_over()}/>
+      <ContactSheet performance={show.performance}/>
     }
   </aside>
 }

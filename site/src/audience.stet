@@ -1,6 +1,7 @@
 // The parents, seen from behind. Each holds up a phone, which marks the spot that they watch from.
 import ./families { Parent, jumper_in, parent_in }
 import ./nights { ticks_per_second }
+import ./performance { Performance }
 import ./perspective { stand_at }
 import ./seat { Seat }
 import ./seating { Chair, chair_count, chair_name, eye_at }
@@ -9,21 +10,30 @@ import ./sight { Scene, Sight }
 // The drawings in this file are in centimeters.
 pub fn stand_in(chair: Chair) -> Text { stand_at(eye_at(chair), unit: 10.0) }
 
-pub view Audience(seats: [Seat], tick: Int) {
+pub view Audience(performance: Performance) {
   for chair in 0..chair_count {
-    arrival = seats.first_where(seat => seat.chair == chair)?.arrival
+    (tick, booked) = (performance.tick, performance.seats.first_where(seat => seat.chair == chair))
     <g transform={stand_in(chair)}>
       <path d="M-19 50h38l4 20h-46z" fill="#bb7c4b"/>
-      if arrival is some(due) and tick >= due {
-        <Sitter parent={parent_in(chair)} jumper={jumper_in(chair)}/>
+      if booked is some(seat) and seat.is_taken_at(tick) {
+        <Sitter
+          parent={parent_in(chair)}
+          jumper={jumper_in(chair)}
+          has_coat={is_in_last_line(seat, performance)}
+        />
       }
       <path d="M-20 76v14M20 76v14" stroke="#5d4a4a" stroke-width="3" stroke-linecap="round"/>
       <rect x="-25" y="62" width="50" height="18" rx="6" fill="#9c5a36"/>
-      if arrival is some(due) and tick < due {
-        <Reserved seconds={(due - tick).ceil_div(ticks_per_second)}/>
+      if booked is some(seat) and tick < seat.arrival {
+        <Reserved seconds={(seat.arrival - tick).ceil_div(ticks_per_second)}/>
       }
     </g>
   }
+}
+
+fn is_in_last_line(seat: Seat, performance: Performance) -> Bool {
+  departure = seat.departure else return false
+  performance.tick > 0 and departure - performance.tick <= performance.night.ticks_per_line()
 }
 
 // A card on a latecomer's chair counts down to when they'll arrive.
@@ -35,7 +45,7 @@ view Reserved(seconds: Int) {
   </g>
 }
 
-view Sitter(parent: Parent, jumper: Literal) {
+view Sitter(parent: Parent, jumper: Literal, has_coat: Bool) {
   <g class="sitter">
     <path
       d="M-20 56L-38 36L-30 8M20 56L38 36L30 8"
@@ -46,6 +56,7 @@ view Sitter(parent: Parent, jumper: Literal) {
       stroke-linejoin="round"
     />
     <path d="M-27 74v-12q0-15 27-15t27 15v12z" fill={jumper}/>
+    if has_coat { <Coat/> }
     <g fill={parent.skin.color}>
       <circle cx="-29" cy="4" r="6"/>
       <circle cx="29" cy="4" r="6"/>
@@ -64,6 +75,22 @@ view Sitter(parent: Parent, jumper: Literal) {
         :balding => <path d="M-15 33q15 14 30 0a15.4 15.4 0 1 1-30 0"/>
       }
     </g>
+  </g>
+}
+
+const coat_outline = "M-33 15L-46 38L-30 58V76H30V58L46 38L33 15"
+
+// It's padded, so that it shows round the exit sign and the phones, and by its shape.
+view Coat() {
+  <g class="coat" stroke-linecap="round" stroke-linejoin="round">
+    <path d={coat_outline} fill="none" stroke="#2b1d3a" stroke-width="27"/>
+    <path d={coat_outline} fill="none" stroke="#fff27a" stroke-width="21"/>
+    <path d="M-30 50h60v26h-60z" fill="#fff27a"/>
+    <path
+      d="M-50 26l18-8M-54 47l19 0M50 26l-18-8M54 47l-19 0M-40 68h80"
+      stroke="#2b1d3a"
+      stroke-width="2"
+    />
   </g>
 }
 

@@ -11,9 +11,9 @@ pub fn verdict(sight: Sight) -> Text {
   }
 }
 
-// Until the night is over, a parent who has seen nothing may still see something.
-pub fn verdict_so_far(sight: Sight, is_night_over: Bool) -> Text {
-  if sight.eclipse == :missed and not is_night_over { "Not yet" } else { verdict(sight) }
+// Until they go or the night is over, a parent who has seen nothing may still see something.
+pub fn verdict_so_far(sight: Sight, is_final: Bool) -> Text {
+  if sight.eclipse == :missed and not is_final { "Not yet" } else { verdict(sight) }
 }
 
 fn percent(sight: Sight) -> Text {

@@ -2,6 +2,7 @@
 import math { tau }
 import ./audience { Audience, Phone }
 import ./costumes { Moon, Sun, SunLegs, stride }
+import ./leavers { ExitSigns }
 import ./nights { orbit_center, orbit_radius }
 import ./performance { Performance }
 import ./perspective { Point, polygon, stand_at }
@@ -23,7 +24,7 @@ pub view Hall(performance: Performance, is_moon_still: Bool) {
     <Piano beat={performance.beat()}/>
     <Tree transform="translate(842 336)"/>
     <polygon class="orbit" points={chalk_circle}/>
-    <Audience seats={performance.seats} tick={performance.tick}/>
+    <Audience performance={performance}/>
     <g class="sun" transform={stand_costume(@scene.sun)}>
       <circle class="glow" r="150"/>
       <circle class="glow" r="122"/>
@@ -43,6 +44,7 @@ pub view Hall(performance: Performance, is_moon_still: Bool) {
     }
     // The shadow is drawn again over the phones, so that a near miss can be seen to be one.
     <polygon class="umbra-on-top" points={@umbra}/>
+    <ExitSigns seats={performance.seats} tick={performance.tick}/>
     <SeatLabels/>
     <g class="moon" class.still={is_moon_still} transform={stand_costume(@scene.moon)}>
       <Moon

@@ -9,7 +9,7 @@ import ./score { in_seconds }
 import ./seat { Picture }
 import ./seating { Chair, chair_name }
 
-pub view Keepsake(chair: Chair, picture: Picture, on.close) {
+pub view Keepsake(chair: Chair, picture: Picture, left_early: Bool, on.close) {
   live owner = "{parent_in(chair).label}, seat {chair_name(chair)}"
 
   <dialog.Dialog class="keepsake" aria-label={@owner} on.close={on.close()}>
@@ -22,6 +22,9 @@ pub view Keepsake(chair: Chair, picture: Picture, on.close) {
       <text x="310" y="686" font-size="19" fill="#6a5d73">
         "{@owner} · {captions.verdict(picture.sight)} · {in_seconds(picture.instant.tick)} into the song"
       </text>
+      if left_early {
+        <text x="310" y="711" font-size="17" font-weight="700" fill="#08602f">"Left early"</text>
+      }
     </svg>
     <footer>
       <button on.click={save(chair)}>"Save this picture"</button>

@@ -18,6 +18,12 @@ pub const week_won = `{"best":{"rehearsal":{"missed":0,"ticks":1048},"opening":{
   + `"ticks":2000},"matinee":{"missed":0,"ticks":3360},"latecomers":{"missed":0,"ticks":1560},`
   + `"closing":{"missed":0,"ticks":1441}}}`
 
+pub fn open_show_1() -> BrowserTab {
+  tab = open_game()
+  tab.click(css(".day", text: "Tour"))
+  tab
+}
+
 pub fn place_of(tab: BrowserTab, costume: Str) -> Text {
   tab.attribute(css(costume), "transform") else panic("the costume has no transform")
 }

@@ -32,5 +32,5 @@ pub view SongSheet(performance: Performance) {
 
 fn is_too_late(performance: Performance, line: Int) -> Bool {
   earliest_win = if performance.is_won() { performance.tick } else { performance.tick + 1 }
-  earliest_win > line * performance.night.ticks_per_line()
+  performance.is_lost() or earliest_win > line * performance.night.ticks_per_line()
 }

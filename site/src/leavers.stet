@@ -1,0 +1,52 @@
+// Who will leave early, and when.
+import ./audience { stand_in }
+import ./nights { ticks_per_second }
+import ./performance { Performance }
+import ./score { in_seconds }
+import ./seat { Seat }
+import ./seating { chair_name }
+import ./song
+
+// An exit sign on each leaver counts down to when they'll go. It just fits between their own ring
+// and the next row's, or above the card on their chair if they haven't come yet.
+pub view ExitSigns(seats: [Seat], tick: Int) {
+  for seat in seats {
+    departure = seat.departure else continue
+    if seat.has_gone_by(tick) { continue }
+    <g class="exit-sign" data-leaver={chair_name(seat.chair)} transform={stand_in(seat.chair)}>
+      <g transform="translate(0 {if seat.is_taken_at(tick) { 41 } else { -3 }})">
+        <path d="M-36-13h66l13 13l-13 13h-66z" fill="#08602f" stroke="#fff" stroke-width="1.5"/>
+        <text x="-1" y="10.5" font-size="29" font-weight="700" text-anchor="middle" fill="#fff">
+          "{(departure - tick).ceil_div(ticks_per_second)} s"
+        </text>
+      </g>
+    </g>
+  }
+}
+
+pub view Departures(performance: Performance) {
+  <ul class="departures" aria-label="Leaving early">
+    for line in 1..song.line_count {
+      tick = line * performance.night.ticks_per_line()
+      leavers = performance.seats.filter(seat => seat.departure == tick)
+      if leavers.is_empty() { continue }
+      <li>
+        <b>{names_of(leavers)}</b>
+        " {if leavers.size == 1 { "leaves" } else { "leave" }} after line {line}, at {in_seconds(tick)}"
+      </li>
+    }
+  </ul>
+}
+
+// Names those who have gone without an eclipse.
+pub fn why_lost(performance: Performance) -> Text {
+  gone =
+    performance.seats.filter(seat => seat.has_gone_by(performance.tick) and not seat.has_eclipse())
+  "{names_of(gone)} left without an eclipse, so the show is lost."
+}
+
+fn names_of(seats: [Seat]) -> Text {
+  var names = seats.map(seat => chair_name(seat.chair))
+  last = names.pop() else return "Nobody"
+  if names.is_empty() { last } else { "{names.join(", ")} and {last}" }
+}
