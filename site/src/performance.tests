@@ -1,3 +1,5 @@
+import ./lessons { teachers_cues }
+
 // Plays to the end, or until the given tick. The player presses at the first of the cues, lets go
 // at the second, and so on.
 pub fn played(night: Night, cues: [Int], until: Int? = none) -> Performance {
@@ -9,17 +11,8 @@ pub fn played(night: Night, cues: [Int], until: Int? = none) -> Performance {
   performance
 }
 
-table winning_cues(night: Night) -> List<Int> {
-  :rehearsal  => [50, 350]
-  :opening    => [0, 275]
-  :matinee    => [25, 375]
-  :latecomers => [25, 300]
-  :closing    => [0, 125, 750, 875]
-  :tour(_)    => [50, 350]
-}
-
 test "every night can be won by halfway through the song" (night: Night) {
-  performance = played(night, winning_cues(night))
+  performance = played(night, teachers_cues(night))
   expect performance.is_won() and performance.tick <= night.song_ticks() / 2
 }
 

@@ -1,11 +1,12 @@
 // The shows of the tour. tour.txt is read when the page is built, so a mistake in it stops the
 // build.
+import ./lessons { Stop, read_lesson }
 import ./staging { Staging, read_visits }
 
 pub const show_count = 1
 pub type ShowNumber = Int where 1 <= it <= show_count
 
-pub data Booking { staging: Staging, venue: Text }
+pub data Booking { staging: Staging, lesson: List<Stop>, venue: Text }
 
 const itinerary: Str = embed "tour.txt"
 const bookings = read_bookings(itinerary)
@@ -18,7 +19,7 @@ fn read_bookings(text: Str) -> List<Booking> {
 }
 
 fn read_booking(row: Str, number: Int) -> Booking {
-  [label, figures, chart, leavers, venue] =
+  [label, figures, chart, leavers, holds, venue] =
     row.split('|').list() else panic("a show has a column missing")
   if numbers_in(label) != [number] { panic("the shows are out of order") }
 
@@ -26,6 +27,7 @@ fn read_booking(row: Str, number: Int) -> Booking {
   visits = read_visits(chart, leavers)
   Booking {
     staging: Staging { moon_radius, moon_lap, sun_lap, ticks_per_beat: beat, visits },
+    lesson: read_lesson(holds),
     venue: venue.trim(),
   }
 }

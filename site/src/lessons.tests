@@ -1,0 +1,29 @@
+import ./performance { played }
+import ./score { Score }
+
+// The ticks at which the teacher presses and lets go, in turn.
+pub fn teachers_cues(night: Night) -> List<Int> {
+  lesson_for(night).flat_map(stop => [stop.from, stop.to])
+}
+
+test "the teacher makes at most five holds, and no hold or gap is under 0.3 seconds" {
+  night = each(nights.week + nights.shows)
+  cues = teachers_cues(night)
+  expect 2 <= cues.size <= 10
+
+  // The wait for the first hold is a gap too, and the win mustn't cut the last hold short.
+  for index, cue in cues {
+    expect cue - (if index == 0 { 0 } else { cues[index - 1] }) >= 30
+  }
+
+  expect played(night, cues).tick - cues[cues.size - 2] >= 30
+}
+
+test "the teacher's holds earn three stars, even when they're up to 0.1 seconds early or late" {
+  set_time_limit(120s)
+  night = each(nights.week + nights.shows)
+  for lateness in -10..=10 {
+    performance = played(night, teachers_cues(night).map(cue => cue + lateness))
+    expect Score.of(performance).stars(night) == 3
+  }
+}
