@@ -7,6 +7,7 @@
   --panel: #262050;
   --sun: #ffd23e;
   --moon: #dfe4f5;
+  --teacher: #b5dc90;
   --faint: #b3b0d8;
   --paper: #fbf6e9;
   --ink: #2b1d3a;

@@ -13,7 +13,7 @@ import ./seat { Picture, Seat }
 import ./seating { Chair, chair_name }
 import ./stars { Stars }
 
-pub view Album(performance: Performance, on.choose: Night) {
+pub view Album(performance: Performance, on.choose: Night, on.show_me: Night) {
   var enlarged: Seat? = none
   live night = performance.night
   live score = Score.of(performance)
@@ -39,6 +39,7 @@ pub view Album(performance: Performance, on.choose: Night) {
         >
           "Play it again"
         </button>
+        if @stars < star_lines.size { <button on.click={on.show_me(@night)}>"Show me"</button> }
         if @onward is some(next) {
           <button class="primary" autofocus aria-describedby="summary" on.click={on.choose(next)}>
             {invitation(next)}

@@ -10,6 +10,7 @@ test "a win ends the song early, and leads on to the next night" {
   expect tab.is_visible("A standing ovation") and tab.is_visible(role(:img, "3 of 3 stars"))
   expect tab.has_text(css("#summary"), "All 6 parents saw a total eclipse, in 10.5 s.")
   expect tab.texts(css(".verdict")) == List.filled(6, "Total")
+  expect tab.texts(css(".album header button")) == ["Play it again", "On to Tuesday"]
   expect tab.texts(css("q"))[0] == "Worth leaving work early for."
 
   tab.press("enter")
@@ -37,7 +38,7 @@ test "when the song runs out, everyone still takes a picture home" {
   expect tab.texts(css(".verdict")) == ["Missed", "Total", "61%", "Missed", "Total", "Total"]
   expect tab.texts(css("cite"))[2] == "Ms Byrne, seat B3"
   expect tab.texts(css("q"))[2] == "The people next door saw more."
-  expect tab.texts(css(".album header button")) == ["Play it again"]
+  expect tab.texts(css(".album header button")) == ["Play it again", "Show me"]
 
   tab.click("Play it again")
   expect tab.is_visible("34 s left") and tab.count(css(".phone.done")) == 0
@@ -53,6 +54,7 @@ test "a win is rated by its own night's song" {
   expect tab.texts(css("#summary"))
     == ["All 18 parents saw a total eclipse, in 16.0 s. Do it in 15.6 s for another star."]
   expect tab.texts(css(".rating .earned")) == ["★★"]
+  expect tab.texts(css(".album header button")) == ["Play it again", "Show me", "On to Friday"]
   expect tab.texts(css(".week .earned")) == ["", "", "", "★★", ""]
 }
 

@@ -98,6 +98,8 @@ p { margin: 0; }
 
 .record { color: var(--faint); }
 
+.lesson { color: var(--teacher); }
+
 .lost {
   display: block;
   color: #ffb3a7;

@@ -6,12 +6,15 @@ import ./controls { HoldButton, Holdable, SideButtons }
 import ./hall { Hall }
 import ./instructions { Instructions }
 import ./leavers { Departures, why_lost }
+import ./lessons { lesson_for }
+import ./nights { Night }
 import ./performance { Performance }
 import ./score { Score, in_seconds }
 import ./script
 import ./show
 import ./song_sheet { SongSheet }
 import ./sound
+import ./stars { Stars }
 import ./week { Week }
 
 // The page saves nothing but a finished night's record, and whether the sound is on.
@@ -27,7 +30,11 @@ view Page() {
     <main>
       <tabs.Panel id="nights">
         if show.phase == :over {
-          <Album performance={show.performance} on.choose={show.choose(value)}/>
+          <Album
+            performance={show.performance}
+            on.choose={show.choose(value)}
+            on.show_me={show.show_me(value)}
+          />
         } else {
           <Theater/>
         }
@@ -39,13 +46,13 @@ view Page() {
 view Theater() {
   <div class="theater">
     <div class="hall">
-      <Holdable is_enabled={show.phase == :playing}>
+      <Holdable is_enabled={show.phase == :playing and not show.is_lesson}>
         <Hall performance={show.performance} is_moon_still={show.is_moon_still}/>
       </Holdable>
       <Notice/>
     </div>
     <div class="console">
-      <SongSheet performance={show.performance}/>
+      <SongSheet performance={show.performance} is_lesson={show.is_lesson}/>
       <HoldButton/>
     </div>
     <Programme/>
@@ -55,6 +62,10 @@ view Theater() {
 view Notice() {
   match show.phase {
     :paused => <p class="notice">"Paused"</p>
+    :playing if show.is_lesson => <p class="notice slim">"The teacher is playing"</p>
+    :bowing if show.is_lesson => <p class="notice">
+      "The teacher gets " <Stars count={Score.of(show.performance).stars(show.performance.night)}/>
+    </p>
     :playing if show.performance.is_lost() => <p class="notice slim">"The show is lost"</p>
     :bowing => <p class="notice">{last_word(show.performance)}</p>
     else => {}
@@ -82,6 +93,7 @@ view Programme() {
         <p class="record">"Your best: {describe(best)}"</p>
       }
     } else {
+      if show.is_lesson { <p class="lesson">{describe_lesson(@night)}</p> }
       <p class="tally" role="status">
         <strong>"{show.performance.eclipse_count()} of {show.performance.seats.size}"</strong>
         " have seen a total eclipse"
@@ -98,4 +110,9 @@ fn describe(score: Score) -> Text {
   } else {
     "all but {score.missed}"
   }
+}
+
+fn describe_lesson(night: Night) -> Text {
+  holds = lesson_for(night).map(stop => "from {in_seconds(stop.from)} to {in_seconds(stop.to)}")
+  "The teacher holds {holds.join(", then ")}."
 }

@@ -21,6 +21,11 @@
   outline-offset: 4px;
 }
 
+.hold.lesson:not(.held) {
+  background: var(--teacher);
+  box-shadow: 0 5px 0 #5d7d42;
+}
+
 .hold.held {
   background: var(--moon);
   box-shadow: 0 1px 0 #7f89b5;

@@ -4,12 +4,14 @@ import ./game { Phase }
 import ./show
 import ./sound
 
-table button_label(phase: Phase, is_moon_still: Bool) -> Str {
-  :ready   | _     => "Start the song"
-  :playing | false => "Hold to stop the moon"
-  :playing | true  => "Let go to walk on"
-  :paused  | _     => "Carry on"
-  _        | _     => "Take a bow!"
+table button_label(phase: Phase, is_lesson: Bool, is_moon_still: Bool) -> Str {
+  :ready   | _     | _     => "Start the song"
+  :playing | false | false => "Hold to stop the moon"
+  :playing | false | true  => "Let go to walk on"
+  :playing | true  | false => "Watch the teacher"
+  :playing | true  | true  => "The teacher is holding"
+  :paused  | _     | _     => "Carry on"
+  _        | _     | _     => "Take a bow!"
 }
 
 pub view HoldButton() {
@@ -17,6 +19,7 @@ pub view HoldButton() {
     <button
       id="hold"
       class="plain hold"
+      class.lesson={show.is_lesson}
       class.held={show.is_moon_still}
       autofocus
       aria-disabled={not show.can_press}
@@ -24,7 +27,7 @@ pub view HoldButton() {
       // A screen reader sends a click that no press came before.
       on.click={if event.click_count == 0 { show.start() }}
     >
-      {button_label(show.phase, show.is_moon_still)}
+      {button_label(show.phase, show.is_lesson, show.is_moon_still)}
     </button>
   </Holdable>
 }

@@ -1,13 +1,17 @@
-// One try at a night: whether the song is playing, and what the player is holding down.
+// One try at a night: whose try it is, whether the song is playing, and what's being held down.
+import ./lessons { is_teacher_holding }
 import ./nights { Night }
 import ./performance { Performance }
 
 pub type Phase = ready | playing | paused | bowing | over
 
+pub type Player = you | teacher
+
 // The moon stands still until every one of these has been let go.
 pub type Hold = pointer(id: Int) | key(name: Text)
 
 pub type Game {
+  pub readonly player: Player,
   pub readonly phase: Phase = :ready,
   pub readonly performance: Performance,
   holds: Set<Hold> = Set(),
@@ -17,22 +21,31 @@ pub type Game {
   claim if @phase == :ready { @performance.tick == 0 }
   // The bow and the album come when the performance is over, and at no other time.
   claim (@phase is :bowing | :over) == @performance.is_over()
+  // A try is never taken over. The teacher's has no album, and none of your holds count in it.
+  claim every method { @player == old @player }
+  claim if @player == :teacher { @phase != :over and @holds.is_empty() }
   // Nothing moves unless the song is playing, and then only by a tick's being played.
   claim every method {
     old @phase == :playing or identical(@performance, old @performance)
   }
   claim every method except [play_tick] { identical(@performance, old @performance) }
 
-pub fn Game.new(night: Night) -> Game {
-  claim result.phase == :ready and result.performance.night == night
+pub fn Game.new(night: Night, player: Player = :you) -> Game {
+  claim result.phase == :ready and result.performance.night == night and result.player == player
 
-  Game { performance: Performance(night) }
+  Game { player, performance: Performance(night) }
 }
 
 pub fn Game.is_moon_still(self) -> Bool {
-  claim result == (@phase == :playing and @holds.size > 0)
+  claim if @player == :you { result == (@phase == :playing and @holds.size > 0) }
+  claim if @player == :teacher {
+    result == (@phase == :playing and is_teacher_holding(@performance.night, @performance.tick))
+  }
 
-  not @holds.is_empty()
+  match @player {
+    :you => not @holds.is_empty()
+    :teacher => @phase == :playing and is_teacher_holding(@performance.night, @performance.tick)
+  }
 }
 
 pub fn Game.is_holding(self, hold: Hold) -> Bool { @holds.has(hold) }
@@ -52,12 +65,12 @@ pub fn Game.start(edit self) {
 
 pub fn Game.press(edit self, hold: Hold) {
   claim @phase == old @phase
-  claim @is_holding(hold) == (@phase == :playing)
+  claim @is_holding(hold) == (@phase == :playing and @player == :you)
   claim every other: Hold {
     other == hold or @is_holding(other) == old @is_holding(other)
   }
 
-  if @phase == :playing { @holds.add(hold) }
+  if @phase == :playing and @player == :you { @holds.add(hold) }
 }
 
 pub fn Game.release(edit self, hold: Hold) {
@@ -99,8 +112,8 @@ pub fn Game.play_tick(edit self) -> Bool {
 }
 
 pub fn Game.end_bow(edit self) {
-  claim @phase == if old @phase == :bowing { :over } else { old @phase }
+  claim @phase == if old @phase == :bowing and @player == :you { :over } else { old @phase }
   claim @holds == old @holds
 
-  if @phase == :bowing { @phase = :over }
+  if @phase == :bowing and @player == :you { @phase = :over }
 }

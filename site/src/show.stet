@@ -2,7 +2,6 @@
 import storage
 import ./game { Game, Hold }
 import ./nights { Night, ticks_per_second }
-import ./performance { Performance }
 import ./records { Records }
 import ./sound
 
@@ -12,6 +11,7 @@ pub live records = @saved.value
 // A Game's claims hold whatever the handlers and tasks do.
 var game = Game(@records.first_unwon())
 
+pub live is_lesson = @game.player == :teacher
 pub live phase = @game.phase
 pub live is_under_way = @phase is :playing | :bowing
 pub live performance = @game.performance
@@ -19,6 +19,11 @@ pub live is_moon_still = @game.is_moon_still()
 pub live can_press = @game.can_press()
 
 pub fn choose(night: Night) { @game = Game(night) }
+
+pub fn show_me(night: Night) {
+  @game = Game(night, player: :teacher)
+  start()
+}
 
 pub fn start() {
   sound.wake()
@@ -70,7 +75,7 @@ task play {
 fn play_tick() {
   (beat, eclipses) = (@performance.beat(), @performance.eclipse_count())
   if @game.play_tick() {
-    save_record(@game.performance)
+    if @game.player == :you { save_record(@game) }
     sound.play_applause(@performance.eclipse_count())
   }
 
@@ -78,10 +83,11 @@ fn play_tick() {
   if @performance.eclipse_count() > eclipses { sound.play_shutter(@performance.eclipse_count()) }
 }
 
-fn save_record(finished: Performance) {
-  proved require finished.is_over()
+fn save_record(finished: Game) {
+  // The teacher never earns the player anything.
+  proved require finished.player == :you and finished.performance.is_over()
 
-  @saved.change(it => it.enter(finished))
+  @saved.change(it => it.enter(finished.performance))
 }
 
 // The bow also keeps a late press from landing on one of the album's buttons.
@@ -89,5 +95,5 @@ task take_a_bow {
   run while @phase == :bowing
 
   await sleep(2s)
-  @game.end_bow()
+  if @is_lesson { choose(@performance.night) } else { @game.end_bow() }
 }

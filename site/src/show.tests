@@ -1,9 +1,10 @@
 // The page is compared with the rules, which are played a tick at a time and have no frames.
 import test_tabs { BrowserTab, css, wait }
 import ./captions
-import ./performance { played }
+import ./lessons { teachers_cues }
+import ./performance { Performance, played }
 import ./perspective { polygon, stand_at }
-import ./player { open_game, place_of, play, wait_for_album }
+import ./player { idle_album, open_game, place_of, play, wait_for_album }
 import ./reach { is_in_reach }
 import ./seating { chair_name, eye_at }
 import ./shadow
@@ -120,4 +121,75 @@ test "no time passes in a pause" {
   tab.key_down("space")
   wait(1s)
   expect_shown(tab, played(:closing, [100], until: 200))
+}
+
+test "the teacher wins Friday, whatever the player holds, and earns the player nothing" {
+  set_time_limit(120s)
+  tab = idle_album("Fri")
+  (before, cues) = (tab.stored(:local, "eclipse-records"), teachers_cues(:closing))
+  tab.click("Show me")
+  expect tab.texts(css(".notice")) == ["The teacher is playing"]
+    and tab.is_focused("Watch the teacher")
+  expect tab.texts(css("p.lesson"))
+    == ["The teacher holds from 0.4 s to 1.8 s, then from 7.3 s to 12.3 s."]
+  expect tab.attribute(css(".band + .band"), "style")?.replace(" ", "") == "left:25.3%;width:17.4%;"
+
+  wait(1s)
+  expect tab.texts(css(".held")) == ["The teacher is holding"]
+  tab.key_down("space")
+  wait(3s)
+  expect tab.is_visible("Watch the teacher") and tab.count(css(".held")) == 0
+  expect_shown(tab, played(:closing, cues, until: 400))
+
+  // The second pause comes in the middle of one of the teacher's holds.
+  tab.key_up("space")
+  for tick in [800, 1200] {
+    tab.press("escape")
+    wait(5s)
+    expect tab.is_visible("Paused") and tab.count(css(".held")) == 0
+    tab.press("space")
+    wait(4s)
+    expect_shown(tab, played(:closing, cues, until: tick))
+  }
+
+  wait(2.4s)
+  expect tab.count(css(".phone.done")) == 24 and tab.texts(css(".notice .earned")) == ["★★★"]
+  wait(2s)
+  for _ in 0..2 {
+    expect tab.is_visible("Start the song") and tab.count(css(".album, .band, .lesson")) == 0
+    expect tab.texts(css(".record")) == ["Your best: all but 14"]
+    expect tab.texts(css(".week .earned")) == ["", "", "", "", ""]
+    expect tab.stored(:local, "eclipse-records") == before
+    tab.reload()
+    tab.click(css(".day", text: "Fri"))
+  }
+}
+
+test "Start again in the middle of the teacher's hold gives the player a try of their own" {
+  set_time_limit(120s)
+  tab = idle_album("Fri")
+  tab.store(:local, "eclipse-records", none)
+  tab.click("Show me")
+  wait(1s)
+  expect tab.is_visible("The teacher is holding")
+  tab.click("Start again")
+  play(tab, [])
+  wait(9s)
+  expect_shown(tab, played(:closing, [], until: 900))
+  wait_for_album(tab)
+  expect tab.stored(:local, "eclipse-records") == `{"best":{"closing":{"missed":14,"ticks":2880}}}`
+}
+
+test "a lesson is left as any song is, by a click and not by a key" {
+  set_time_limit(120s)
+  tab = idle_album("Mon")
+  before = tab.stored(:local, "eclipse-records")
+  tab.click("Show me")
+  wait(each(1s, 11s))
+  tab.press_in(css("[aria-selected=true]"), "right")
+  expect tab.is_visible("Dress rehearsal") and tab.count(css(".band")) == 1
+  tab.click(css(".day", text: "Wed"))
+  wait(3s)
+  expect tab.is_visible("Wednesday") and tab.is_visible("Start the song")
+  expect tab.stored(:local, "eclipse-records") == before
 }

@@ -36,6 +36,13 @@ p { margin: 0; }
   background: var(--moon);
 }
 
+.band {
+  position: absolute;
+  inset-block: -0.3rem;
+  border: 2px solid var(--teacher);
+  border-radius: 4px;
+}
+
 .mark {
   position: absolute;
   top: 50%;

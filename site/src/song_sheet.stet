@@ -1,22 +1,34 @@
 // The line that's being sung, and how much of the song is left. A mark shows when each star is
-// lost.
-import ./nights { ticks_per_second }
+// lost, and in a lesson, a band shows each of the teacher's holds.
+import ./lessons { lesson_for }
+import ./nights { Night, ticks_per_second }
 import ./performance { Performance }
 import ./score { star_lines }
 import ./script
 import ./song
 
-pub view SongSheet(performance: Performance) {
+pub view SongSheet(performance: Performance, is_lesson: Bool) {
   live beat = performance.beat()
   live verse = script.verse(performance.night)
   live lyric = song.lyric_on(@verse, @beat)
-  live played = F64(performance.tick) / F64(performance.night.song_ticks())
 
   <div class="sheet">
     <p class="lyric"><span class.sung={performance.tick > 0}>{@lyric.sung}</span>{@lyric.unsung}</p>
     <p class="time-left">"{performance.ticks_left().ceil_div(ticks_per_second)} s left"</p>
     <div class="track" aria-hidden={true}>
-      <div class="played" style.width="{(@played * 100.0).round_to(1)}%"></div>
+      <div
+        class="played"
+        style.width="{percent_of_song(performance.tick, performance.night)}%"
+      ></div>
+      if is_lesson {
+        for stop in lesson_for(performance.night) key stop.from {
+          <div
+            class="band"
+            style.left="{percent_of_song(stop.from, performance.night)}%"
+            style.width="{percent_of_song(stop.to - stop.from, performance.night)}%"
+          ></div>
+        }
+      }
       for line in star_lines {
         <span
           class="mark"
@@ -28,6 +40,10 @@ pub view SongSheet(performance: Performance) {
       }
     </div>
   </div>
+}
+
+fn percent_of_song(ticks: Int, night: Night) -> F64 {
+  (F64(ticks) / F64(night.song_ticks()) * 100.0).round_to(1)
 }
 
 fn is_too_late(performance: Performance, line: Int) -> Bool {
