@@ -1,4 +1,5 @@
 import ./lessons { teachers_cues }
+import ./nights
 
 // Plays to the end, or until the given tick. The player presses at the first of the cues, lets go
 // at the second, and so on.
@@ -11,18 +12,21 @@ pub fn played(night: Night, cues: [Int], until: Int? = none) -> Performance {
   performance
 }
 
-test "every night can be won by halfway through the song" (night: Night) {
+test "every night can be won by halfway through the song" {
+  night = each(nights.week + nights.shows)
   performance = played(night, teachers_cues(night))
   expect performance.is_won() and performance.tick <= night.song_ticks() / 2
 }
 
-test "doing nothing leaves most of the hall without an eclipse" (night: Night) {
+test "doing nothing leaves most of the hall without an eclipse" {
+  night = each(nights.week + nights.shows)
   performance = played(night, [])
   expect performance.tick == night.song_ticks()
   expect performance.eclipse_count() * 2 < performance.seats.size
 }
 
-test "no night is won by stopping once and never letting go" (night: Night) {
+test "no night is won by stopping once and never letting go" {
+  night = each(nights.week + nights.shows)
   for tick in 0..night.staging().moon_lap by 50 { expect not played(night, [tick]).is_won() }
 }
 

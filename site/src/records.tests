@@ -29,3 +29,9 @@ test "only shows that were won are counted" {
   expect records.shows_won() == 0
   expect having_won(nights.shows).shows_won() == show_count
 }
+
+test "the tour opens at the lowest unwon show" {
+  expect having_won([:tour(2), :tour(100)]).first_unwon_show() == 1
+  expect having_won(nights.week + [:tour(1), :tour(2), :tour(4)]).first_unwon() == :tour(3)
+  expect having_won(nights.shows[..99]).first_unwon_show() == 100
+}

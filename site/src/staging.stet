@@ -11,6 +11,8 @@ pub data Staging {
   ticks_per_beat: Tempo,
   visits: Visits,
 }
+  // The rings are worked out from half of the sun's lap, which has to be a whole number of ticks.
+  where sun_lap % 2 == 0
 
 pub type Tempo = Int where 1 <= it <= 100
 

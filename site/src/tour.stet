@@ -3,7 +3,7 @@
 import ./lessons { Stop, read_lesson }
 import ./staging { Staging, read_visits }
 
-pub const show_count = 1
+pub const show_count = 100
 pub type ShowNumber = Int where 1 <= it <= show_count
 
 pub data Booking { staging: Staging, lesson: List<Stop>, venue: Text }
