@@ -23,8 +23,8 @@ body,
 }
 
 /* The look's plain buttons are gray, which doesn't suit a night sky. */
-.album header button:not(.primary),
-dialog button:not(.primary) {
+.album header button:not(.primary, .plain),
+dialog button:not(.primary, .plain) {
   background: #453d85;
   color: #fff;
 }

@@ -19,6 +19,9 @@ h2 { font: 700 1.8rem var(--font-heading); }
 
 p { margin: 0.2rem 0 0; }
 
+.venue { color: var(--sun); }
+.venue + h2 { margin-top: 0; }
+
 header button {
   height: 2.75rem;
   padding-inline: 1.2rem;

@@ -11,6 +11,7 @@ import ./score { Score, in_seconds, star_lines }
 import ./script
 import ./seat { Picture, Seat }
 import ./seating { Chair, chair_name }
+import ./show_picker { ShowPicker }
 import ./stars { Stars }
 
 pub view Album(performance: Performance, on.choose: Night, on.show_me: Night) {
@@ -24,6 +25,9 @@ pub view Album(performance: Performance, on.choose: Night, on.show_me: Night) {
     <header>
       <div class="rating"><Stars count={@stars}/></div>
       <div class="words">
+        if @night is :tour(_) {
+          <p class="venue">"{script.name(@night)}: {script.title(@night)}"</p>
+        }
         <h2>{headline(@score, performance.seats.size)}</h2>
         <p id="summary">
           {summary(performance)} " "
@@ -45,6 +49,7 @@ pub view Album(performance: Performance, on.choose: Night, on.show_me: Night) {
             {invitation(next)}
           </button>
         }
+        if @night is :tour(number) { <ShowPicker current={number}/> }
       </div>
     </header>
     <ul>

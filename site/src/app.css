@@ -84,6 +84,13 @@ main > :global([role="tabpanel"]) {
   gap: 0.9rem;
 }
 
+.billing {
+  display: flex;
+  gap: 0.5rem;
+  align-items: start;
+  justify-content: space-between;
+}
+
 hgroup p {
   color: var(--sun);
   font-size: 0.8rem;

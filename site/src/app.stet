@@ -12,6 +12,7 @@ import ./performance { Performance }
 import ./score { Score, in_seconds }
 import ./script
 import ./show
+import ./show_picker { ShowPicker }
 import ./song_sheet { SongSheet }
 import ./sound
 import ./stars { Stars }
@@ -81,10 +82,13 @@ view Programme() {
   live night = show.performance.night
 
   <aside class="programme">
-    <hgroup>
-      <p>{script.name(@night)}</p>
-      <h2>{script.title(@night)}</h2>
-    </hgroup>
+    <div class="billing">
+      <hgroup>
+        <p>{script.name(@night)}</p>
+        <h2>{script.title(@night)}</h2>
+      </hgroup>
+      if @night is :tour(number) { <ShowPicker current={number}/> }
+    </div>
     if show.phase == :ready {
       if @night is :tour(_) { <Departures performance={show.performance}/> }
       <p>{script.blurb(@night)}</p>

@@ -67,7 +67,7 @@ pub view SideButtons() {
 }
 
 // Before the song and in a pause, a new press of Space is for the button that has the focus.
-fn keep_space(event: KeyEvent) {
+pub fn keep_space(event: KeyEvent) {
   if event.key == " " and not event.repeat and show.phase is :ready | :paused {
     event.stop_propagation()
   }

@@ -24,6 +24,12 @@ pub fn open_show_1() -> BrowserTab {
   tab
 }
 
+pub fn pick_show(tab: BrowserTab, number: Int) {
+  tab.click(css(".day", text: "Tour"))
+  tab.click("All shows")
+  tab.click(css("#show-{number}"))
+}
+
 pub fn place_of(tab: BrowserTab, costume: Str) -> Text {
   tab.attribute(css(costume), "transform") else panic("the costume has no transform")
 }
