@@ -15,8 +15,19 @@ pub view ExitSigns(seats: [Seat], tick: Int) {
     if seat.has_gone_by(tick) { continue }
     <g class="exit-sign" data-leaver={chair_name(seat.chair)} transform={stand_in(seat.chair)}>
       <g transform="translate(0 {if seat.is_taken_at(tick) { 41 } else { -3 }})">
-        <path d="M-36-13h66l13 13l-13 13h-66z" fill="#08602f" stroke="#fff" stroke-width="1.5"/>
-        <text x="-1" y="10.5" font-size="29" font-weight="700" text-anchor="middle" fill="#fff">
+        <rect
+          x="-44"
+          y="-13"
+          width="88"
+          height="26"
+          rx="4"
+          fill="#08602f"
+          stroke="#fff"
+          stroke-width="1.5"
+        />
+        <path d="M-39 10v-19h14v19z" fill="none" stroke="#fff" stroke-width="2"/>
+        <path d="M-39 10v-19l9 3v18z" fill="#fff"/>
+        <text x="10" y="10.5" font-size="29" font-weight="700" text-anchor="middle" fill="#fff">
           "{(departure - tick).ceil_div(ticks_per_second)} s"
         </text>
       </g>

@@ -1,5 +1,6 @@
 import test_tabs { BrowserTab, css, role, wait }
-import ./player { open_game, open_show_1, play, wait_for_album }
+import ./nights { Night }
+import ./player { open_game, open_show_1, pick_show, play, wait_for_album }
 
 with test_tabs
 
@@ -94,4 +95,84 @@ test "a leaver's phone is ringed later than it would be if they stayed" {
   expect tab.count(css("[data-chair=B8].in-reach")) == 0
   wait(10ms)
   expect tab.count(css("[data-chair=B8].in-reach")) == 1
+}
+
+test "each leaver has their own time, and wears a coat for just their last line" {
+  set_time_limit(120s)
+  tab = open_game()
+  tab.set_frame_rate(10)
+  pick_show(tab, 73)
+  expect tab.texts(css(".departures li")) == [
+    "A8 and B7 leave after line 1, at 4.8 s",
+    "B6 leaves after line 2, at 9.6 s",
+    "B3 leaves after line 4, at 19.2 s",
+  ]
+  for (chair, time) in [("A8", "5 s"), ("B7", "5 s"), ("B6", "10 s"), ("B3", "20 s")] {
+    expect tab.texts(css("[data-leaver={chair}]")) == [time]
+  }
+
+  // These are halfway through the first five lines.
+  play(tab, [])
+  wait(2.4s)
+  for (signs, coats) in [(4, 2), (2, 1), (1, 0), (1, 1), (0, 0)] {
+    expect tab.count(css(".exit-sign")) == signs and tab.count(css(".coat")) == coats
+    wait(4.8s)
+  }
+
+  expect tab.texts(css(".lost"))
+    == ["A8, B3, B6 and B7 left without an eclipse, so the show is lost."]
+}
+
+test "a leaver who is still there when the show ends hasn't left early" {
+  set_time_limit(120s)
+  tab = open_game()
+  pick_show(tab, 73)
+  play(tab, [900ms, 3.3s, 5.8s, 7.4s])
+  wait_for_album(tab)
+  expect tab.is_visible("A standing ovation")
+  expect tab.texts(css(".left-early + cite")).map(cite => cite.cut_last(' ').1 else "")
+    == ["A8", "B6", "B7"]
+}
+
+// A ring can be measured even while it doesn't show.
+fn expect_clear_signs(tab: BrowserTab) {
+  hall = tab.bounding_box(css(".hall"))
+  others = tab.bounding_boxes(css(".phone .case, .halo, .row-label, .number-label, .reserved"))
+  for sign in tab.bounding_boxes(css(".exit-sign rect")) {
+    expect not others.any(box => box.overlaps(sign))
+    expect hall.x <= sign.x and sign.x + sign.width <= hall.x + hall.width
+  }
+
+  for text in tab.bounding_boxes(css(".exit-sign text")) { expect text.height >= 9.0 }
+}
+
+test "no exit sign covers a phone, a ring or a label" {
+  set_time_limit(120s)
+  (width, height) = each((1280, 800), (320, 568))
+  tab = open_game()
+  tab.resize(width, height)
+  for number in [73, 94, 100] {
+    pick_show(tab, number)
+    expect_clear_signs(tab)
+  }
+}
+
+test "a latecomer who will also leave has both a card and a sign, and then just the sign" {
+  set_time_limit(120s)
+  night = nights.shows.first_where(is_left_by_a_latecomer) else panic("no show has one")
+  :tour(number) = night else panic("it isn't a show")
+  tab = open_game()
+  pick_show(tab, number)
+  signs = tab.count(css(".exit-sign"))
+  expect signs == night.staging().visits.count(visit => visit?.leaves_after is not none)
+  play(tab, [])
+  for _ in 0..3 {
+    expect_clear_signs(tab)
+    wait(10ms * night.ticks_per_line())
+  }
+}
+
+fn is_left_by_a_latecomer(night: Night) -> Bool {
+  night.staging().visits
+    .any(it => it is some(visit) and visit.arrives_after > 0 and visit.leaves_after is not none)
 }
