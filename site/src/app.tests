@@ -1,5 +1,5 @@
 import test_tabs { BrowserTab, css, wait }
-import ./player { open_game, play, wait_for_album }
+import ./player { idle_album, open_game, pick_show, play, wait_for_album }
 
 with test_tabs
 
@@ -59,6 +59,43 @@ test "the game fits every window from a small phone's up, with a hall that's lar
     expect tab.bounding_box(css(".hall")).width >= 240.0
     for part in [".sheet", ".lyric"] { expect not tab.overflows_horizontally(css(part)) }
   }
+}
+
+test "the tour fits the smallest windows, with all of its shows won" {
+  set_time_limit(120s)
+  tab = open_game()
+  won = List.filled_by(100, index => `"show-` + "{index + 1}" + `":{"missed":0,"ticks":900}`)
+  tab.store(:local, "eclipse-records", `{"best":{` + won.join(",") + `}}`)
+  pick_show(tab, 100)
+  expect tab.texts(css(".shows-won")) == ["100 won"]
+  for (width, height) in [(320, 568), (568, 320), (680, 320), (991, 320), (720, 544)] {
+    expect_fit(tab, width, height)
+  }
+}
+
+test "every line of the tour's verses fits beside the clock" {
+  set_time_limit(120s)
+  (number, tab) = (each(1..=7), open_game())
+  tab.resize(320, 568)
+  tab.set_frame_rate(10)
+  pick_show(tab, number)
+  play(tab, [])
+  for line in script.verse(:tour(number)).lines() {
+    wait(200ms)
+    expect tab.texts(css(".lyric")) == [line.replace("-", "")]
+    expect not tab.overflows_horizontally(css(".lyric"))
+    wait(10ms * Night.tour(number).ticks_per_line() - 200ms)
+  }
+}
+
+test "the teacher plays in full view, even if the album had been scrolled" {
+  set_time_limit(120s)
+  (width, height) = each((320, 568), (568, 320))
+  tab = idle_album("Tour")
+  tab.resize(width, height)
+  tab.scroll_by(css("html"), 0.0, 200.0)
+  tab.click("Show me")
+  expect_fit(tab, width, height)
 }
 
 test "clicking about at random breaks nothing" {

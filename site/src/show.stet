@@ -23,6 +23,9 @@ pub fn choose(night: Night) { @game = Game(night) }
 pub fn show_me(night: Night) {
   @game = Game(night, player: :teacher)
   start()
+
+  // The album may have been scrolled, and the song doesn't wait.
+  Window.scroll("html", 0, 0)
 }
 
 pub fn start() {
