@@ -28,6 +28,26 @@ test "no two shows have the same venue, or the same audience" {
   expect Set.of(bookings.map(it => it.staging.visits)).size == 100
 }
 
+// Records are saved by number, so a changed show would keep a record that was earned on another.
+test "no show has changed since the tour was released" {
+  var figures = List<Int>()
+  for it in bookings {
+    figures += [
+      it.staging.moon_radius,
+      it.staging.moon_lap,
+      it.staging.sun_lap,
+      it.staging.ticks_per_beat,
+    ]
+    for visit in it.staging.visits {
+      figures += [visit?.arrives_after else 9, visit?.leaves_after else 9]
+    }
+  }
+
+  var checksum = 0
+  for figure in figures { checksum = (checksum * 1009 + figure) % 1_000_000_007 }
+  expect checksum == 537_930_337
+}
+
 test "the shows vary in their audiences, their moons and both children's speeds" {
   visits = shows.flat_map(visits_to)
   sizes = shows.map(night => visits_to(night).size)
