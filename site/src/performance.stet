@@ -90,6 +90,14 @@ pub fn Performance.is_over(self) -> Bool {
     every seat in @seats { seat.best is not none }
   }
 
+  // Everyone who has sat down was there for the first tick that they could see.
+  prove every seat in @seats {
+    first = max(seat.arrival, 1)
+    if first <= @tick {
+      is_seated(seat.arrival, seat.departure, @history[first - 1].tick)
+    }
+  }
+
   @ticks_left() == 0 or @seats.all(seat => seat.has_eclipse() or seat.has_gone_by(@tick))
 }
 
