@@ -25,9 +25,9 @@ pub view ExitSigns(seats: [Seat], tick: Int) {
           stroke="#fff"
           stroke-width="1.5"
         />
-        <path d="M-39 10v-19h14v19z" fill="none" stroke="#fff" stroke-width="2"/>
-        <path d="M-39 10v-19l9 3v18z" fill="#fff"/>
-        <text x="10" y="10.5" font-size="29" font-weight="700" text-anchor="middle" fill="#fff">
+        <path d="M-40-10h15v20h-15z" fill="#5fd39a"/>
+        <circle cx="-29" cy="1" r="2" fill="#08602f"/>
+        <text x="11" y="10.5" font-size="29" font-weight="700" text-anchor="middle" fill="#fff">
           "{(departure - tick).ceil_div(ticks_per_second)} s"
         </text>
       </g>

@@ -26,7 +26,7 @@ pub table blurb(night: Night) -> Str {
   :matinee    => "It was left out in the rain. Its shadow now only just reaches the back corners."
   :latecomers => "Four parents are still looking for a space. An eclipse of their coat won't do."
   :closing    => "It's a full house, and someone has given the sun three slices of cake."
-  :tour(_)    => "A green sign counts down to when a parent leaves. Reach them first."
+  :tour(_)    => "A green sign counts down to when a parent leaves. Reach them in time."
 }
 
 pub fn verse(night: Night) -> Str {

@@ -2,7 +2,6 @@
 import viewport
 import widgets/dialog
 import ./controls { keep_space }
-import ./script
 import ./show
 import ./stars { Stars }
 import ./tour { ShowNumber, show_count }
@@ -67,7 +66,6 @@ view Shows(current: ShowNumber, on.pick: ShowNumber) {
         id="show-{number}"
         class="plain"
         class.won={stars > 0}
-        title={script.title(:tour(number))}
         aria-current={number == current}
         tabindex={if number == @focused { 0 } else { -1 }}
         autofocus={number == current}
