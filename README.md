@@ -16,8 +16,8 @@ It's written in Stet, whose pages are experimental. It has only been tried in Ch
 - The rows' letters are down the aisle, and the chairs' numbers are along the back.
 - The dashed outline is what the shadow would sweep before the song ends if the moon stopped now, and the phones that it would reach get a white ring. When the moon is far upstage, its shadow is too short to reach anyone.
 - There are five nights, in any order. Reaching everyone earns a star. Doing it by the end of the song's fourth line earns two, and by the third line, three. The browser keeps your best for each night.
-- **Tour** has a hundred more nights, called shows, in any order. In each, some parents leave early, and have to be reached before they go. A green sign on each of them counts down the seconds.
-- After a try with fewer than three stars, **Show me** has the teacher play that night.
+- **Tour** has a hundred more nights, called shows, in any order. In each, some parents leave early, and have to be reached before they go. A green sign on each of them counts down the seconds. **All shows** lists every show's stars. Tap one, or go to it with the arrow keys or by typing its number, and press Enter.
+- After a try with fewer than three stars, **Show me** has the teacher play that night. Their holds are marked on the song's track.
 
 ## The rules
 
@@ -42,15 +42,17 @@ Where the brief is silent, these were decided:
 
 - Each show is a night, with its own stars, record and album. A number is the same show for everyone, always, and no two are alike. Show 1 is Monday, except that B8 leaves after the first line.
 - The Tour tab counts the shows won, and opens at the lowest unwon show, or else at 1. Once the week is won, so does the page. Winning Friday offers show 1, and winning a show offers the next, if any.
+- All shows can be opened before the song, in a pause and in the album. Picking one starts it afresh.
 - Every show can be won with three stars by copying the teacher, and none is won by doing nothing.
 - The shows get harder. Someone who holds whenever any ring shows, 0.3 seconds late, wins at least five of shows 1 to 10, and at most fifteen of shows 51 to 100.
 - Every show has a leaver, who goes when a given line ends, from the first to the fifth, and at least a line after sitting down. They see that line's last hundredth of a second, and nothing later. They wear a coat for that line, and then their chair is empty.
-- A leaver still counts once, and keeps their best picture from while they were seated. The album marks it "Left early".
+- A leaver still counts once, and keeps their best picture from while they were seated. The album marks it "Left early", and so does the saved picture. If the show ends before they're due to go, they haven't left, and it isn't marked.
 - A leaver's phone has a white ring just when holding would reach them before they go.
-- If they go without a total eclipse, the show is lost, and the page says so at once. The song goes on for the others.
+- If they go without a total eclipse, the show is lost, and the page says so at once. The song goes on for the others, and the stars on its track go out.
 
 ### The teacher
 
+- Show me goes by the stars in that album, whatever the night's record is.
 - The teacher plays a night from its start and earns three stars, with at most five holds. Each hold and each gap is at least 0.3 seconds. The same holds, all a tenth of a second early or late, still earn three stars.
 - The player's holds don't stop the moon meanwhile. Pausing, Mute and leaving work as in any song. After the bow, or on Start again, that night is ready for the player, with no album.
 - Only the player's own finished try changes a record, and only that night's. The teacher never earns the player anything.
@@ -79,50 +81,55 @@ Where the brief is silent, these were decided:
 **A performance** (performance.stet, seat.stet, nights.stet)
 
 - Each parent on the night's seating chart is listed once, and nobody else is. A night is won just when they all have an eclipse. The charts themselves are only tested.
-- A kept picture is of a moment that really happened in that performance: its tick, where both children were, and whether the moon was still. It shows what its own chair saw then, and its owner was seated.
-- It's the best of all that its seat has seen, with ties settled as above. A seat gains an eclipse just when it sees a total one, and nothing takes that away. When a night ends, everyone has a picture.
+- A kept picture is of a moment that really happened in that performance: its tick, where both children were, and whether the moon was still. It shows what its own chair saw then, and its owner had sat down and hadn't yet left.
+- It's the best of all that its owner saw while seated, with ties settled as above. A seat gains an eclipse just when it sees a total one, and nothing takes that away. When a night ends, everyone has a picture.
 - The moon takes one step on each tick when it isn't held, and doesn't move when it is. It's always between the sun and the chairs. The paths that the children follow are only tested.
-- Once the song has ended or the night is won, nothing changes.
+- A leaver goes as one of the first five lines ends, and at least a line after sitting down. A show is lost just when someone has gone without an eclipse. It then stays lost, and isn't won.
+- A night is over just when the song has ended, or everyone has had an eclipse or gone. After that, nothing changes.
 
-**The white rings** (reach.stet)
+**The white rings** (reach.stet, performance.stet)
 
-- If a seat has a ring, holding from that tick on gives it a total eclipse before the song ends. That every such seat gets a ring, and that it's drawn on the right phone, is only tested.
+- If a seat has a ring, holding from that tick on gives it a total eclipse before the song ends, and before its owner goes. That every such seat gets a ring, and that it's drawn on the right phone, is only tested.
 
 **Stars and records** (score.stet, records.stet)
 
 - A win earns a star, even on the last note, and a night with a parent missed earns none. Two stars are for a win by the end of the fourth line, and three by the third.
-- A night's record becomes the score just played if that's better, and otherwise stays as it was. The other nights' records don't change, and no night loses a star.
+- A night's record becomes the score just played if that's better, and otherwise stays as it was. The other nights' records don't change, and no night loses a star. That goes for the shows too.
+- The night to offer first is the earliest without a star, with the week before the tour. The show to offer is the lowest without one, or else show 1. That the page opens on them, and counts the shows won, is only tested.
 
 **The page's state** (game.stet, show.stet, app.stet)
 
 These cover every handler and task, and assume that Stet's experimental model of a page is right.
 
 - Nothing is held, and no tick is played, unless the song is playing. Starting again or choosing a night puts a new game in the old one's place.
-- The moon stands still for a tick just if something is held, and letting go of one hold leaves the others. Which keys and touches are holds is only tested.
-- The game goes to the bow and the album just when the performance is over.
-- A record is written only for a night that was played to its end. Only the function that saves it and the Mute button write to the browser's storage. That the record does get saved, and is read back, is only tested.
+- In the player's try, the moon stands still for a tick just if something is held, and letting go of one hold leaves the others. Which keys and touches are holds is only tested.
+- In the teacher's, it stands still just when the teacher's holds say so, whatever the player presses. Neither takes over the other's try. Looking up those holds is only tested.
+- The game goes to the bow and the album just when the performance is over, and the teacher's has no album.
+- A record is written only for a night that the player played to its end, and never for the teacher's. Only the function that saves it and the Mute button write to the browser's storage. That the record does get saved, and is read back, is only tested.
 
 ### Only tested
 
 No claim says what the page draws, or when a tick is played.
 
 - The coverage of a partial eclipse or a ring, against a slow model that traces lines of sight, and its rounding.
-- Where the chairs are, how many come on each night and when, and how the children move.
-- That every night can be won with three stars, and that doing nothing never wins.
-- That every seat leaves at least 0.3 seconds, in one stretch, in which to stop the moon, and that it has a ring for as long as stopping would reach it. Both are tried for every night, seat and place on the moon's path.
+- Where the chairs are, how many come on each night, when they come and go, and how the children move.
+- That the teacher earns three stars on all 105 nights, on time or up to a tenth of a second early or late, with holds that a person could make. That doing nothing wins none of them.
+- That the shows differ, vary and haven't changed. That they get harder, going by their parents and leavers, and by a simulated player who obeys the rings. No person has played them.
+- That every seat leaves at least 0.3 seconds, in one stretch, in which to stop the moon, and that it has a ring for as long as stopping would reach it. Both are tried for every night, seat and place on the moon's path, as if the parent stayed to the end. A leaver's ring is tried on each tick of the sun's last lap before they go, at every 17th place.
 - That the shadow is drawn over just the seats that see an eclipse, and that the dashed outline goes as far as the shadow will.
 - That the page shows the same children, shadows, rings and pictures as the rules at 10, 24, 60 and 144 frames a second, and after a stall or a pause.
 - That the costumes are drawn at the rules' sizes, that each snapshot and its glint or corona agree with its caption, and that no thumb, head, tree or blur covers the sun. The tests measure the shapes in Chromium, and don't look at pixels.
-- That the hall's labels line up with their seats, and cover no phone or ring.
+- That the hall's labels line up with their seats, and cover no phone or ring. That the exit signs cover no phone, ring or label, in a few of the fullest shows.
 - That no key leaves a night in the song or the bow. Some twenty keys are tried, from every night's tab.
 - Saving: after a reload, from several tabs at once, and when storage is full or can't be read. A browser has no lock on its storage, so if two tabs finish within a few milliseconds, one record may be lost.
-- The rest of the page: turning presses into holds, pausing, its figures and words, and fitting windows from 320 by 568 pixels, either way up.
+- The rest of the page: turning presses into holds, pausing, picking a show, the signs and coats, its figures and words, and fitting windows from 320 by 568 pixels, either way up.
 
 A script, test/mute.py, listens to the built page in Chromium. It checks that there's sound, and silence within a tenth of a second of Mute, but nothing checks how it sounds. Hiding the tab is tested, but a test can't move to another window and leave the page in view. That pauses it too, as tried by hand.
 
 ### Checked as it runs
 
 - The limits on a chair's number, a beat, a place, a radius and a coverage, wherever they aren't proved.
+- That tour.txt can be read, and keeps to those limits. That's checked as the page is built.
 - That the page connects to no other site (package.stet).
 
 ## The code
@@ -131,11 +138,13 @@ It's all in site/src.
 
 | Part | Files |
 |-|-|
-| Rules, with no vars or views | sight, sightlines, glint, seat, performance, game, nights, seating, song, score, records, reach |
+| Rules, with no vars or views | sight, sightlines, glint, seat, performance, game, nights, staging, tour, lessons, seating, song, score, records, reach |
 | State, input and sound | show, controls, sound |
-| The hall | hall, audience, seat_labels, costumes, scenery, backdrop, shadow, perspective |
+| The hall | hall, audience, leavers, seat_labels, costumes, scenery, backdrop, shadow, perspective |
 | The snapshots | photo, quirks, contact_sheet, album, keepsake |
-| The rest of the page | app, week, song_sheet, instructions, stars |
+| The rest of the page | app, week, show_picker, song_sheet, instructions, stars |
 | Words | script, captions, remarks, families |
 
-The page uses Stet's look, icons, tabs and dialog. It leaves widgets/shortcuts, which runs a command when a key goes down, because the game needs to know how long one is held.
+The shows are listed in tour.txt. They and the teacher's holds were found by a search, which isn't kept, since a show must never change.
+
+The page uses Stet's look, icons, tabs and dialog. It leaves widgets/shortcuts, which runs a command when a key goes down, because the game needs to know how long one is held. The list of shows leaves widgets/combobox, because all hundred should be seen with their stars without typing, and widgets/list_keys, which moves along a row or a column but not a grid.
