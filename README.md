@@ -9,6 +9,10 @@ It's written in Stet, whose pages are experimental. It has only been tried in Ch
     stet prove          # the proofs
     stet release        # writes the site to site/dist
 
+## A question for the owner
+
+Should Curtain wait for latecomers? In 27 shows, such as show 7, a leaver can lose the show a line before a latecomer sits down. Ending it then would send that parent home with no snapshot, and the brief gives everyone one. So for now Curtain waits until they've sat down, which is at most 5.5 seconds. The other choice is to end at once, with an empty place in the album.
+
 ## How to play
 
 - **Hold** the big button or Space, or press on the hall. Escape pauses, and so does leaving the page. Space also starts the song and carries on from a pause, unless one of the small buttons has the focus.
@@ -17,7 +21,8 @@ It's written in Stet, whose pages are experimental. It has only been tried in Ch
 - The dashed outline is what the shadow would sweep before the song ends if the moon stopped now, and the phones that it would reach get a white ring. When the moon is far upstage, its shadow is too short to reach anyone.
 - There are five nights, in any order. Reaching everyone earns a star. Doing it by the end of the song's fourth line earns two, and by the third line, three. The browser keeps your best for each night.
 - **Tour** has a hundred more nights, called shows, in any order. In each, some parents leave early, and have to be reached before they go. A green sign on each of them counts down the seconds. **All shows** lists every show's stars. Tap one, or go to it with the arrow keys or by typing its number, and press Enter.
-- After a try with fewer than three stars, **Show me** has the teacher play that night. Their holds are marked on the song's track.
+- Once a show is lost, **Curtain** ends it early and goes on to the album.
+- After a try with fewer than three stars, **Show me** has the teacher play that night. Their holds are marked on the song's track, and stay there for you to copy.
 
 ## The rules
 
@@ -29,7 +34,7 @@ Where the brief is silent, these were decided:
 - A small picture with none of the sun hidden says "Not yet" in the song and in a pause, and "Missed" from the bow on, or once its owner has gone.
 - In one album, no two parents say the same thing. Each has their own remark for a total eclipse, a ring, 90% or more, 50% or more, less than that, and a miss.
 - A latecomer sees nothing until they've sat down.
-- A night ends as soon as every parent, latecomers included, has had an eclipse or has gone.
+- A night ends as soon as every parent, latecomers included, has had an eclipse or has gone, or when Curtain is pressed.
 - A snapshot marked Total shows none of the sun's disc, and any other shows some. A sliver is drawn as thin as it is, which may be a thousandth of the sun's radius.
 - A snapshot has a corona just when it's total. It has a white glint just when it isn't total and hides 90% or more. The glint is at the moon's rim, behind both discs, on the side where most of the sun shows. It's on the left if the moon is dead center, as drawn to a thousandth of the sun's radius.
 - Time moves in hundredths of a second, and every seat is looked at on each one, whatever the screen's frame rate. A press takes effect from the next frame, so one that's over before then does nothing. If a frame takes over a tenth of a second, the song waits for it.
@@ -50,11 +55,21 @@ Where the brief is silent, these were decided:
 - A leaver's phone has a white ring just when holding would reach them before they go.
 - If they go without a total eclipse, the show is lost, and the page says so at once. The song goes on for the others, and the stars on its track go out.
 
+### Curtain
+
+- Curtain is there once the player's show is lost, in the song and in a pause. It's never there while the show can be won, in the week, or for the teacher.
+- Everyone goes home with a snapshot, so it can't be pressed until the last latecomer has sat down. Until then it's dimmed and counts down, and the page says who it's waiting for.
+- It stops the song where it is. The children bow, the page says that the show is lost, and the album has the pictures as they stand. Only those who had already gone are marked "Left early".
+- That's a finished try. Everyone without a total eclipse is missed, and the record goes by the usual rule. Curtain never earns a star or makes a record worse, and a try in which it isn't pressed is like any other.
+- Pressing it isn't a hold. Enter presses it, and so does Space in a pause, but in the song Space is only a hold.
+- It appears without taking the focus, or covering or moving the hall or the big button. In the song it has the place of All shows, which can't be opened then, and in a pause both are there.
+
 ### The teacher
 
 - Show me goes by the stars in that album, whatever the night's record is.
 - The teacher plays a night from its start and earns three stars, with at most five holds. Each hold and each gap is at least 0.3 seconds. The same holds, all a tenth of a second early or late, still earn three stars.
 - The player's holds don't stop the moon meanwhile. Pausing, Mute and leaving work as in any song. After the bow, or on Start again, that night is ready for the player, with no album.
+- However the teacher's try ends, their holds stay marked on the track for the player's tries of that night, until another night is chosen or the page is reloaded. The marks only guide, and those tries earn stars as usual.
 - Only the player's own finished try changes a record, and only that night's. The teacher never earns the player anything.
 
 ### Two limits
