@@ -2,6 +2,7 @@
 import ./lessons { is_teacher_holding }
 import ./nights { Night }
 import ./performance { Performance }
+import ./score { Score }
 
 pub type Phase = ready | playing | paused | bowing | over
 
@@ -24,11 +25,15 @@ pub type Game {
   // A try is never taken over. The teacher's has no album, and none of your holds count in it.
   claim every method { @player == old @player }
   claim if @player == :teacher { @phase != :over and @holds.is_empty() }
-  // Nothing moves unless the song is playing, and then only by a tick's being played.
-  claim every method {
+  // Nothing moves unless the song is playing, and then only by a tick's being played. The curtain
+  // can end a paused show, but its own claims say that it moves nothing.
+  claim every method except [drop_curtain] {
     old @phase == :playing or identical(@performance, old @performance)
   }
-  claim every method except [play_tick] { identical(@performance, old @performance) }
+  claim every method except [play_tick, drop_curtain] { identical(@performance, old @performance) }
+  claim every method except [drop_curtain] {
+    @performance.is_cut_short == old @performance.is_cut_short
+  }
 
 pub fn Game.new(night: Night, player: Player = :you) -> Game {
   claim result.phase == :ready and result.performance.night == night and result.player == player
@@ -106,6 +111,40 @@ pub fn Game.play_tick(edit self) -> Bool {
   @performance.advance(@is_moon_still())
   if not @performance.is_over() { return false }
 
+  @holds = Set()
+  @phase = :bowing
+  true
+}
+
+// Whether there's a Curtain button, which may still have to wait for a latecomer.
+pub fn Game.has_curtain(self) -> Bool {
+  claim result == (@player == :you and @performance.is_lost() and @phase is :playing | :paused)
+
+  @player == :you and @performance.is_lost() and not @performance.is_over()
+}
+
+// Returns true if it ended the performance.
+pub fn Game.drop_curtain(edit self) -> Bool {
+  claim result
+    == (old @has_curtain()
+      and every seat in old @performance.seats { seat.arrival <= old @performance.tick })
+  claim if result { @phase == :bowing } else { identical(self, old self) }
+
+  // Nobody moves, and no picture changes.
+  claim @performance.night == old @performance.night
+    and @performance.tick == old @performance.tick
+    and @performance.moon_steps == old @performance.moon_steps
+    and identical(@performance.seats, old @performance.seats)
+    and identical(@performance.history, old @performance.history)
+
+  // It never throws away a win, or earns a star.
+  claim if result {
+    old @performance.is_lost() and Score.of(@performance).stars(@performance.night) == 0
+  }
+
+  if not @has_curtain() or not @performance.can_be_cut_short() { return false }
+
+  @performance.cut_short()
   @holds = Set()
   @phase = :bowing
   true

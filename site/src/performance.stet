@@ -12,6 +12,8 @@ pub type Performance {
   pub readonly tick: Int = 0,
   pub readonly moon_steps: Int = 0,
   pub readonly seats: List<Seat>,
+  // The curtain came down on a lost show, while the song was still going on for the others.
+  pub readonly is_cut_short: Bool = false,
   // What was on the stage at each tick so far. Only the proofs keep it.
   pub readonly history: ProofOnly<List<Instant>> = proof_only([]),
 }
@@ -35,11 +37,21 @@ pub type Performance {
   }
   // Each picture is of a moment that really happened, and is the best that its seat has seen.
   claim every seat in @seats { keeps_best_of(seat, @history) }
+  // The curtain never cuts short a show that could be won, or one with a parent still to come.
+  claim if @is_cut_short {
+    @tick < @night.song_ticks()
+      and (any seat in @seats {
+        not seat.has_eclipse() and seat.departure is some(last) and last <= @tick
+      })
+      and every seat in @seats { max(seat.arrival, 1) <= @tick }
+  }
+  // It never comes down by itself.
+  claim every method except [cut_short] { @is_cut_short == old @is_cut_short }
   // What has happened is never rewritten.
   claim every method { @night == old @night and @history.starts_with(old @history) }
 
 pub fn Performance.new(night: Night) -> Performance {
-  claim result.night == night and result.tick == 0
+  claim result.night == night and result.tick == 0 and not result.is_cut_short
   claim every seat in result.seats { seat.best is none }
 
   var seats = List<Seat>()
@@ -81,7 +93,7 @@ pub fn Performance.is_lost(self) -> Bool {
 
 pub fn Performance.is_over(self) -> Bool {
   claim result
-    == (@tick == @night.song_ticks() or every seat in @seats {
+    == (@is_cut_short or @tick == @night.song_ticks() or every seat in @seats {
       seat.has_eclipse() or (seat.departure is some(last) and last <= @tick)
     })
 
@@ -98,7 +110,25 @@ pub fn Performance.is_over(self) -> Bool {
     }
   }
 
-  @ticks_left() == 0 or @seats.all(seat => seat.has_eclipse() or seat.has_gone_by(@tick))
+  @is_cut_short
+    or @ticks_left() == 0
+    or @seats.all(seat => seat.has_eclipse() or seat.has_gone_by(@tick))
+}
+
+// A latecomer has no picture to take home until they've sat down, so the curtain waits for them.
+pub fn Performance.can_be_cut_short(self) -> Bool {
+  claim result == (@is_lost() and not @is_over() and every seat in @seats { seat.arrival <= @tick })
+
+  @is_lost() and not @is_over() and @seats.all(seat => seat.arrival <= @tick)
+}
+
+// Ends a lost show where it is, with the pictures as they stand.
+pub fn Performance.cut_short(edit self) {
+  proved require @can_be_cut_short()
+  claim identical(self, Performance { ..old self, is_cut_short: true })
+  claim @is_over() and @is_lost()
+
+  @is_cut_short = true
 }
 
 // Whether this parent's phone has a white ring.

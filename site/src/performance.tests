@@ -90,3 +90,41 @@ fn first_ring_for_b8(night: Night) -> Int {
 test "a leaver has no ring while the shadow would come too late" {
   expect first_ring_for_b8(:rehearsal) == 126 and first_ring_for_b8(:tour(1)) == 130
 }
+
+test "a show can be cut short from when it's lost until it ends" {
+  for (tick, can) in [(0, false), (559, false), (560, true), (1200, true), (3360, false)] {
+    expect played(:tour(1), [50, 600], until: tick).can_be_cut_short() == can
+  }
+}
+
+test "nothing more is seen once a show has been cut short" {
+  var performance = played(:tour(1), [50, 600], until: 700)
+  performance.cut_short()
+  for _ in 0..1000 { performance.advance(false) }
+  expect performance.is_over() and performance.tick == 700 and performance.eclipse_count() == 3
+}
+
+// A8 goes after the first line, and B1 comes after the second.
+test "a lost show can't be cut short until its last latecomer has sat down" {
+  expect played(:tour(7), [], until: 520).is_lost()
+  expect not played(:tour(7), [], until: 1039).can_be_cut_short()
+  expect played(:tour(7), [], until: 1040).can_be_cut_short()
+}
+
+test "no night of the week has a leaver, so none can be lost or cut short" {
+  for night in nights.week {
+    expect Performance(night).seats.all(seat => seat.departure is none)
+  }
+}
+
+test "the curtain never has to wait over 5.5 seconds for a latecomer" {
+  var waits = List<Int>()
+  for night in nights.shows {
+    seats = Performance(night).seats
+    first_to_go = seats.filter_map(seat => seat.departure).min() else panic("nobody leaves")
+    last_to_come = seats.map(seat => seat.arrival).max() else panic("nobody comes")
+    if last_to_come > first_to_go { waits.push(last_to_come - first_to_go) }
+  }
+
+  expect waits.size == 27 and waits.all(ticks => ticks <= 550)
+}

@@ -35,6 +35,14 @@ pub fn Records.enter(edit self, performance: Performance) {
   // A win is never forgotten.
   claim if performance.is_won() { @stars_on(night) >= 1 }
 
+  // Ending a show early neither spoils its record nor changes any night's stars.
+  claim if performance.is_cut_short {
+    (every other: Night { @stars_on(other) == old @stars_on(other) })
+      and if old @best_on(night) is some(kept) {
+        @best_on(night) is some(best) and not kept.beats(best)
+      }
+  }
+
   @keep_better(performance.night, Score.of(performance))
 }
 
