@@ -91,6 +91,15 @@ main > :global([role="tabpanel"]) {
   justify-content: space-between;
 }
 
+.tour-buttons {
+  display: grid;
+  flex: none;
+  gap: 0.5rem;
+}
+
+/* In the song, Curtain takes the place of a button that can't be used then, so it needs no room. */
+.tour-buttons > :global(.curtain + .all-shows:disabled) { display: none; }
+
 hgroup p {
   color: var(--sun);
   font-size: 0.8rem;

@@ -3,6 +3,7 @@ import widgets/tabs
 import ./album { Album }
 import ./contact_sheet { ContactSheet }
 import ./controls { HoldButton, Holdable, SideButtons }
+import ./curtain { Curtain }
 import ./hall { Hall }
 import ./instructions { Instructions }
 import ./leavers { Departures, why_lost }
@@ -87,7 +88,12 @@ view Programme() {
         <p>{script.name(@night)}</p>
         <h2>{script.title(@night)}</h2>
       </hgroup>
-      if @night is :tour(number) { <ShowPicker current={number}/> }
+      if @night is :tour(number) {
+        <div class="tour-buttons">
+          if show.has_curtain { <Curtain/> }
+          <ShowPicker current={number}/>
+        </div>
+      }
     </div>
     if show.phase == :ready {
       if @night is :tour(_) { <Departures performance={show.performance}/> }

@@ -17,6 +17,7 @@ pub live is_under_way = @phase is :playing | :bowing
 pub live performance = @game.performance
 pub live is_moon_still = @game.is_moon_still()
 pub live can_press = @game.can_press()
+pub live has_curtain = @game.has_curtain()
 
 pub fn choose(night: Night) { @game = Game(night) }
 
@@ -46,6 +47,10 @@ pub fn release(hold: Hold) {
 }
 
 pub fn pause() { @game.pause() }
+
+pub fn drop_curtain() {
+  if @game.drop_curtain() { finish() }
+}
 
 // The page isn't told about a key that's let go in another window.
 task pause_when_away {
@@ -77,13 +82,16 @@ task play {
 
 fn play_tick() {
   (beat, eclipses) = (@performance.beat(), @performance.eclipse_count())
-  if @game.play_tick() {
-    if @game.player == :you { save_record(@game) }
-    sound.play_applause(@performance.eclipse_count())
-  }
-
+  if @game.play_tick() { finish() }
   if @performance.beat() > beat { sound.play_beat(@performance.beat()) }
   if @performance.eclipse_count() > eclipses { sound.play_shutter(@performance.eclipse_count()) }
+}
+
+fn finish() {
+  proved require @game.performance.is_over()
+
+  if @game.player == :you { save_record(@game) }
+  sound.play_applause(@performance.eclipse_count())
 }
 
 fn save_record(finished: Game) {

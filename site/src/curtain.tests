@@ -1,0 +1,207 @@
+import test_tabs { BrowserTab, css, role, wait }
+import ./player { idle_album, open_game, open_show_1, pick_show, place_of, play, wait_for_album }
+
+with test_tabs
+
+fn chairs_in(tab: BrowserTab, citations: Str) -> List<Text> {
+  tab.texts(css(citations)).map(cite => "{cite.cut_last(' ').1 else ""}")
+}
+
+fn chairs_with(tab: BrowserTab, verdict: Str) -> List<Text> {
+  (chairs, verdicts) = (chairs_in(tab, ".album cite"), tab.texts(css(".verdict")))
+  var found = List<Text>()
+  for index, chair in chairs {
+    if verdicts[index] == verdict { found.push(chair) }
+  }
+
+  found
+}
+
+fn expect_lost_bow(tab: BrowserTab) {
+  expect tab.is_focused("Take a bow!") and tab.texts(css(".notice")) == ["The show is lost"]
+  expect not tab.is_visible("Curtain")
+}
+
+fn expect_best(tab: BrowserTab, best: Str) {
+  expect tab.texts(css(".record")) == ["Your best: {best}"]
+}
+
+// Show 1 is lost at 5.6 s, and this plays it up to 7.0 s.
+fn lose_show_1(tab: BrowserTab) {
+  play(tab, [500ms])
+  wait(5.05s)
+  expect not tab.is_visible("Curtain")
+  wait(50ms)
+  expect tab.is_visible("Curtain")
+  wait(400ms)
+  tab.key_up("space")
+  wait(1s)
+}
+
+// Show 94 is lost at 4.64 s, and this plays it up to 7.0 s.
+fn lose_show_94() -> BrowserTab {
+  tab = open_game()
+  pick_show(tab, 94)
+  play(tab, [])
+  wait(7s)
+  tab
+}
+
+test "Curtain ends a lost show with the pictures as they stand, and it counts as a try" {
+  set_time_limit(120s)
+  tab = open_show_1()
+  lose_show_1(tab)
+  (sun, moon) = (place_of(tab, ".sun"), place_of(tab, ".moon"))
+  expect tab.count(css(".contact-sheet b", text: "Not yet")) == 2
+  tab.click("Curtain")
+  wait(1.5s)
+  expect_lost_bow(tab)
+  expect place_of(tab, ".sun") == sun and place_of(tab, ".moon") == moon
+  expect tab.count(css(".contact-sheet b", text: "Missed")) == 3
+
+  wait(600ms)
+  expect tab.texts(css("#summary"))
+    == ["3 of 6 parents saw a total eclipse. B8 left without an eclipse, so the show is lost."]
+  expect tab.is_visible(role(:img, "0 of 3 stars")) and tab.is_visible("Show me")
+  expect chairs_with(tab, "Missed") == ["A1", "B3", "B8"]
+  expect chairs_in(tab, ".left-early + cite") == ["B8"]
+  tab.click("Play it again")
+  expect_best(tab, "all but 3")
+  tab.reload()
+  tab.click(css(".day", text: "Tour"))
+  expect_best(tab, "all but 3")
+  expect tab.stored(:local, "eclipse-records") == `{"best":{"show-1":{"missed":3,"ticks":700}}}`
+}
+
+test "a show plays on if Curtain is left alone, and pressing it later doesn't spoil that record" {
+  set_time_limit(120s)
+  tab = open_show_1()
+  lose_show_1(tab)
+  wait(5.1s)
+  expect tab.is_visible("Curtain")
+  wait(100ms)
+  expect_lost_bow(tab)
+  wait_for_album(tab)
+  expect tab.has_text(css("#summary"), "5 of 6 parents")
+  tab.click("Play it again")
+  expect_best(tab, "all but 1")
+
+  lose_show_1(tab)
+  tab.click("Curtain")
+  wait_for_album(tab)
+  expect tab.has_text(css("#summary"), "3 of 6 parents")
+  tab.click("Play it again")
+  expect_best(tab, "all but 1")
+}
+
+test "Curtain can be reached and pressed by keys alone, in a pause or in the song" {
+  set_time_limit(120s)
+  (is_paused, key) = each((true, "space"), (true, "enter"), (false, "enter"))
+  tab = lose_show_94()
+  if is_paused {
+    tab.press("escape")
+    wait(5s)
+  }
+
+  tab.press("tab")
+  expect tab.is_focused("Curtain")
+  tab.press(key)
+  expect_lost_bow(tab)
+  wait_for_album(tab)
+  expect tab.has_text(css("#summary"), "3 of 24 parents")
+  expect chairs_with(tab, "Total") == ["A4", "A5", "B5"]
+  expect chairs_with(tab, "80%").has("C4")
+  expect chairs_in(tab, ".left-early + cite") == ["A6", "A8", "B7"]
+  tab.press("enter")
+  expect_best(tab, "all but 21")
+}
+
+test "in the song, Space on Curtain is only a hold, even if it's let go in a pause" {
+  set_time_limit(120s)
+  tab = lose_show_94()
+  tab.press("tab")
+  moon = place_of(tab, ".moon")
+  tab.key_down("space")
+  wait(500ms)
+  expect place_of(tab, ".moon") == moon and tab.is_visible("Let go to walk on")
+  tab.key_up("space")
+  expect tab.is_visible("Hold to stop the moon") and tab.is_focused("Curtain")
+
+  tab.key_down("space")
+  tab.press("escape")
+  tab.key_repeat("space")
+  tab.key_up("space")
+  expect tab.is_visible("Paused") and tab.is_focused("Curtain")
+}
+
+test "the mouse doesn't hold the moon while it's down on Curtain" {
+  set_time_limit(120s)
+  tab = lose_show_94()
+  moon = place_of(tab, ".moon")
+  tab.point_at("Curtain", 20.0, 20.0)
+  tab.pointer_down()
+  wait(500ms)
+  expect place_of(tab, ".moon") != moon and tab.is_visible("Hold to stop the moon")
+  tab.pointer_up()
+  expect_lost_bow(tab)
+}
+
+test "Space that's held through the curtain presses nothing, and doesn't hold the next try" {
+  set_time_limit(120s)
+  tab = open_show_1()
+  play(tab, [1s])
+  wait(6s)
+  tab.click("Curtain")
+  for _ in 0..6 {
+    wait(500ms)
+    tab.key_repeat("space")
+  }
+
+  tab.key_up("space")
+  expect chairs_with(tab, "37%") == ["B8"] and tab.is_focused("Play it again")
+  tab.click("Play it again")
+  tab.set_frame_rate(10)
+  play(tab, [])
+  always(() => tab.count(css(".moon.still")) == 0, () => wait_for_album(tab))
+  expect tab.texts(css(".verdict")) == idle_album("Tour").texts(css(".verdict"))
+}
+
+test "there's no Curtain in the week, in a show that's being won, or for the teacher" {
+  set_time_limit(120s)
+  tab = open_game()
+  tab.set_frame_rate(10)
+  always(
+    () => not tab.is_visible("Curtain"),
+    () => {
+      play(tab, [])
+      wait_for_album(tab)
+      tab.click(css(".day", text: "Tour"))
+      play(tab, [500ms, 3.5s])
+      wait_for_album(tab)
+    },
+  )
+
+  tab.click("Play it again")
+  lose_show_1(tab)
+  tab.click("Curtain")
+  wait_for_album(tab)
+  always(
+    () => not tab.is_visible("Curtain"),
+    () => {
+      tab.click("Show me")
+      wait(13s)
+    },
+  )
+  expect tab.is_visible("Start the song")
+}
+
+test "All shows can still be opened in a lost show's pause" {
+  set_time_limit(120s)
+  tab = lose_show_94()
+  tab.press("escape")
+  expect tab.is_visible("Curtain")
+  tab.click("All shows")
+  tab.click(css("#show-2"))
+  expect tab.is_focused("Start the song") and not tab.is_visible("Curtain")
+  expect tab.stored(:local, "eclipse-records") is none
+}
