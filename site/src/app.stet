@@ -3,7 +3,7 @@ import widgets/tabs
 import ./album { Album }
 import ./contact_sheet { ContactSheet }
 import ./controls { HoldButton, Holdable, SideButtons }
-import ./curtain { Curtain }
+import ./curtain { Curtain, WhyCurtainWaits }
 import ./hall { Hall }
 import ./instructions { Instructions }
 import ./leavers { Departures, why_lost }
@@ -108,6 +108,7 @@ view Programme() {
         <strong>"{show.performance.eclipse_count()} of {show.performance.seats.size}"</strong>
         " have seen a total eclipse"
         if show.performance.is_lost() { " " <span class="lost">{why_lost(show.performance)}</span> }
+        if show.has_curtain { <WhyCurtainWaits/> }
       </p>
       <ContactSheet performance={show.performance}/>
     }

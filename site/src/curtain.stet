@@ -1,6 +1,10 @@
 // The button that ends a lost show early.
 import ./controls { keep_space }
+import ./leavers { names_of }
+import ./nights { ticks_per_second }
 import ./show
+
+live still_to_come = show.performance.seats.filter(seat => seat.arrival > show.performance.tick)
 
 pub view Curtain() {
   <button
@@ -10,7 +14,19 @@ pub view Curtain() {
     on.click={press()}
   >
     "Curtain"
+    if @still_to_come.map(seat => seat.arrival).max() is some(arrival) {
+      " " <small>"in {(arrival - show.performance.tick).ceil_div(ticks_per_second)} s"</small>
+    }
   </button>
+}
+
+pub view WhyCurtainWaits() {
+  if not @still_to_come.is_empty() {
+    " "
+    <span class="curtain-waits">
+      "The curtain waits for {names_of(@still_to_come)} to sit down."
+    </span>
+  }
 }
 
 fn press() {

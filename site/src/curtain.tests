@@ -205,3 +205,24 @@ test "All shows can still be opened in a lost show's pause" {
   expect tab.is_focused("Start the song") and not tab.is_visible("Curtain")
   expect tab.stored(:local, "eclipse-records") is none
 }
+
+// A8 loses show 7 at 5.2 s, and B1 sits down at 10.4 s.
+test "Curtain waits for a latecomer and says so, and then they have a snapshot too" {
+  set_time_limit(120s)
+  tab = open_game()
+  pick_show(tab, 7)
+  play(tab, [])
+  wait(5.15s)
+  expect tab.count(css(".curtain, .curtain-waits")) == 0
+  wait(50ms)
+  expect tab.is_disabled("Curtain in 6 s")
+  expect tab.texts(css(".curtain-waits")) == ["The curtain waits for B1 to sit down."]
+  wait(5.15s)
+  expect tab.is_disabled("Curtain in 1 s")
+  wait(50ms)
+  expect tab.count(css(".curtain-waits")) == 0
+
+  tab.click("Curtain")
+  wait_for_album(tab)
+  expect chairs_in(tab, ".album cite") == ["A1", "A8", "B1", "B2", "B7", "C1", "C5", "C7", "C8"]
+}

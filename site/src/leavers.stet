@@ -56,7 +56,7 @@ pub fn why_lost(performance: Performance) -> Text {
   "{names_of(gone)} left without an eclipse, so the show is lost."
 }
 
-fn names_of(seats: [Seat]) -> Text {
+pub fn names_of(seats: [Seat]) -> Text {
   var names = seats.map(seat => chair_name(seat.chair))
   last = names.pop() else return "Nobody"
   if names.is_empty() { last } else { "{names.join(", ")} and {last}" }
