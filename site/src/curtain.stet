@@ -12,6 +12,10 @@ pub view Curtain() {
     disabled={not show.performance.can_be_cut_short()}
     on.keydown={keep_space(event)}
     on.click={press()}
+    // A finger makes no click while another is holding the moon.
+    on.pointerup={if event.touch and is_inside(event) { press() }}
+    // The button has gone by the time that a tap would move the focus.
+    on.pointerdown={if event.touch { event.prevent_default() }}
   >
     "Curtain"
     if @still_to_come.map(seat => seat.arrival).max() is some(arrival) {
@@ -27,6 +31,10 @@ pub view WhyCurtainWaits() {
       "The curtain waits for {names_of(@still_to_come)} to sit down."
     </span>
   }
+}
+
+fn is_inside(event: PointerEvent) -> Bool {
+  0.0 <= event.x <= event.width and 0.0 <= event.y <= event.height
 }
 
 fn press() {

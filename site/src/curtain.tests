@@ -1,4 +1,4 @@
-import test_tabs { BrowserTab, css, role, wait }
+import test_tabs { BrowserTab, css, open_blank_tab, role, wait }
 import ./player { idle_album, open_game, open_show_1, pick_show, place_of, play, wait_for_album }
 
 with test_tabs
@@ -225,4 +225,51 @@ test "Curtain waits for a latecomer and says so, and then they have a snapshot t
   tab.click("Curtain")
   wait_for_album(tab)
   expect chairs_in(tab, ".album cite") == ["A1", "A8", "B1", "B2", "B7", "C1", "C5", "C7", "C8"]
+}
+
+fn lose_show_1_by_touch() -> BrowserTab {
+  tab = open_blank_tab()
+  tab.add_touch_screen()
+  tab.visit("/")
+  tab.resize(320, 568)
+  tab.set_frame_rate(10)
+  tab.tap(css(".day", text: "Tour"))
+  tab.tap("Start the song")
+  wait(6s)
+  tab
+}
+
+test "a tap presses Curtain, in the song or in a pause" {
+  set_time_limit(120s)
+  tab = lose_show_1_by_touch()
+  if each(true, false) { tab.tap("Pause") }
+  tab.tap("Curtain")
+  expect_lost_bow(tab)
+  expect tab.count(role(:dialog)) == 0
+}
+
+test "a second finger presses Curtain while the first holds the moon, unless it slides off" {
+  set_time_limit(120s)
+  tab = lose_show_1_by_touch()
+  tab.finger_down(css("#hold"), 50.0, 20.0)
+  tab.finger_down("Curtain", 20.0, 20.0, finger: 2)
+  tab.finger_move("Curtain", -40.0, 20.0, finger: 2)
+  tab.finger_up(finger: 2)
+  expect tab.is_visible("Let go to walk on")
+
+  tab.finger_down("Curtain", 20.0, 20.0, finger: 2)
+  tab.finger_up(finger: 2)
+  expect_lost_bow(tab)
+  wait_for_album(tab)
+  tab.finger_up()
+  expect tab.is_visible("Play it again") and tab.count(role(:dialog)) == 0
+}
+
+test "a hold that's let go over Curtain doesn't press it" {
+  set_time_limit(120s)
+  tab = lose_show_1_by_touch()
+  tab.finger_down(css("#hold"), 250.0, 50.0)
+  tab.finger_move("Curtain", 20.0, 20.0)
+  tab.finger_up()
+  expect tab.is_visible("Hold to stop the moon") and tab.is_visible("Curtain")
 }
