@@ -1,4 +1,5 @@
 import test_tabs { BrowserTab, css, open_blank_tab, role, wait }
+import ./game { Phase }
 import ./player { idle_album, open_game, open_show_1, pick_show, place_of, play, wait_for_album }
 
 with test_tabs
@@ -272,4 +273,62 @@ test "a hold that's let go over Curtain doesn't press it" {
   tab.finger_move("Curtain", 20.0, 20.0)
   tab.finger_up()
   expect tab.is_visible("Hold to stop the moon") and tab.is_visible("Curtain")
+}
+
+// One more tick loses it.
+fn nearly_lose_show_94(width: Int, height: Int) -> BrowserTab {
+  tab = open_game()
+  tab.resize(width, height)
+  pick_show(tab, 94)
+  play(tab, [])
+  wait(4.6s)
+  tab.set_frame_rate(100)
+  wait(30ms)
+  expect not tab.is_visible("Curtain")
+  tab
+}
+
+test "Curtain comes into view as the show is lost, and doesn't take the focus" {
+  set_time_limit(120s)
+  (width, height) = each((1280, 800), (320, 568), (568, 320))
+  tab = nearly_lose_show_94(width, height)
+  before = tab.bounding_boxes(css(".hall, #hold"))
+  wait(10ms)
+  for label in ["Hold to stop the moon", "Carry on"] {
+    expect tab.is_focused(label) and tab.bounding_boxes(css(".hall, #hold")) == before
+    curtain = tab.bounding_box("Curtain")
+    expect curtain.x >= 0.0 and curtain.x + curtain.width <= F64(width)
+    expect curtain.y >= 0.0 and curtain.y + curtain.height <= F64(height)
+    tab.press("escape")
+  }
+}
+
+// These sizes are on both sides of each of the style sheets' limits.
+test "in any window, Curtain neither moves nor covers the hall or the big button" {
+  set_time_limit(120s)
+  var sizes = List<(Int, Int)>()
+  for width in each([320, 400, 559], [568, 639, 640], [700, 767, 768], [991, 992, 1400]) {
+    for height in [320, 543, 544, 568, 1000] {
+      if max(width, height) >= 568 { sizes.push((width, height)) }
+    }
+  }
+
+  tab = nearly_lose_show_94(1280, 800)
+  before = sizes.map(((width, height)) => {
+    tab.resize(width, height)
+    tab.bounding_boxes(css(".hall, #hold"))
+  })
+
+  wait(10ms)
+  for _ in [Phase.playing, Phase.paused] {
+    for index, (width, height) in sizes {
+      tab.resize(width, height)
+      expect tab.bounding_boxes(css(".hall, #hold")) == before[index]
+      curtain = tab.bounding_box("Curtain")
+      expect not before[index].any(box => box.overlaps(curtain))
+      expect not tab.overflows_horizontally(css("html"))
+    }
+
+    tab.press("escape")
+  }
 }
