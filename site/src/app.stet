@@ -54,7 +54,7 @@ view Theater() {
       <Notice/>
     </div>
     <div class="console">
-      <SongSheet performance={show.performance} is_lesson={show.is_lesson}/>
+      <SongSheet performance={show.performance} has_bands={show.has_been_taught}/>
       <HoldButton/>
     </div>
     <Programme/>

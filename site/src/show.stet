@@ -11,6 +11,10 @@ pub live records = @saved.value
 // A Game's claims hold whatever the handlers and tasks do.
 var game = Game(@records.first_unwon())
 
+// The teacher's holds stay marked for this night. It's no part of the Game, so it can only guide.
+var taught: Night? = none
+
+pub live has_been_taught = @taught == @game.performance.night
 pub live is_lesson = @game.player == :teacher
 pub live phase = @game.phase
 pub live is_under_way = @phase is :playing | :bowing
@@ -19,9 +23,13 @@ pub live is_moon_still = @game.is_moon_still()
 pub live can_press = @game.can_press()
 pub live has_curtain = @game.has_curtain()
 
-pub fn choose(night: Night) { @game = Game(night) }
+pub fn choose(night: Night) {
+  if @taught != night { @taught = none }
+  @game = Game(night)
+}
 
 pub fn show_me(night: Night) {
+  @taught = night
   @game = Game(night, player: :teacher)
   start()
 

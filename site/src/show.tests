@@ -155,8 +155,9 @@ test "the teacher wins Friday, whatever the player holds, and earns the player n
   wait(2.4s)
   expect tab.count(css(".phone.done")) == 24 and tab.texts(css(".notice .earned")) == ["★★★"]
   wait(2s)
-  for _ in 0..2 {
-    expect tab.is_visible("Start the song") and tab.count(css(".album, .band, .lesson")) == 0
+  for bands in [2, 0] {
+    expect tab.is_visible("Start the song") and tab.count(css(".album, .lesson")) == 0
+    expect tab.count(css(".band")) == bands
     expect tab.texts(css(".record")) == ["Your best: all but 14"]
     expect tab.texts(css(".week .earned")) == ["", "", "", "", ""]
     expect tab.stored(:local, "eclipse-records") == before

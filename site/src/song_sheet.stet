@@ -1,5 +1,5 @@
 // The line that's being sung, and how much of the song is left. A mark shows when each star is
-// lost, and in a lesson, a band shows each of the teacher's holds.
+// lost, and from Show me on, a band shows each of the teacher's holds.
 import ./lessons { lesson_for }
 import ./nights { Night, ticks_per_second }
 import ./performance { Performance }
@@ -7,7 +7,7 @@ import ./score { star_lines }
 import ./script
 import ./song
 
-pub view SongSheet(performance: Performance, is_lesson: Bool) {
+pub view SongSheet(performance: Performance, has_bands: Bool) {
   live beat = performance.beat()
   live verse = script.verse(performance.night)
   live lyric = song.lyric_on(@verse, @beat)
@@ -20,7 +20,7 @@ pub view SongSheet(performance: Performance, is_lesson: Bool) {
         class="played"
         style.width="{percent_of_song(performance.tick, performance.night)}%"
       ></div>
-      if is_lesson {
+      if has_bands {
         for stop in lesson_for(performance.night) key stop.from {
           <div
             class="band"

@@ -1,0 +1,77 @@
+import test_tabs { BrowserTab, css, role, wait }
+import ./player { idle_album, open_show_1, pick_show, play, wait_for_album }
+
+with test_tabs
+
+// On Monday and in show 1, the teacher holds from 0.5 s to 3.5 s of a song of 33.6.
+fn expect_guided(tab: BrowserTab) {
+  expect tab.attribute(css(".band"), "style")?.replace(" ", "") == "left:1.5%;width:8.9%;"
+  expect not tab.screen().contains("teacher") and tab.count(css(".lesson")) == 0
+}
+
+fn begin_lesson_in_show_1() -> BrowserTab {
+  tab = open_show_1()
+  play(tab, [])
+  wait(6s)
+  tab.click("Curtain")
+  wait_for_album(tab)
+  tab.click("Show me")
+  tab
+}
+
+test "the teacher's holds stay marked for the player to copy, until another night is chosen" {
+  set_time_limit(120s)
+  tab = begin_lesson_in_show_1()
+  expect tab.screen().contains("teacher")
+  wait(13s)
+  expect_guided(tab)
+  play(tab, [])
+  wait(1s)
+  expect_guided(tab)
+  expect tab.count(css(".moon.still")) == 0
+  tab.click("Start again")
+  expect_guided(tab)
+
+  play(tab, [500ms, 3.5s])
+  wait_for_album(tab)
+  expect tab.has_text(css("#summary"), "All 6 parents saw a total eclipse, in 10.5 s.")
+  expect tab.is_visible(role(:img, "3 of 3 stars"))
+  expect tab.stored(:local, "eclipse-records") == `{"best":{"show-1":{"missed":0,"ticks":1050}}}`
+  tab.click("Play it again")
+  expect_guided(tab)
+
+  for number in [2, 1] {
+    pick_show(tab, number)
+    expect tab.texts(css("hgroup p")) == ["Show {number}"] and tab.count(css(".band")) == 0
+  }
+}
+
+test "the marks stay if the lesson is left for the same show, and go on a reload" {
+  set_time_limit(120s)
+  tab = begin_lesson_in_show_1()
+  wait(1s)
+  if each(true, false) {
+    tab.click("Start again")
+  } else {
+    tab.press("escape")
+    pick_show(tab, 1)
+  }
+
+  expect_guided(tab)
+  tab.reload()
+  tab.click(css(".day", text: "Tour"))
+  expect tab.texts(css("hgroup p")) == ["Show 1"] and tab.count(css(".band")) == 0
+}
+
+test "the marks stay in the week too, and go when another night's tab is chosen" {
+  set_time_limit(120s)
+  tab = idle_album("Mon")
+  tab.click("Show me")
+  tab.click("Start again")
+  tab.click(css(".day", text: "Mon"))
+  expect_guided(tab)
+  for day in ["Tour", "Mon"] {
+    tab.click(css(".day", text: day))
+    expect tab.count(css(".band")) == 0
+  }
+}
