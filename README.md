@@ -100,7 +100,8 @@ Where the brief is silent, these were decided:
 - It's the best of all that its owner saw while seated, with ties settled as above. A seat gains an eclipse just when it sees a total one, and nothing takes that away. When a night ends, everyone has a picture.
 - The moon takes one step on each tick when it isn't held, and doesn't move when it is. It's always between the sun and the chairs. The paths that the children follow are only tested.
 - A leaver goes as one of the first five lines ends, and at least a line after sitting down. A show is lost just when someone has gone without an eclipse. It then stays lost, and isn't won.
-- A night is over just when the song has ended, or everyone has had an eclipse or gone. After that, nothing changes.
+- A night is over just when the song has ended, everyone has had an eclipse or gone, or it has been cut short. After that, nothing changes.
+- Only a lost show is cut short, and only before the song's end, once everyone has sat down. Playing a tick never cuts one short.
 
 **The white rings** (reach.stet, performance.stet)
 
@@ -110,6 +111,7 @@ Where the brief is silent, these were decided:
 
 - A win earns a star, even on the last note, and a night with a parent missed earns none. Two stars are for a win by the end of the fourth line, and three by the third.
 - A night's record becomes the score just played if that's better, and otherwise stays as it was. The other nights' records don't change, and no night loses a star. That goes for the shows too.
+- A show that was cut short changes no night's stars, and doesn't make its record worse.
 - The night to offer first is the earliest without a star, with the week before the tour. The show to offer is the lowest without one, or else show 1. That the page opens on them, and counts the shows won, is only tested.
 
 **The page's state** (game.stet, show.stet, app.stet)
@@ -119,8 +121,9 @@ These cover every handler and task, and assume that Stet's experimental model of
 - Nothing is held, and no tick is played, unless the song is playing. Starting again or choosing a night puts a new game in the old one's place.
 - In the player's try, the moon stands still for a tick just if something is held, and letting go of one hold leaves the others. Which keys and touches are holds is only tested.
 - In the teacher's, it stands still just when the teacher's holds say so, whatever the player presses. Neither takes over the other's try. Looking up those holds is only tested.
+- Curtain ends a try just when it's the player's, it's lost, it's in the song or a pause, and everyone has sat down. Otherwise it does nothing. It moves nobody, changes no picture and earns no star. When the button is drawn, and which presses work it, is only tested.
 - The game goes to the bow and the album just when the performance is over, and the teacher's has no album.
-- A record is written only for a night that the player played to its end, and never for the teacher's. Only the function that saves it and the Mute button write to the browser's storage. That the record does get saved, and is read back, is only tested.
+- A record is written only for a night that the player played to its end or ended with Curtain, and never for the teacher's. Only the function that saves it and the Mute button write to the browser's storage. That the record does get saved, and is read back, is only tested.
 
 ### Only tested
 
@@ -135,6 +138,8 @@ No claim says what the page draws, or when a tick is played.
 - That the page shows the same children, shadows, rings and pictures as the rules at 10, 24, 60 and 144 frames a second, and after a stall or a pause.
 - That the costumes are drawn at the rules' sizes, that each snapshot and its glint or corona agree with its caption, and that no thumb, head, tree or blur covers the sun. The tests measure the shapes in Chromium, and don't look at pixels.
 - That the hall's labels line up with their seats, and cover no phone or ring. That the exit signs cover no phone, ring or label, in a few of the fullest shows.
+- That no night of the week can be cut short, and that Curtain waits at most 5.5 seconds for a latecomer. That it's in view at 1280 by 800 and on a small phone, either way up, and that in some fifty window sizes it neither covers nor moves the hall or the big button.
+- That the teacher's marks stay and go when they should.
 - That no key leaves a night in the song or the bow. Some twenty keys are tried, from every night's tab.
 - Saving: after a reload, from several tabs at once, and when storage is full or can't be read. A browser has no lock on its storage, so if two tabs finish within a few milliseconds, one record may be lost.
 - The rest of the page: turning presses into holds, pausing, picking a show, the signs and coats, its figures and words, and fitting windows from 320 by 568 pixels, either way up.
@@ -154,7 +159,7 @@ It's all in site/src.
 | Part | Files |
 |-|-|
 | Rules, with no vars or views | sight, sightlines, glint, seat, performance, game, nights, staging, tour, lessons, seating, song, score, records, reach |
-| State, input and sound | show, controls, sound |
+| State, input and sound | show, controls, curtain, sound |
 | The hall | hall, audience, leavers, seat_labels, costumes, scenery, backdrop, shadow, perspective |
 | The snapshots | photo, quirks, contact_sheet, album, keepsake |
 | The rest of the page | app, week, show_picker, song_sheet, instructions, stars |

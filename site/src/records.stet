@@ -26,7 +26,7 @@ pub fn Records.best_on(self, night: Night) -> Score? { @best.get(key_of(night)) 
 pub fn Records.stars_on(self, night: Night) -> Int { @best_on(night)?.stars(night) else 0 }
 
 pub fn Records.enter(edit self, performance: Performance) {
-  // Every caller has to prove that the night was played to its end.
+  // Every caller has to prove that the night was played to its end, or cut short.
   proved require performance.is_over()
   spec night = performance.night
   spec score = Score.of(performance)
