@@ -79,15 +79,17 @@ Where the brief is silent, these were decided:
 
 ### Proved
 
+The proofs cover the rules. What the page draws from them, such as a picture, a caption or the time to beat, is only tested. A tick is a hundredth of a second, and coverage is how much of the sun is hidden.
+
 **What a seat sees** (sight.stet, sightlines.stet)
 
-- An eclipse is total only if the moon is nearer than the sun and blocks the line of sight to all of it, taken at every millimeter. If it isn't total, an edge of the sun can be seen. If it's missed, nothing inside the sun's rim is hidden.
-- Coverage is full just in a total eclipse, and zero just in a missed one. The figures in between are only tested.
-- The place and size that a picture gives the moon are right to two thousandths of the sun's radius. They hide all of the sun just in a total eclipse, and none of it just in a missed one. Drawing a picture from them is only tested.
+- In a total eclipse, the moon is nearer than the sun and hides all of it, taken at every millimeter. In any other, an edge of the sun can be seen. In a miss, nothing inside the sun's rim is hidden.
+- Coverage is 100% just in a total eclipse, and zero just in a miss. The figures in between are only tested, and the glint and the best picture both go by them.
+- The moon's place and size in a picture are right to two thousandths of the sun's radius. Even so, it hides all of the sun just in a total eclipse, and none of it just in a miss.
 
 **The glint** (glint.stet)
 
-- A picture is given a glint just when it isn't total and its coverage is 90% or more. The glint's side is the one with the wider sliver, or the left in a tie, and some sun always shows there. Drawing the glint and the corona is only tested.
+- A picture is given a glint just when it isn't total and its coverage is 90% or more. The glint is on the side where more of the sun shows, or the left in a tie, and some sun always shows there.
 
 **The remarks** (remarks.stet)
 
@@ -95,35 +97,36 @@ Where the brief is silent, these were decided:
 
 **A performance** (performance.stet, seat.stet, nights.stet)
 
-- Each parent on the night's seating chart is listed once, and nobody else is. A night is won just when they all have an eclipse. The charts themselves are only tested.
-- A kept picture is of a moment that really happened in that performance: its tick, where both children were, and whether the moon was still. It shows what its own chair saw then, and its owner had sat down and hadn't yet left.
-- It's the best of all that its owner saw while seated, with ties settled as above. A seat gains an eclipse just when it sees a total one, and nothing takes that away. When a night ends, everyone has a picture.
+- Each parent on the night's seating chart counts once, and nobody else does. A night is won just when they've all had a total eclipse. The charts themselves are only tested.
+- A parent's picture is of a moment that really happened in that try, as seen from their own chair, after they sat down and before they left.
+- It's the best of all that they saw, with ties settled as above. They're counted just when they've seen a total eclipse, and nothing takes that away. When a night ends, everyone has a picture.
 - The moon takes one step on each tick when it isn't held, and doesn't move when it is. It's always between the sun and the chairs. The paths that the children follow are only tested.
-- A leaver goes as one of the first five lines ends, and at least a line after sitting down. A show is lost just when someone has gone without an eclipse. It then stays lost, and isn't won.
-- A night is over just when the song has ended, everyone has had an eclipse or gone, or it has been cut short. After that, nothing changes.
-- Only a lost show is cut short, and only before the song's end, once everyone has sat down. Playing a tick never cuts one short.
+- A leaver goes as one of the first five lines ends, and at least a line after sitting down. A show is lost just when someone has gone without a total eclipse. It then stays lost, and can't be won.
+- A night is over just when the song has ended, everyone has had a total eclipse or gone, or Curtain has ended it. After that, nothing in it changes.
 
 **The white rings** (reach.stet, performance.stet)
 
-- If a seat has a ring, holding from that tick on gives it a total eclipse before the song ends, and before its owner goes. That every such seat gets a ring, and that it's drawn on the right phone, is only tested.
+- If a seat has a white ring, holding from that tick on gives it a total eclipse before the song ends, and before its owner goes. That every such seat gets a white ring is only tested.
 
 **Stars and records** (score.stet, records.stet)
 
-- A win earns a star, even on the last note, and a night with a parent missed earns none. Two stars are for a win by the end of the fourth line, and three by the third.
-- A night's record becomes the score just played if that's better, and otherwise stays as it was. The other nights' records don't change, and no night loses a star. That goes for the shows too.
-- A show that was cut short changes no night's stars, and doesn't make its record worse.
-- The night to offer first is the earliest without a star, with the week before the tour. The show to offer is the lowest without one, or else show 1. That the page opens on them, and counts the shows won, is only tested.
+- A win earns a star, even on the last note, and a night with a parent missed earns none. A win by the end of the fourth line earns two, and by the end of the third, three.
+- When a score is entered, it becomes that night's record if it's better, and otherwise the record stays. No other record changes, and no night or show loses a star.
+- Entering a show that Curtain ended changes no stars, and makes no record worse.
+- The night to offer first is the earliest without a star, with the week before the tour. The show to offer is the lowest without one, or else show 1. That the page opens on them is only tested.
 
-**The page's state** (game.stet, show.stet, app.stet)
+That the page saves each score by these rules, keeps the other records as it does so, and reads them all back, is only tested.
 
-These cover every handler and task, and assume that Stet's experimental model of a page is right.
+**A try on the page** (game.stet, show.stet, app.stet)
 
-- Nothing is held, and no tick is played, unless the song is playing. Starting again or choosing a night puts a new game in the old one's place.
-- In the player's try, the moon stands still for a tick just if something is held, and letting go of one hold leaves the others. Which keys and touches are holds is only tested.
-- In the teacher's, it stands still just when the teacher's holds say so, whatever the player presses. Neither takes over the other's try. Looking up those holds is only tested.
-- Curtain ends a try just when it's the player's, it's lost, it's in the song or a pause, and everyone has sat down. Otherwise it does nothing. It moves nobody, changes no picture and earns no star. When the button is drawn, and which presses work it, is only tested.
-- The game goes to the bow and the album just when the performance is over, and the teacher's has no album.
-- A record is written only for a night that the player played to its end or ended with Curtain, and never for the teacher's. Only the function that saves it and the Mute button write to the browser's storage. That the record does get saved, and is read back, is only tested.
+These assume that Stet's experimental model of a page is right. They say what a hold, a pause or Curtain does to a try. What sets each one off is only tested. So it isn't proved that only its button brings down the curtain, or that a try is thrown away only when the player asks.
+
+- Nothing is held, and no tick is played, unless the song is playing.
+- In the player's try, the moon stands still for a tick just if something is held. Letting go of one key or finger leaves the others held.
+- In the teacher's try, it stands still just when the teacher holds, whatever the player presses. Neither takes over the other's try. Looking up the teacher's holds is only tested.
+- Curtain ends a try just when it's the player's, it's lost, it's in the song or a pause, and everyone has sat down. Otherwise it does nothing. It moves nobody, changes no picture and earns no star.
+- The bow starts just when the night is over, and no album comes before then. The teacher's try has no album.
+- A score is saved only for a try that the player played to its end or ended with Curtain, and never for the teacher's. Nothing else writes to the browser's storage, apart from Mute.
 
 ### Only tested
 
