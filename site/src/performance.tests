@@ -1,5 +1,6 @@
 import ./lessons { teachers_cues }
 import ./nights
+import ./seating
 
 // Plays to the end, or until the given tick. The player presses at the first of the cues, lets go
 // at the second, and so on.
@@ -127,4 +128,44 @@ test "the curtain never has to wait over 5.5 seconds for a latecomer" {
   }
 
   expect waits.size == 27 and waits.all(ticks => ticks <= 550)
+}
+
+fn seat_named(performance: Performance, name: Str) -> Seat {
+  performance.seats.first_where(seat => seating.chair_name(seat.chair) == name)
+    else panic("nobody has that chair")
+}
+
+test "the shadow's tip gives an eclipse, though it's past the phone within a tick" {
+  expect not seat_named(played(:opening, [50, 310], until: 402), "C8").has_eclipse()
+  expect seat_named(played(:opening, [50, 310], until: 403), "C8").has_eclipse()
+  performance = played(:opening, [50, 310])
+  expect performance.is_won() and 970 < performance.tick <= 980
+}
+
+test "a phone that only the tip will cross has a ring until it does" {
+  var performance = played(:closing, [], until: 130)
+  for _ in 130..211 {
+    expect performance.has_ring(seat_named(performance, "C7"))
+    performance.advance(true)
+  }
+
+  expect seat_named(performance, "C7").has_eclipse()
+  expect played(:closing, [130]).eclipse_count() == 11
+}
+
+test "the tip reaches the back row for as long as the moon looks as large as the sun" {
+  performance = played(:closing, [135])
+  expect ["C5", "C6", "C7", "C8"].all(name => seat_named(performance, name).has_eclipse())
+  expect performance.eclipse_count() == 11
+}
+
+test "a moon that looks a little too small gives neither a ring nor an eclipse as it passes" {
+  var performance = played(:closing, [], until: 140)
+  while not performance.is_over() {
+    expect not performance.has_ring(seat_named(performance, "C7"))
+    performance.advance(true)
+  }
+
+  expect seat_named(performance, "C7").best_coverage() / 10 == 98
+  expect performance.eclipse_count() == 7
 }

@@ -142,3 +142,26 @@ test "Gran's thin ring of sun isn't blurred away" {
   expect tab.is_visible("C1 Ring 99%") and tab.count(css("[filter*=blur]")) == 1
   expect tab.count(css("[filter*=blur] .sun-disc")) == 0
 }
+
+// C8 is the last of Tuesday's twelve parents.
+test "an eclipse between two ticks hides the whole sun, in the album, enlarged and saved" {
+  set_time_limit(120s)
+  tab = open_game()
+  tab.click(css(".day", text: "Tue"))
+  play(tab, [500ms, 3.1s])
+  wait_for_album(tab)
+  expect tab.has_text(css("#summary"), "All 12 parents saw a total eclipse, in 9.8 s.")
+  expect tab.texts(css(".rating .earned")) == ["★★★"]
+  expect tab.texts(css(".album li:last-child .verdict")) == ["Total"]
+  expect_true_snapshots(tab, ".album", played(:opening, [50, 310]))
+
+  tab.click("Enlarge the picture from seat C8")
+  moon = measure(tab, ".keepsake .sun-disc", ".keepsake .moon-disc")
+  expect moon.offset == 0 and moon.radius >= 1000
+  expect tab.count(css(".keepsake .corona")) == 1 and tab.count(css(".keepsake .glint")) == 0
+
+  tab.click("Save this picture")
+  [file] = tab.downloads() else panic("there should be one download")
+  expect file.body.contains("translate(0 0) scale({F64(moon.radius) / 1000.0})")
+  expect file.body.contains("corona") and not file.body.contains("glint")
+}
