@@ -5,6 +5,7 @@ import ./reach { is_in_reach }
 import ./seat { Instant, Seat, is_seated, outshines }
 import ./seating { chair_count, eye_at }
 import ./sight { Scene }
+import ./sightlines { passes_over_sun }
 import ./song { Beat }
 
 pub type Performance {
@@ -163,6 +164,14 @@ pub fn Performance.advance(edit self, is_moon_still: Bool) {
     every i, seat in @seats { has_watched(old @seats[i], seat, @tick, @scene()) }
   }
 
+  // The shadow never passes a seat uncounted, and nothing else counts.
+  claim if not old @is_over() {
+    every i, before in old @seats {
+      @seats[i].has_eclipse()
+        == (before.has_eclipse() or is_sun_hidden(before, @tick, old @scene(), @scene()))
+    }
+  }
+
   // Nothing that the player does can take away an eclipse, or spoil a picture.
   claim every i, before in old @seats {
     @seats[i].best_coverage() >= before.best_coverage()
@@ -195,6 +204,14 @@ spec fn keeps_best_of(seat: Seat, history: [Instant]) -> Bool {
         and if instant.tick < picture.instant.tick { outshines(picture.sight, seen) }
     }
   }
+}
+
+// Whether this parent sees the whole sun hidden at this tick, or since the one before.
+spec fn is_sun_hidden(seat: Seat, tick: Int, before: Scene, scene: Scene) -> Bool {
+  is_seated(seat.arrival, seat.departure, tick)
+    and (seat.sight_of(scene).eclipse == :total
+      or (is_seated(seat.arrival, seat.departure, tick - 1)
+        and passes_over_sun(eye_at(seat.chair), before, scene)))
 }
 
 // A seat gains only by what it sees for itself, and it misses nothing that it sees.

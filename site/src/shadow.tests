@@ -1,4 +1,5 @@
 import ./perspective { project }
+import ./reach { is_in_reach }
 import ./seating { chair_count, eye_at }
 import ./sight { sight_from }
 
@@ -37,6 +38,20 @@ test "the sweep is drawn over every seat that a still moon gives an eclipse" (
   for chair in 0..chair_count {
     if sight_from(eye_at(chair), night.scene(tick, steps)).eclipse == :total {
       expect is_drawn_inside(Point.of(eye_at(chair)), outline) != false
+    }
+  }
+}
+
+// The player is told that the shadow will go wherever the outline is, however thin its tip.
+test "every seat under the sweep is in reach, wherever the moon stops" {
+  set_time_limit(120s)
+  night = each(nights.week + nights.shows)
+  for steps in 0..night.staging().moon_lap {
+    outline = sweep(night, 0, steps)
+    for chair in 0..chair_count {
+      if is_drawn_inside(Point.of(eye_at(chair)), outline) == true {
+        expect is_in_reach(eye_at(chair), night, 0, steps, until: night.song_ticks())
+      }
     }
   }
 }

@@ -21,6 +21,28 @@ spec fn is_hidden(eye: Spot, scene: Scene, right: Int, up: Int) -> Bool {
 
 spec fn is_within(x: Int, y: Int, radius: Int) -> Bool { x * x + y * y <= radius * radius }
 
+// Whether the moon passes from one side of the sun to the other between these two scenes, and looks
+// at least as large as the sun in both.
+pub spec fn passes_over_sun(eye: Spot, before: Scene, after: Scene) -> Bool {
+  looks_as_large(eye, before)
+    and looks_as_large(eye, after)
+    and ((lead(eye, before) < 0 and lead(eye, after) > 0)
+      or (lead(eye, before) > 0 and lead(eye, after) < 0))
+}
+
+spec fn looks_as_large(eye: Spot, scene: Scene) -> Bool {
+  near = eye.y - scene.moon.center.y
+  far = eye.y - scene.sun.center.y
+  0 < near < far and scene.moon.radius * far >= scene.sun.radius * near
+}
+
+// How far the moon's center is to the right of the line from the eye to the sun's, times `far`.
+spec fn lead(eye: Spot, scene: Scene) -> Int {
+  near = eye.y - scene.moon.center.y
+  far = eye.y - scene.sun.center.y
+  scene.moon.center.x * far - (eye.x * far + (scene.sun.center.x - eye.x) * near)
+}
+
 // In a total eclipse, the moon is nearer than the sun, and no point of the sun can be seen.
 pub proof fn total_hides_the_whole_sun(eye: Spot, scene: Scene, right: Int, up: Int) {
   require sight_from(eye, scene).eclipse == :total, is_on_sun(scene, right, up)
