@@ -29,6 +29,7 @@ Should Curtain wait for latecomers? In 27 shows, such as show 7, a leaver can lo
 Where the brief is silent, these were decided:
 
 - The costumes are flat discs that face the hall at eye level, and a parent watches from a single point. The sun is its disc, so legs don't count.
+- If the moon passes from one side of the sun to the other between two hundredths of a second, that's a total eclipse, so long as the parent is seated for both, and the moon looks at least as large as the sun at both. It counts on the later one. If some sun is showing again by then, the snapshot has the moon dead center, as it was in passing. White rings go by the same rule.
 - The best picture is the one with the most sun hidden, to a tenth of a percent. A tie goes to the better centered moon, and then to the earlier picture.
 - A ring of sun around the moon isn't total. Percentages are rounded down.
 - A small picture with none of the sun hidden says "Not yet" in the song and in a pause, and "Missed" from the bow on, or once its owner has gone.
@@ -67,7 +68,7 @@ Where the brief is silent, these were decided:
 ### The teacher
 
 - Show me goes by the stars in that album, whatever the night's record is.
-- The teacher plays a night from its start and earns three stars, with at most five holds. Each hold and each gap is at least 0.3 seconds. The same holds, all a tenth of a second early or late, still earn three stars.
+- The teacher plays a night from its start and earns three stars, with at most five holds. Each hold and each gap is at least 0.3 seconds. The same holds, all a tenth of a second early or late, still earn three stars. Show 23 is won before its last hold, which is listed and marked all the same.
 - The player's holds don't stop the moon meanwhile. Pausing, Mute and leaving work as in any song. After the bow, or on Start again, that night is ready for the player, with no album.
 - However the teacher's try ends, their holds stay marked on the track for the player's tries of that night, until another night is chosen or the page is reloaded. The marks only guide, and those tries earn stars as usual.
 - Only the player's own finished try changes a record, and only that night's. The teacher never earns the player anything.
@@ -83,9 +84,10 @@ The proofs cover the rules. What the page draws from them, such as a picture, a 
 
 **What a seat sees** (sight.stet, sightlines.stet)
 
-- In a total eclipse, the moon is nearer than the sun and hides all of it, taken at every millimeter. In any other, an edge of the sun can be seen. In a miss, nothing inside the sun's rim is hidden.
+- In a total eclipse at a tick, the moon is nearer than the sun and hides all of it, taken at every millimeter. In any other, an edge of the sun can be seen. In a miss, nothing inside the sun's rim is hidden.
+- The only other total eclipse is when the moon changes sides between two ticks, and looks at least as large as the sun at both. That always is one.
 - Coverage is 100% just in a total eclipse, and zero just in a miss. The figures in between are only tested, and the glint and the best picture both go by them.
-- The moon's place and size in a picture are right to two thousandths of the sun's radius. Even so, it hides all of the sun just in a total eclipse, and none of it just in a miss.
+- The moon's place and size in a picture are right to two thousandths of the sun's radius, except that one caught between two ticks is drawn dead center, and its size is only tested. In every picture, it hides all of the sun just in a total eclipse, and none of it just in a miss.
 
 **The glint** (glint.stet)
 
@@ -99,7 +101,7 @@ The proofs cover the rules. What the page draws from them, such as a picture, a 
 
 - Each parent on the night's seating chart counts once, and nobody else does. A night is won just when they've all had a total eclipse. The charts themselves are only tested.
 - A parent's picture is of a moment that really happened in that try, as seen from their own chair, after they sat down and before they left.
-- It's the best of all that they saw, with ties settled as above. They're counted just when they've seen a total eclipse, and nothing takes that away. When a night ends, everyone has a picture.
+- It's the best of all that they saw, with ties settled as above. They're counted just when they've seen a total eclipse, at a tick or between two that they sat through, and nothing takes that away. When a night ends, everyone has a picture.
 - The moon takes one step on each tick when it isn't held, and doesn't move when it is. It's always between the sun and the chairs. The paths that the children follow are only tested.
 - A leaver goes as one of the first five lines ends, and at least a line after sitting down. A show is lost just when someone has gone without a total eclipse. It then stays lost, and can't be won.
 - A night is over just when the song has ended, everyone has had a total eclipse or gone, or Curtain has ended it. After that, nothing in it changes.
@@ -137,7 +139,7 @@ No claim says what the page draws, or when a tick is played.
 - That the teacher earns three stars on all 105 nights, on time or up to a tenth of a second early or late, with holds that a person could make. That doing nothing wins none of them.
 - That the shows differ, vary and haven't changed. That they get harder, going by their parents and leavers, and by a simulated player who obeys the rings. No person has played them.
 - That every seat leaves at least 0.3 seconds, in one stretch, in which to stop the moon, and that it has a ring for as long as stopping would reach it. Both are tried for every night, seat and place on the moon's path, as if the parent stayed to the end. A leaver's ring is tried on each tick of the sun's last lap before they go, at every 17th place.
-- That the shadow is drawn over just the seats that see an eclipse, and that the dashed outline goes as far as the shadow will.
+- That the shadow is drawn over just the seats that see an eclipse, and that the dashed outline goes as far as the shadow will. That every seat under the outline is reached by holding, wherever the moon stops with the whole song to go.
 - That the page shows the same children, shadows, rings and pictures as the rules at 10, 24, 60 and 144 frames a second, and after a stall or a pause.
 - That the costumes are drawn at the rules' sizes, that each snapshot and its glint or corona agree with its caption, and that no thumb, head, tree or blur covers the sun. The tests measure the shapes in Chromium, and don't look at pixels.
 - That the hall's labels line up with their seats, and cover no phone or ring. That the exit signs cover no phone, ring or label, in a few of the fullest shows.

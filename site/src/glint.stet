@@ -1,5 +1,5 @@
 // The "diamond ring": a near miss leaves too little sun to see, so its snapshot has a glint.
-import ./sight { Coverage, Scene, Sight, Spot, sight_from }
+import ./sight { Coverage, Scene, Sight, Spot, sight_from, sight_since }
 
 pub type Side = left | right
 
@@ -25,8 +25,8 @@ spec fn sliver(sight: Sight, side: Side) -> Int {
 }
 
 // No picture looks total when it isn't, and none has a glint where there's no sun to make one.
-pub proof fn a_glint_tells_the_truth(eye: Spot, scene: Scene) {
-  spec sight = sight_from(eye, scene)
+pub proof fn a_glint_tells_the_truth(eye: Spot, before: Scene, scene: Scene, sight: Sight) {
+  require sight == sight_from(eye, scene) or sight == sight_since(eye, before, scene)
   claim if 900 <= sight.coverage < 1000 { glint_side(sight) is not none }
   claim if glint_side(sight) is some(side) { sliver(sight, side) > 0 }
 }

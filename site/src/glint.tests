@@ -27,22 +27,20 @@ fn glints(tab: BrowserTab) -> List<Text> {
   found
 }
 
-test "doing nothing on Friday leaves six glints, and a saved picture keeps its own" with test_tabs {
+test "doing nothing on Friday leaves four glints, and a saved picture keeps its own"
+    with test_tabs {
   set_time_limit(120s)
   tab = idle_album("Fri")
-  expect glints(tab) == [
-    "A1 99% left", "A8 99% right", "B2 Ring 95% right", "B7 Ring 95% left", "C4 99% right",
-    "C5 99% left",
-  ]
+  expect glints(tab) == ["B2 Ring 95% right", "B7 Ring 95% left", "C4 99% right", "C5 99% left"]
   expect tab.texts(css(".verdict"))[18] == "Ring 89%"
-  expect tab.count(css(".corona")) == 10 and tab.count(css(".total .corona")) == 10
+  expect tab.count(css(".corona")) == 12 and tab.count(css(".total .corona")) == 12
 
-  // A1's moon is 2 to the right of the sun, and has a radius of 100.5.
-  tab.click("Enlarge the picture from seat A1")
-  expect tab.attribute(css("#keepsake .glint"), "transform") == "translate(-98.5 0)"
+  // C5's moon is 0.8 to the right of the sun, and has a radius of 99.6.
+  tab.click("Enlarge the picture from seat C5")
+  expect tab.attribute(css("#keepsake .glint"), "transform") == "translate(-98.8 0)"
   tab.click("Save this picture")
   [file] = tab.downloads() else panic("there should be one download")
-  expect file.body.contains("translate(-98.5 0)") and file.body.contains("glint")
+  expect file.body.contains("translate(-98.8 0)") and file.body.contains("glint")
 }
 
 test "doing nothing on Wednesday leaves two glints, at just 90%" with test_tabs {

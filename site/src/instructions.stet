@@ -6,7 +6,13 @@ import ./seat { Instant, Picture }
 import ./seating { Chair, chair_name, eye_at }
 import ./sight { sight_from }
 
-const example = Instant { tick: 600, scene: Night.rehearsal.scene(600, 0), is_moon_still: true }
+const example = Instant {
+  tick: 600,
+  before: Night.rehearsal.scene(599, 0),
+  scene: Night.rehearsal.scene(600, 0),
+  is_moon_still: true,
+}
+
 const example_chairs: [Chair; 3] = [21, 13, 15]
 
 pub view Instructions() {

@@ -16,7 +16,11 @@ test "the teacher makes at most five holds, and no hold or gap is under 0.3 seco
     expect cue - (if index == 0 { 0 } else { cues[index - 1] }) >= 30
   }
 
-  expect played(night, cues).tick - cues[cues.size - 2] >= 30
+  // Show 23 is won before its last hold, which is never made.
+  ending = played(night, cues).tick
+  last_press = cues[cues.size - if night == :tour(23) { 4 } else { 2 }]
+  expect ending - last_press >= 30
+  if night == :tour(23) { expect ending < cues[cues.size - 2] }
 }
 
 test "the teacher's holds earn three stars, even when they're up to 0.1 seconds early or late" {

@@ -2,7 +2,7 @@
 // can't make the shadow jump over a seat.
 import ./nights { Night }
 import ./reach { is_in_reach }
-import ./seat { Instant, Seat, is_seated, outshines }
+import ./seat { Instant, Seat, is_seated, outshines, sight_at }
 import ./seating { chair_count, eye_at }
 import ./sight { Scene }
 import ./sightlines { passes_over_sun }
@@ -34,7 +34,9 @@ pub type Performance {
   // taken a step for each tick on which it wasn't held.
   claim @history.size == @tick and @moon_steps == steps_in(@history)
   claim every i, instant in @history {
-    instant.tick == i + 1 and instant.scene == @night.scene(i + 1, steps_in(@history[..i + 1]))
+    instant.tick == i + 1
+      and instant.before == @night.scene(i, steps_in(@history[..i]))
+      and instant.scene == @night.scene(i + 1, steps_in(@history[..i + 1]))
   }
   // Each picture is of a moment that really happened, and is the best that its seat has seen.
   claim every seat in @seats { keeps_best_of(seat, @history) }
@@ -139,8 +141,12 @@ pub fn Performance.has_ring(self, seat: Seat) -> Bool {
   // The eclipse that a ring promises comes while the song is on, and they're there to see it.
   claim if result {
     any later in @tick + 1..=@night.song_ticks() {
-      is_seated(seat.arrival, seat.departure, later)
-        and seat.sight_of(@night.scene(later, @moon_steps)).eclipse == :total
+      is_sun_hidden(
+        seat,
+        later,
+        @night.scene(later - 1, @moon_steps),
+        @night.scene(later, @moon_steps),
+      )
     }
   }
 
@@ -157,11 +163,9 @@ pub fn Performance.advance(edit self, is_moon_still: Bool) {
   claim if is_moon_still { @scene().moon == old @scene().moon }
   claim if not is_moon_still and not old @is_over() { @moon_steps == old @moon_steps + 1 }
   claim if not old @is_over() {
-    @history == old @history + [Instant { tick: @tick, scene: @scene(), is_moon_still }]
-  }
-
-  claim if not old @is_over() {
-    every i, seat in @seats { has_watched(old @seats[i], seat, @tick, @scene()) }
+    now = Instant { tick: @tick, before: old @scene(), scene: @scene(), is_moon_still }
+    @history == old @history + [now]
+      and every i, seat in @seats { has_watched(old @seats[i], seat, now) }
   }
 
   // The shadow never passes a seat uncounted, and nothing else counts.
@@ -183,9 +187,10 @@ pub fn Performance.advance(edit self, is_moon_still: Bool) {
 
   if @is_over() { return }
 
+  before = @scene()
   @tick += 1
   if not is_moon_still { @moon_steps += 1 }
-  instant = Instant { tick: @tick, scene: @night.scene(@tick, @moon_steps), is_moon_still }
+  instant = Instant { tick: @tick, before, scene: @night.scene(@tick, @moon_steps), is_moon_still }
   @history = proof_only(@history + [instant])
   for edit seat in @seats { seat.watch(instant) }
 }
@@ -198,7 +203,7 @@ spec fn keeps_best_of(seat: Seat, history: [Instant]) -> Bool {
   picture = seat.best
     else return history.all(instant => not is_seated(seat.arrival, seat.departure, instant.tick))
   history.get(picture.instant.tick - 1) == picture.instant and every instant in history {
-    seen = seat.sight_of(instant.scene)
+    seen = sight_at(seat.chair, seat.arrival, instant)
     if is_seated(seat.arrival, seat.departure, instant.tick) {
       not outshines(seen, picture.sight)
         and if instant.tick < picture.instant.tick { outshines(picture.sight, seen) }
@@ -215,9 +220,9 @@ spec fn is_sun_hidden(seat: Seat, tick: Int, before: Scene, scene: Scene) -> Boo
 }
 
 // A seat gains only by what it sees for itself, and it misses nothing that it sees.
-spec fn has_watched(before: Seat, after: Seat, tick: Int, scene: Scene) -> Bool {
-  seen = before.sight_of(scene)
-  is_there = is_seated(before.arrival, before.departure, tick)
+spec fn has_watched(before: Seat, after: Seat, instant: Instant) -> Bool {
+  seen = sight_at(before.chair, before.arrival, instant)
+  is_there = is_seated(before.arrival, before.departure, instant.tick)
   after.chair == before.chair
     and after.arrival == before.arrival
     and after.departure == before.departure

@@ -78,32 +78,38 @@ fn expect_true_glint(tab: BrowserTab, print: Str, moon: DrawnMoon) {
   expect is_inside(tab.bounding_box(css("{print} .bead")), tab.bounding_box(css("{print} svg")))
 }
 
-// Friday has every photographer. On Wednesday, this stop leaves C6 the thinnest sliver of sun.
+// Friday has every photographer. On Wednesday, one of these stops gives C6 a moon that's only just
+// large enough, and the other leaves A6 the thinnest sliver of sun.
 test "a snapshot marked Total shows none of the sun's disc, and any other shows some" {
   set_time_limit(120s)
-  (day, night, stop) = each(("Fri", Night.closing, 40), ("Wed", Night.matinee, 128))
+  (day, night, stop) =
+    each(("Fri", Night.closing, 40), ("Wed", Night.matinee, 128), ("Wed", Night.matinee, 219))
   tab = open_game()
   tab.click(css(".day", text: day))
   play(tab, [10ms * stop])
   wait(3s)
   expect_true_snapshots(tab, ".contact-sheet", played(night, [stop], until: stop + 300))
   expect tab.count(css(".contact-sheet b", text: "Total")) > 0
-  if night == :matinee { expect tab.is_visible("C6 99%") }
+  if stop == 128 { expect tab.is_visible("C6 Total") }
+  if stop == 219 { expect tab.is_visible("A6 Ring 99%") }
 }
 
-// Doing nothing makes A8 glint beside the tree, and holding makes C3 glint in black and white.
+// Holding makes C3 glint in black and white, and letting go makes A8 glint beside the tree.
 test "a glint is drawn truly in the small pictures, whoever takes them" {
   set_time_limit(120s)
-  is_held = each(false, true)
+  (cue_count, glints) = each((0, 4), (1, 2), (2, 4))
+  cues = [0, 160][..cue_count]
   tab = open_game()
   tab.set_frame_rate(10)
   tab.click(css(".day", text: "Fri"))
-  if is_held { tab.key_down("space") } else { tab.press("space") }
-  wait(8s)
-  performance = played(:closing, if is_held { [0] } else { [] }, until: 800)
-  expect_true_snapshots(tab, ".contact-sheet", performance)
-  expect tab.count(css(".glint")) == if is_held { 2 } else { 6 }
-  if is_held { expect tab.count(css("[filter*=grayscale] .glint")) == 1 }
+  play(tab, cues.map(cue => 10ms * cue))
+  wait(8s - 10ms * (cues.last() else 0))
+  expect_true_snapshots(tab, ".contact-sheet", played(:closing, cues, until: 800))
+  expect tab.count(css(".glint")) == glints
+  if cue_count == 1 { expect tab.count(css("[filter*=grayscale] .glint")) == 1 }
+  if cue_count == 2 {
+    expect tab.count(css(".contact-sheet li:nth-child(8) .glint")) == 1
+  }
 }
 
 test "the album's snapshots are drawn as truly" {

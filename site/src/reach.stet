@@ -1,23 +1,26 @@
 // The hint that tells the player when it's worth standing still.
 import math { tau }
 import ./nights { Night, sun_run }
-import ./sight { Spot, sight_from }
+import ./sight { Spot, sight_since }
 
 // Whether a moon that stops after this tick will give this eye a total eclipse by the tick
 // `until`.
 pub fn is_in_reach(eye: Spot, night: Night, tick: Int, moon_steps: Int, until: Int) -> Bool {
   // A player who is told to hold never waits in vain.
   claim if result {
-    any later in tick + 1..=until {
-      sight_from(eye, night.scene(later, moon_steps)).eclipse == :total
-    }
+    any later in tick + 1..=until { is_total_at(eye, night, later, moon_steps) }
   }
 
+  // The sun's place is rounded to a millimeter, so it changes sides halfway between two of them.
   moon = night.scene(tick, moon_steps).moon.center
-  lined_up_x = F64(eye.x) + F64(moon.x - eye.x) * F64(eye.y) / F64(eye.y - moon.y)
-  ticks_nearest(lined_up_x, night, from: tick + 1, until: until).any(later => {
-    sight_from(eye, night.scene(later, moon_steps)).eclipse == :total
-  })
+  lined_up_x = eye.x + ((moon.x - eye.x) * eye.y).floor_div(eye.y - moon.y)
+  ticks_nearest(F64(lined_up_x) + 0.5, night, from: tick + 1, until: until)
+    .any(later => is_total_at(eye, night, later, moon_steps))
+}
+
+fn is_total_at(eye: Spot, night: Night, tick: Int, moon_steps: Int) -> Bool {
+  (before, scene) = (night.scene(tick - 1, moon_steps), night.scene(tick, moon_steps))
+  sight_since(eye, before, scene).eclipse == :total
 }
 
 // Returns a few ticks from this part of the song. On one of them, the sun is as near to this x as

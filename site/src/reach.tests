@@ -1,4 +1,26 @@
 import ./seating { Chair, chair_count, eye_at }
+import ./sight { Scene }
+
+// A plain model of the rule for a total eclipse, which carries the moon back along the lines of
+// sight to the sun's track.
+pub fn is_eclipsed(eye: Spot, before: Scene, after: Scene) -> Bool {
+  (offset, margin) = on_the_track(eye, after)
+  if offset.abs() <= margin { return true }
+  (offset_before, margin_before) = on_the_track(eye, before)
+  margin >= 0 and margin_before >= 0 and offset * offset_before < 0
+}
+
+// Returns how far the moon is to the right of the sun, and how much larger its radius is. Both are
+// multiplied by the moon's distance, so that nothing is divided.
+fn on_the_track(eye: Spot, scene: Scene) -> (Int, Int) {
+  distance = eye.y - scene.moon.center.y
+  moon_x = eye.x * distance + (scene.moon.center.x - eye.x) * eye.y
+  (moon_x - scene.sun.center.x * distance, scene.moon.radius * eye.y - scene.sun.radius * distance)
+}
+
+fn is_eclipsed_at(eye: Spot, night: Night, tick: Int, steps: Int) -> Bool {
+  is_eclipsed(eye, night.scene(tick - 1, steps), night.scene(tick, steps))
+}
 
 // Every chair is tried at every place on the moon's path, since a ring that lies for a few ticks
 // would get past a sample.
@@ -7,10 +29,13 @@ test "a seat is in reach from the start, until the last tick that would give it 
   night = each(nights.week + nights.shows)
   for steps in 0..night.staging().moon_lap {
     first = night.song_ticks() - night.staging().sun_lap + 1
-    last_lap = List.filled_by(night.staging().sun_lap, i => night.scene(first + i, steps))
+    last_lap = List.filled_by(night.staging().sun_lap, i => {
+      (night.scene(first + i - 1, steps), night.scene(first + i, steps))
+    })
+
     for chair in 0..chair_count {
       eye = eye_at(chair)
-      found = last_lap.find_last_where(scene => sight_from(eye, scene).eclipse == :total)
+      found = last_lap.find_last_where(((before, scene)) => is_eclipsed(eye, before, scene))
       last_chance = found.map(i => first + i) else 0
       for tick in [0, max(last_chance - 1, 0), last_chance, night.song_ticks()] {
         expect is_in_reach(eye, night, tick, steps, until: night.song_ticks())
@@ -29,7 +54,7 @@ test "on any tick, a seat is in reach just if holding to the end gives it an ecl
     var is_reached = false
     for tick in reverse night.song_ticks() - 2 * night.staging().sun_lap..=night.song_ticks() {
       expect is_in_reach(eye, night, tick, steps, until: night.song_ticks()) == is_reached
-      if sight_from(eye, night.scene(tick, steps)).eclipse == :total { is_reached = true }
+      if is_eclipsed_at(eye, night, tick, steps) { is_reached = true }
     }
   }
 }
@@ -76,7 +101,7 @@ test "a leaver is in reach just if holding gives them an eclipse by the tick at 
       var is_reached = false
       for tick in reverse max(until - night.staging().sun_lap, 0)..=until {
         expect is_in_reach(eye, night, tick, steps, until) == is_reached
-        if sight_from(eye, night.scene(tick, steps)).eclipse == :total { is_reached = true }
+        if is_eclipsed_at(eye, night, tick, steps) { is_reached = true }
       }
     }
   }

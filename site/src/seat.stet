@@ -1,9 +1,9 @@
 // One parent in the audience, who keeps the best picture that they've taken.
 import ./seating { Chair, eye_at }
-import ./sight { Coverage, Scene, Sight, sight_from }
+import ./sight { Coverage, Scene, Sight, sight_from, sight_since }
 
-// What was on the stage at one tick.
-pub data Instant { tick: Int, scene: Scene, is_moon_still: Bool }
+// What was on the stage at one tick, and at the tick before.
+pub data Instant { tick: Int, before: Scene, scene: Scene, is_moon_still: Bool }
 
 pub data Picture { instant: Instant, sight: Sight }
 
@@ -16,7 +16,7 @@ pub type Seat {
 }
   // A picture shows what could be seen from this very chair, while its owner was seated.
   claim if @best is some(picture) {
-    picture.sight == sight_from(eye_at(@chair), picture.instant.scene)
+    picture.sight == sight_at(@chair, @arrival, picture.instant)
       and is_seated(@arrival, @departure, picture.instant.tick)
   }
 
@@ -36,7 +36,7 @@ pub fn Seat.best_coverage(self) -> Coverage { @best?.sight.coverage else 0 }
 
 // Takes a picture, and keeps it if it's better than the one that was kept before.
 pub fn Seat.watch(edit self, instant: Instant) {
-  spec seen = old @sight_of(instant.scene)
+  spec seen = sight_at(old @chair, old @arrival, instant)
   spec is_there = is_seated(old @arrival, old @departure, instant.tick)
   claim @chair == old @chair and @arrival == old @arrival and @departure == old @departure
   claim @best_coverage() == max(old @best_coverage(), if is_there { seen.coverage } else { 0 })
@@ -49,9 +49,15 @@ pub fn Seat.watch(edit self, instant: Instant) {
 
   if instant.tick < @arrival or @has_gone_by(instant.tick - 1) { return }
 
-  sight = @sight_of(instant.scene)
+  sight = sight_at(@chair, @arrival, instant)
   if @best is some(kept) and not is_better(sight, kept.sight) { return }
   @best = Picture { instant, sight }
+}
+
+// Someone who has only just sat down didn't see what happened since the tick before.
+pub fn sight_at(chair: Chair, arrival: Int, instant: Instant) -> Sight {
+  if instant.tick <= arrival { return sight_from(eye_at(chair), instant.scene) }
+  sight_since(eye_at(chair), instant.before, instant.scene)
 }
 
 // The more of the sun is hidden, the better. If that's the same, the better centered moon wins.

@@ -2,15 +2,18 @@ import ./sight { Disc, Millimeters, Spot }
 
 // From chair B5, at (800, 7500), this moon is halfway to the sun. It's centered on the sun when its
 // x is 400, and hides all of it from 300 to 500.
-fn moon_at(x: Millimeters, tick: Int) -> Instant {
+fn moon_at(x: Millimeters) -> Scene {
   sun = Disc { center: Spot { x: 0, y: 0 }, radius: 800 }
-  moon = Disc { center: Spot { x, y: 3750 }, radius: 500 }
-  Instant { tick, scene: Scene { sun, moon }, is_moon_still: false }
+  Scene { sun, moon: Disc { center: Spot { x, y: 3750 }, radius: 500 } }
 }
 
 fn kept_tick(xs: [Millimeters], arrival: Int = 0, departure: Int? = none) -> Int? {
   var seat = Seat(12, arrival, departure)
-  for tick, x in xs { seat.watch(moon_at(x, tick)) }
+  for tick, x in xs {
+    before = moon_at(xs[max(tick - 1, 0)])
+    seat.watch(Instant { tick, before, scene: moon_at(x), is_moon_still: false })
+  }
+
   seat.best?.instant.tick
 }
 
@@ -25,7 +28,7 @@ test "of several total eclipses, the best centered is kept, and the first if the
 }
 
 test "a parent who saw no eclipse keeps their nearest miss" {
-  expect kept_tick([-1400, -600, 1500]) == 1
+  expect kept_tick([-1400, -600, -700]) == 1 and kept_tick([2200, 1400, 1500]) == 1
 }
 
 test "a latecomer has no picture of what happened before they sat down" {
@@ -37,4 +40,11 @@ test "a leaver sees the tick at which they go, and nothing later" {
   expect kept_tick([0, 100, 400], departure: 1) == 1
   expect kept_tick([0, 100, 400], departure: 2) == 2
   expect kept_tick([400, 0, 100, 400], arrival: 1, departure: 2) == 2
+}
+
+test "a moon that passes between two ticks counts on the later, for a parent who sat through both" {
+  expect kept_tick([290, 800, 900]) == 1 and kept_tick([510, 0, -100]) == 1
+  expect kept_tick([0, 800, 600], arrival: 1) == 2
+  expect kept_tick([0, 290, 800], departure: 1) == 1
+  expect kept_tick([0, 290, 800], arrival: 1, departure: 2) == 2
 }

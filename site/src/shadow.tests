@@ -1,7 +1,7 @@
 import ./perspective { project }
 import ./reach { is_in_reach }
 import ./seating { chair_count, eye_at }
-import ./sight { sight_from }
+import ./sight { sight_from, sight_since }
 
 // Whether a point is in a convex shape once both have been drawn, or none if it's on the edge.
 fn is_drawn_inside(point: Point, shape: [Point]) -> Bool? {
@@ -36,7 +36,8 @@ test "the sweep is drawn over every seat that a still moon gives an eclipse" (
 ) {
   outline = sweep(night, 0, steps)
   for chair in 0..chair_count {
-    if sight_from(eye_at(chair), night.scene(tick, steps)).eclipse == :total {
+    (before, scene) = (night.scene(tick, steps), night.scene(Int(tick) + 1, steps))
+    if sight_since(eye_at(chair), before, scene).eclipse == :total {
       expect is_drawn_inside(Point.of(eye_at(chair)), outline) != false
     }
   }

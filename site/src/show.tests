@@ -158,7 +158,7 @@ test "the teacher wins Friday, whatever the player holds, and earns the player n
   for bands in [2, 0] {
     expect tab.is_visible("Start the song") and tab.count(css(".album, .lesson")) == 0
     expect tab.count(css(".band")) == bands
-    expect tab.texts(css(".record")) == ["Your best: all but 14"]
+    expect tab.texts(css(".record")) == ["Your best: all but 12"]
     expect tab.texts(css(".week .earned")) == ["", "", "", "", ""]
     expect tab.stored(:local, "eclipse-records") == before
     tab.reload()
@@ -178,7 +178,7 @@ test "Start again in the middle of the teacher's hold gives the player a try of 
   wait(9s)
   expect_shown(tab, played(:closing, [], until: 900))
   wait_for_album(tab)
-  expect tab.stored(:local, "eclipse-records") == `{"best":{"closing":{"missed":14,"ticks":2880}}}`
+  expect tab.stored(:local, "eclipse-records") == `{"best":{"closing":{"missed":12,"ticks":2880}}}`
 }
 
 test "a lesson is left as any song is, by a click and not by a key" {

@@ -3,6 +3,7 @@
 // Each costume is a flat disc that faces the hall, with its center at the audience's eye level.
 // Places are whole millimeters, so whether an eclipse is total is decided with no rounding.
 import math { pi }
+import ./sightlines { passes_over_sun }
 
 pub type Millimeters = Int where -20_000 <= it <= 20_000
 pub type Radius = Int where 1 <= it <= 2000
@@ -29,39 +30,46 @@ const moon_out_of_sight = Sight { eclipse: :missed, coverage: 0, moon_offset: 0,
 data Outlines { offset: Int, sun_radius: Int, moon_radius: Int }
 
 pub fn sight_from(eye: Spot, scene: Scene) -> Sight {
-  // However thin a sliver of sun is left, it isn't rounded away.
-  claim (result.coverage == full_coverage) == (result.eclipse == :total)
-  claim (result.coverage == 0) == (result.eclipse == :missed)
+  claim agrees_with_itself(result)
 
-  // A picture that's drawn from these sizes agrees with its caption. It shows none of the sun just
-  // if the eclipse is total, and all of it just if the eclipse was missed.
-  spec apart = result.moon_offset.abs()
-  claim (apart + 1000 <= result.moon_radius) == (result.eclipse == :total)
-  claim if result.eclipse == :missed {
-    result.moon_radius == 0 or apart >= 1000 + result.moon_radius
-  } else {
-    apart < 1000 + result.moon_radius
-  }
+  if is_moon_nearer(eye, scene) { outlines_from(eye, scene).sight() } else { moon_out_of_sight }
+}
 
-  if not is_moon_nearer(eye, scene) { return moon_out_of_sight }
+// What's caught by an eye that has been watching since the tick before. The shadow's tip is so thin
+// that it can cross the eye between the two, and then the moon is shown as it was in passing.
+pub fn sight_since(eye: Spot, before: Scene, scene: Scene) -> Sight {
+  claim agrees_with_itself(result)
+  claim (result.eclipse == :total)
+    == (sight_from(eye, scene).eclipse == :total or passes_over_sun(eye, before, scene))
+  claim result == sight_from(eye, scene) or (result.eclipse == :total and result.moon_offset == 0)
 
-  outlines = outlines_from(eye, scene)
-  eclipse = outlines.eclipse()
-  coverage = match eclipse {
-    :missed => 0
-    :partial | :ring => (outlines.hidden_share() * 1000.0).to_int_clamped(1, full_coverage - 1)
-    :total => full_coverage
-  }
+  sight = sight_from(eye, scene)
+  if sight.eclipse == :total or not has_crossed(eye, before, scene) { return sight }
+  Outlines { ..outlines_from(eye, scene), offset: 0 }.sight()
+}
 
-  moon_offset = outlines.offset * 1000 / outlines.sun_radius
-  var moon_radius = outlines.moon_radius * 1000 / outlines.sun_radius
+spec fn agrees_with_itself(sight: Sight) -> Bool {
+  apart = sight.moon_offset.abs()
 
-  // Rounding can put the moon's rim right on the sun's, which would lose a sliver or a nibble.
-  if eclipse is :partial | :ring {
-    moon_radius = moon_radius.clamp(moon_offset.abs() - 999, moon_offset.abs() + 999)
-  }
+  // However thin a sliver of sun is left, it isn't rounded away. And a picture that's drawn from
+  // these sizes shows none of the sun just if it's total, and all of it just if it was missed.
+  (sight.coverage == full_coverage) == (sight.eclipse == :total)
+    and (sight.coverage == 0) == (sight.eclipse == :missed)
+    and (apart + 1000 <= sight.moon_radius) == (sight.eclipse == :total)
+    and if sight.eclipse == :missed {
+      sight.moon_radius == 0 or apart >= 1000 + sight.moon_radius
+    } else {
+      apart < 1000 + sight.moon_radius
+    }
+}
 
-  Sight { eclipse, coverage, moon_offset, moon_radius }
+fn has_crossed(eye: Spot, before: Scene, after: Scene) -> Bool {
+  if not is_moon_nearer(eye, before) or not is_moon_nearer(eye, after) { return false }
+
+  (first, second) = (outlines_from(eye, before), outlines_from(eye, after))
+  first.moon_radius >= first.sun_radius
+    and second.moon_radius >= second.sun_radius
+    and min(first.offset, second.offset) < 0 < max(first.offset, second.offset)
 }
 
 fn is_moon_nearer(eye: Spot, scene: Scene) -> Bool {
@@ -79,6 +87,25 @@ fn outlines_from(eye: Spot, scene: Scene) -> Outlines {
     sun_radius: sun.radius * moon_depth,
     moon_radius: moon.radius * sun_depth,
   }
+}
+
+fn Outlines.sight(self) -> Sight {
+  eclipse = @eclipse()
+  coverage = match eclipse {
+    :missed => 0
+    :partial | :ring => (@hidden_share() * 1000.0).to_int_clamped(1, full_coverage - 1)
+    :total => full_coverage
+  }
+
+  moon_offset = @offset * 1000 / @sun_radius
+  var moon_radius = @moon_radius * 1000 / @sun_radius
+
+  // Rounding can put the moon's rim right on the sun's, which would lose a sliver or a nibble.
+  if eclipse is :partial | :ring {
+    moon_radius = moon_radius.clamp(moon_offset.abs() - 999, moon_offset.abs() + 999)
+  }
+
+  Sight { eclipse, coverage, moon_offset, moon_radius }
 }
 
 fn Outlines.eclipse(self) -> Eclipse {

@@ -56,6 +56,25 @@ test "a huge moon hides nothing from behind the sun, beside it, or behind the se
   for y in [-500, 0, 8000, 9000] { expect seen(0, 8000, disc(0, y, 2000)) == moon_out_of_sight }
 }
 
+fn seen_passing(before: Disc, after: Disc) -> Sight {
+  sun = disc(0, 0, 800)
+  sight_since(Spot { x: 0, y: 8000 }, Scene { sun, moon: before }, Scene { sun, moon: after })
+}
+
+// Halfway to the sun, a moon of 400 looks just as large as it does.
+test "a passing moon is total just if it changes sides, and looks large enough at both ticks" {
+  centered = Sight { eclipse: :total, coverage: 1000, moon_offset: 0, moon_radius: 1000 }
+  expect seen_passing(disc(-1, 4000, 400), disc(1, 4000, 400)) == centered
+  expect seen_passing(disc(30, 4000, 400), disc(-30, 4000, 400)) == centered
+  expect seen_passing(disc(30, 4000, 400), disc(1, 4000, 400)).eclipse == :partial
+  expect seen_passing(disc(-30, 3999, 400), disc(30, 4000, 400)).eclipse == :partial
+  expect seen_passing(disc(-30, 4000, 400), disc(30, 3999, 400)).eclipse == :partial
+}
+
+test "a passing moon that still hides the sun is shown where it has got to" {
+  expect seen_passing(disc(-30, 4000, 500), disc(40, 4000, 500)).moon_offset == 100
+}
+
 // A slow model, which follows a line of sight to each point of a grid on the sun.
 fn traced_coverage(eye: Spot, moon: Disc) -> Int {
   along = F64(eye.y - moon.center.y) / F64(eye.y)
