@@ -1,5 +1,5 @@
 import test_tabs { BrowserTab, css, open_blank_tab, wait }
-import ./player { open_game, place_of, play }
+import ./player { open_game, pick_show, place_of, play, wait_for_album }
 
 with test_tabs
 
@@ -226,4 +226,52 @@ test "a change of visibility is enough to pause the song" {
   tab = start_game()
   tab.fire_event(css("h1"), "visibilitychange")
   expect movement(tab) == nobody and tab.is_visible("Paused")
+}
+
+fn hold_space(tab: BrowserTab, time: Duration) {
+  tab.key_down("space")
+  wait(time)
+  tab.key_up("space")
+}
+
+fn hold_pointer(tab: BrowserTab, target: Str, time: Duration) {
+  tab.hover(css(target))
+  tab.pointer_down()
+  wait(time)
+  tab.pointer_up()
+}
+
+test "a slow press on Start doesn't spoil a copy of the teacher" {
+  set_time_limit(120s)
+  (way, time) = (each("#hold", "space", ".hall"), each(50ms, 150ms, 250ms))
+  tab = open_game()
+  pick_show(tab, 27)
+  if way == "space" { hold_space(tab, time) } else { hold_pointer(tab, way, time) }
+  wait(1.7s - time)
+  hold_space(tab, 2.1s)
+  wait_for_album(tab)
+  expect tab.has_text(css("#summary"), "All 11 parents saw a total eclipse, in 16.2 s.")
+  expect tab.texts(css(".rating .earned")) == ["★★★"]
+}
+
+test "the press that starts the song is a hold from 0.3 seconds on" {
+  tab = open_game()
+  tab.key_down("space")
+  wait(250ms)
+  expect tab.is_visible("Hold to stop the moon") and tab.count(css(".moon.still")) == 0
+  wait(50ms)
+  expect tab.is_visible("Let go to walk on") and tab.count(css(".moon.still")) == 1
+  wait(3.2s)
+  tab.key_up("space")
+  wait_for_album(tab)
+  expect tab.has_text(css("#summary"), "in 10.7 s.")
+}
+
+test "a press that carries on from a pause is a hold at once" {
+  tab = start_game()
+  wait(500ms)
+  tab.press("escape")
+  hold_space(tab, 3s)
+  wait_for_album(tab)
+  expect tab.has_text(css("#summary"), "in 10.5 s.")
 }
