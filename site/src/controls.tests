@@ -1,4 +1,6 @@
 import test_tabs { BrowserTab, css, open_blank_tab, wait }
+import ./nights { Night }
+import ./perspective { stand_at }
 import ./player { open_game, pick_show, place_of, play, wait_for_album }
 
 with test_tabs
@@ -274,4 +276,62 @@ test "a press that carries on from a pause is a hold at once" {
   hold_space(tab, 3s)
   wait_for_album(tab)
   expect tab.has_text(css("#summary"), "in 10.5 s.")
+}
+
+// A control goes down if it's up, and up if it's down.
+type Control = space | enter | mouse
+type Move = toggle(Control) | escape | wait_briefly | wait_longer
+
+fn toggle(tab: BrowserTab, control: Control, is_down: Bool) {
+  match (control, is_down) {
+    (:mouse, false) => tab.pointer_down()
+    (:mouse, true) => tab.pointer_up()
+    (_, false) => tab.key_down(control.name)
+    (_, true) => tab.key_up(control.name)
+  }
+}
+
+test "whatever is pressed as the song begins, the moon takes just the steps that she should" (
+  moves: [Move; 12],
+) {
+  set_time_limit(120s)
+  tab = open_game()
+  tab.hover(css("#hold"))
+
+  // This has the tick from which each press that counts stops the moon.
+  var stops_from = Map<Control, Int>()
+  var down = Set<Control>(), phase = Phase.ready, tick = 0, steps = 0
+  for move in moves {
+    match move {
+      :toggle(control) => {
+        toggle(tab, control, down.has(control))
+        if down.has(control) {
+          down.swap_remove(control)
+          _ = stops_from.swap_remove(control)
+        } else {
+          down.add(control)
+          stops_from[control] = if phase == :ready { 30 } else { tick }
+          phase = :playing
+        }
+      }
+      :escape => {
+        tab.press("escape")
+        if phase == :playing { (phase, stops_from) = (:paused, Map()) }
+      }
+      :wait_briefly | :wait_longer => {
+        ticks = if move == :wait_briefly { 5 } else { 20 }
+        wait(10ms * ticks)
+        if phase != :playing { continue }
+        for _ in 0..ticks {
+          if stops_from.all((_, from) => tick < from) { steps += 1 }
+          tick += 1
+        }
+      }
+    }
+
+    moon = Night.rehearsal.scene(tick, steps).moon
+    expect place_of(tab, ".moon") == stand_at(moon.center, unit: F64(moon.radius) / 100.0)
+  }
+
+  tab.close()
 }
