@@ -15,7 +15,7 @@ Should Curtain wait for latecomers? In 27 shows, such as show 7, a leaver can lo
 
 ## How to play
 
-- **Hold** the big button or Space, or press on the hall. Escape pauses, and so does leaving the page. Space also starts the song and carries on from a pause, unless one of the small buttons has the focus.
+- **Hold** the big button or Space, or press on the hall. Each of them starts the song too. Escape pauses, and so does leaving the page. The big button or Space carries on. Before the song and in a pause, Space is for one of the small buttons if that has the focus.
 - Each parent's phone shows their own view. They get a total eclipse when the dark shadow crosses the middle of it.
 - The rows' letters are down the aisle, and the chairs' numbers are along the back.
 - The dashed outline is what the shadow would sweep before the song ends if the moon stopped now, and the phones that it would reach get a white ring. When the moon is far upstage, its shadow is too short to reach anyone.
@@ -39,6 +39,7 @@ Where the brief is silent, these were decided:
 - A snapshot marked Total shows none of the sun's disc, and any other shows some. A sliver is drawn as thin as it is, which may be a thousandth of the sun's radius.
 - A snapshot has a corona just when it's total. It has a white glint just when it isn't total and hides 90% or more. The glint is at the moon's rim, behind both discs, on the side where most of the sun shows. It's on the left if the moon is dead center, as drawn to a thousandth of the sun's radius.
 - Time moves in hundredths of a second, and every seat is looked at on each one, whatever the screen's frame rate. A press takes effect from the next frame, so one that's over before then does nothing. If a frame takes over a tenth of a second, the song waits for it.
+- The press that starts the song, by mouse, key or finger, doesn't stop the moon in the song's first 0.3 seconds. If it's still down then, it's a hold from then on. Any other press is a hold at once, including one that carries on from a pause.
 - Nothing moves or is held unless the song is playing.
 - While the song is playing or the children are bowing, only a click or a tap on a night, or Start again, leaves the night. It leaves at once, without asking, since a try is only half a minute. Before the song, in a pause and in the album, Left, Right, Home and End move among the nights too.
 - Mute cuts off whatever is sounding, in every tab of the game, and nothing is heard until Unmute. What was cut off doesn't come back.
@@ -49,7 +50,7 @@ Where the brief is silent, these were decided:
 - Each show is a night, with its own stars, record and album. A number is the same show for everyone, always, and no two are alike. Show 1 is Monday, except that B8 leaves after the first line.
 - The Tour tab counts the shows won, and opens at the lowest unwon show, or else at 1. Once the week is won, so does the page. Winning Friday offers show 1, and winning a show offers the next, if any.
 - All shows can be opened before the song, in a pause and in the album. Picking one starts it afresh.
-- Every show can be won with three stars by copying the teacher, and none is won by doing nothing.
+- Every show can be won with three stars by copying the teacher, after a starting press of up to 0.3 seconds, and none is won by doing nothing.
 - The shows get harder. Someone who holds whenever any ring shows, 0.3 seconds late, wins at least five of shows 1 to 10, and at most fifteen of shows 51 to 100.
 - Every show has a leaver, who goes when a given line ends, from the first to the fifth, and at least a line after sitting down. They see that line's last hundredth of a second, and nothing later. They wear a coat for that line, and then their chair is empty.
 - A leaver still counts once, and keeps their best picture from while they were seated. The album marks it "Left early", and so does the saved picture. If the show ends before they're due to go, they haven't left, and it isn't marked.
@@ -108,7 +109,7 @@ The proofs cover the rules. What the page draws from them, such as a picture, a 
 
 **The white rings** (reach.stet, performance.stet)
 
-- If a seat has a white ring, holding from that tick on gives it a total eclipse before the song ends, and before its owner goes. That every such seat gets a white ring is only tested.
+- If a seat has a white ring, a moon that stands still from that tick on gives it a total eclipse before the song ends, and before its owner goes. That every such seat gets a white ring is only tested.
 
 **Stars and records** (score.stet, records.stet)
 
@@ -124,7 +125,7 @@ That the page saves each score by these rules, keeps the other records as it doe
 These assume that Stet's experimental model of a page is right. They say what a hold, a pause or Curtain does to a try. What sets each one off is only tested. So it isn't proved that only its button brings down the curtain, or that a try is thrown away only when the player asks.
 
 - Nothing is held, and no tick is played, unless the song is playing.
-- In the player's try, the moon stands still for a tick just if something is held. Letting go of one key or finger leaves the others held.
+- In the player's try, the moon stands still for a tick just if something is held, except that the press which started the song doesn't count for the first 0.3 seconds. Any other new press stops her at once. Letting go of one key or finger leaves the others held.
 - In the teacher's try, it stands still just when the teacher holds, whatever the player presses. Neither takes over the other's try. Looking up the teacher's holds is only tested.
 - Curtain ends a try just when it's the player's, it's lost, it's in the song or a pause, and everyone has sat down. Otherwise it does nothing. It moves nobody, changes no picture and earns no star.
 - The bow starts just when the night is over, and no album comes before then. The teacher's try has no album.
@@ -136,7 +137,7 @@ No claim says what the page draws, or when a tick is played.
 
 - The coverage of a partial eclipse or a ring, against a slow model that traces lines of sight, and its rounding.
 - Where the chairs are, how many come on each night, when they come and go, and how the children move.
-- That the teacher earns three stars on all 105 nights, on time or up to a tenth of a second early or late, with holds that a person could make. That doing nothing wins none of them.
+- That the teacher earns three stars on all 105 nights, on time or up to a tenth of a second early or late, with holds that a person could make. That a player who copies them does too, after a starting press of up to 0.3 seconds. That doing nothing wins none of them.
 - That the shows differ, vary and haven't changed. That they get harder, going by their parents and leavers, and by a simulated player who obeys the rings. No person has played them.
 - That every seat leaves at least 0.3 seconds, in one stretch, in which to stop the moon, and that it has a ring for as long as stopping would reach it. Both are tried for every night, seat and place on the moon's path, as if the parent stayed to the end. A leaver's ring is tried on each tick of the sun's last lap before they go, at every 17th place.
 - That the shadow is drawn over just the seats that see an eclipse, and that the dashed outline goes as far as the shadow will. That every seat under the outline is reached by holding, wherever the moon stops with the whole song to go.

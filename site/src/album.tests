@@ -21,7 +21,7 @@ test "a win ends the song early, and leads on to the next night" {
 // contact_sheet.tests works out what each seat sees of a moon that never moves.
 test "when the song runs out, everyone still takes a picture home" {
   tab = open_game()
-  tab.key_down("space")
+  play(tab, [0s])
   wait(33.5s)
   expect tab.is_visible("1 s left") and not tab.is_visible("The song is over")
   wait(500ms)

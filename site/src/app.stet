@@ -48,7 +48,7 @@ view Page() {
 view Theater() {
   <div class="theater">
     <div class="hall">
-      <Holdable is_enabled={show.phase == :playing and not show.is_lesson}>
+      <Holdable is_enabled={show.phase is :ready | :playing and not show.is_lesson}>
         <Hall performance={show.performance} is_moon_still={show.is_moon_still}/>
       </Holdable>
       <Notice/>

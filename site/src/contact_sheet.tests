@@ -9,7 +9,7 @@ with test_tabs
 //   A1 sees one of 1592 at 10,189, and B8 one of 1161 at -6245, so they miss.
 test "each seat's best picture is its own, and a second sweep counts nobody twice" {
   tab = open_game()
-  tab.key_down("space")
+  play(tab, [0s])
   for _ in 0..2 {
     wait(8.5s)
     expect tab.texts(css(".contact-sheet p"))
@@ -23,7 +23,7 @@ test "each seat's best picture is its own, and a second sweep counts nobody twic
 
 test "a picture keeps the moon's face as it was, after she has walked on" {
   tab = open_game()
-  tab.key_down("space")
+  play(tab, [0s])
   wait(8s)
   tab.key_up("space")
   expect tab.count(css(".contact-sheet .shut-eyes")) == 6

@@ -96,6 +96,7 @@ test "Space starts the song and holds the moon when nothing has the focus" {
   tab.click(css("h1"))
   expect not tab.is_focused(css("#hold"))
   tab.key_down("space")
+  wait(300ms)
   expect movement(tab) == only_the_sun
 }
 
@@ -203,6 +204,7 @@ test "Space holds the moon wherever the focus is, or presses a small button if t
     expect movement(tab) == nobody and tab.screen() != before
   } else {
     tab.key_down("space")
+    if phase == :ready { wait(300ms) }
     expect movement(tab) == only_the_sun
   }
 }
@@ -267,6 +269,22 @@ test "the press that starts the song is a hold from 0.3 seconds on" {
   tab.key_up("space")
   wait_for_album(tab)
   expect tab.has_text(css("#summary"), "in 10.7 s.")
+}
+
+test "a finger that starts the song waits 0.3 seconds too, but a second finger doesn't" {
+  set_time_limit(120s)
+  tab = open_blank_tab()
+  tab.add_touch_screen()
+  tab.visit("/")
+  tab.finger_down(css(each("#hold", ".hall")), 100.0, 20.0)
+  wait(100ms)
+  expect tab.is_visible("Hold to stop the moon")
+  tab.finger_down(css(".hall"), 200.0, 100.0, finger: 2)
+  expect tab.is_visible("Let go to walk on")
+  tab.finger_up(finger: 2)
+  expect tab.is_visible("Hold to stop the moon")
+  wait(250ms)
+  expect movement(tab) == only_the_sun
 }
 
 test "a press that carries on from a pause is a hold at once" {

@@ -11,15 +11,21 @@ pub type Player = you | teacher
 // The moon stands still until every one of these has been let go.
 pub type Hold = pointer(id: Int) | key(name: Text)
 
+// A click takes time, so the press that starts the song lets the moon walk for this many ticks.
+const starting_grace = 30
+
 pub type Game {
   pub readonly player: Player,
   pub readonly phase: Phase = :ready,
   pub readonly performance: Performance,
-  holds: Set<Hold> = Set(),
+  // Each stops the moon once the song has got to this tick.
+  holds: Map<Hold, Int> = Map(),
 }
   // Nothing is held unless the song is playing, so no hold outlasts a pause or the last note.
   claim @phase == :playing or @holds.is_empty()
   claim if @phase == :ready { @performance.tick == 0 }
+  // No press is kept waiting after the song's first 0.3 seconds.
+  claim every _, from in @holds { from <= @performance.tick or from == 30 }
   // The bow and the album come when the performance is over, and at no other time.
   claim (@phase is :bowing | :over) == @performance.is_over()
   // A try is never taken over. The teacher's has no album, and none of your holds count in it.
@@ -42,13 +48,17 @@ pub fn Game.new(night: Night, player: Player = :you) -> Game {
 }
 
 pub fn Game.is_moon_still(self) -> Bool {
-  claim if @player == :you { result == (@phase == :playing and @holds.size > 0) }
+  claim if @player == :you {
+    result == (@phase == :playing and any _, from in @holds { from <= @performance.tick })
+  }
+
+  claim if @player == :you and @performance.tick >= 30 { result == (@holds.size > 0) }
   claim if @player == :teacher {
     result == (@phase == :playing and is_teacher_holding(@performance.night, @performance.tick))
   }
 
   match @player {
-    :you => not @holds.is_empty()
+    :you => @holds.any((_, from) => from <= @performance.tick)
     :teacher => @phase == :playing and is_teacher_holding(@performance.night, @performance.tick)
   }
 }
@@ -68,30 +78,39 @@ pub fn Game.start(edit self) {
   if @can_press() { @phase = :playing }
 }
 
+// A press starts the song too, so that a paused player can come back with the moon still.
 pub fn Game.press(edit self, hold: Hold) {
-  claim @phase == old @phase
+  claim @phase == if @performance.is_over() { old @phase } else { :playing }
   claim @is_holding(hold) == (@phase == :playing and @player == :you)
-  claim every other: Hold {
-    other == hold or @is_holding(other) == old @is_holding(other)
+  claim every other: Hold { other == hold or @holds.get(other) == old @holds.get(other) }
+
+  // The press that starts the song waits for 0.3 seconds, and any other stops the moon at once.
+  claim if @is_holding(hold) and not old @is_holding(hold) {
+    if old @phase == :ready { @holds.get(hold) == 30 } else { @is_moon_still() }
   }
 
-  if @phase == :playing and @player == :you { @holds.add(hold) }
+  claim if old @is_holding(hold) { identical(self, old self) }
+
+  // Both the big button and the page hear one press of Space.
+  if @is_holding(hold) { return }
+
+  from = if @phase == :ready { starting_grace } else { @performance.tick }
+  @start()
+  if @phase == :playing and @player == :you { @holds[hold] = from }
 }
 
 pub fn Game.release(edit self, hold: Hold) {
-  claim @phase == old @phase
-  claim every other: Hold {
-    @is_holding(other) == (other != hold and old @is_holding(other))
-  }
+  claim @phase == old @phase and not @is_holding(hold)
+  claim every other: Hold { other == hold or @holds.get(other) == old @holds.get(other) }
 
-  @holds.swap_remove(hold)
+  _ = @holds.swap_remove(hold)
 }
 
 pub fn Game.pause(edit self) {
   claim @phase == if old @phase == :playing { :paused } else { old @phase }
 
   if @phase == :playing { @phase = :paused }
-  @holds = Set()
+  @holds = Map()
 }
 
 // Returns true on the one tick that ends the performance.
@@ -99,7 +118,7 @@ pub fn Game.play_tick(edit self) -> Bool {
   claim result == (@performance.is_over() and not old @performance.is_over())
   claim if result { @phase == :bowing } else { @phase == old @phase and @holds == old @holds }
 
-  // The moon stands still for this tick just if something is held.
+  // The moon stands still for this tick just if something is holding her.
   claim if old @phase == :playing {
     @performance.night == old @performance.night
       and @performance.tick == old @performance.tick + 1
@@ -111,7 +130,7 @@ pub fn Game.play_tick(edit self) -> Bool {
   @performance.advance(@is_moon_still())
   if not @performance.is_over() { return false }
 
-  @holds = Set()
+  @holds = Map()
   @phase = :bowing
   true
 }
@@ -145,7 +164,7 @@ pub fn Game.drop_curtain(edit self) -> Bool {
   if not @has_curtain() or not @performance.can_be_cut_short() { return false }
 
   @performance.cut_short()
-  @holds = Set()
+  @holds = Map()
   @phase = :bowing
   true
 }

@@ -1,3 +1,4 @@
+import ./lessons { teachers_cues }
 import ./nights
 
 // Plays with nothing pressed, and asks for the curtain before every tick.
@@ -28,4 +29,24 @@ test "the curtain comes down once, in the song or in a pause, and lets go of wha
   expect game.drop_curtain()
   expect game.phase == :bowing and not game.is_moon_still() and not game.has_curtain()
   expect not game.drop_curtain()
+}
+
+test "copying the teacher earns three stars, after a starting press of up to 0.3 seconds" {
+  set_time_limit(120s)
+  night = each(nights.week + nights.shows)
+  cues = teachers_cues(night)
+  for length in [0, 1, 15, 29, 30] {
+    var game = Game(night)
+    game.press(:pointer(1))
+    while game.phase == :playing {
+      if game.performance.tick == length { game.release(:pointer(1)) }
+      if cues.find(game.performance.tick) is some(index) {
+        if index % 2 == 0 { game.press(:key(" ")) } else { game.release(:key(" ")) }
+      }
+
+      _ = game.play_tick()
+    }
+
+    expect Score.of(game.performance).stars(night) == 3
+  }
 }

@@ -59,7 +59,7 @@ test "the sweep's corners are the shadow's tip at each end of the sun's run" {
 
 test "a phone with an eclipse keeps it and loses its ring, while the others stay live" {
   tab = open_game()
-  tab.key_down("space")
+  play(tab, [0s])
   wait(8s)
   expect tab.count(css(".phone.done")) == 3 and tab.count(css(".in-reach")) == 0
 

@@ -38,15 +38,18 @@ pub fn show_me(night: Night) {
 }
 
 pub fn start() {
-  sound.wake()
-  if @phase == :ready { sound.play_beat(0) }
+  strike_up()
   @game.start()
 }
 
-// A press starts the song too, so that a paused player can come back with the moon still.
 pub fn press(hold: Hold) {
-  start()
+  strike_up()
   @game.press(hold)
+}
+
+fn strike_up() {
+  sound.wake()
+  if @phase == :ready { sound.play_beat(0) }
 }
 
 pub fn release(hold: Hold) {
