@@ -40,6 +40,7 @@ Where the brief is silent, these were decided:
 - A snapshot has a corona just when it's total. It has a white glint just when it isn't total and hides 90% or more. The glint is at the moon's rim, behind both discs, on the side where most of the sun shows. It's on the left if the moon is dead center, as drawn to a thousandth of the sun's radius.
 - Time moves in hundredths of a second, and every seat is looked at on each one, whatever the screen's frame rate. A press takes effect from the next frame, so one that's over before then does nothing. If a frame takes over a tenth of a second, the song waits for it.
 - The press that starts the song, by mouse, key or finger, doesn't stop the moon in the song's first 0.3 seconds. If it's still down then, it's a hold from then on. Any other press is a hold at once, including one that carries on from a pause.
+- The second half of a double click or tap doesn't start the song from the hall, which the first half may have just brought into view.
 - Nothing moves or is held unless the song is playing.
 - While the song is playing or the children are bowing, only a click or a tap on a night, or Start again, leaves the night. It leaves at once, without asking, since a try is only half a minute. Before the song, in a pause and in the album, Left, Right, Home and End move among the nights too.
 - Mute cuts off whatever is sounding, in every tab of the game, and nothing is heard until Unmute. What was cut off doesn't come back.
@@ -165,7 +166,7 @@ It's all in site/src.
 | Part | Files |
 |-|-|
 | Rules, with no vars or views | sight, sightlines, glint, seat, performance, game, nights, staging, tour, lessons, seating, song, score, records, reach |
-| State, input and sound | show, controls, curtain, sound |
+| State, input and sound | show, controls, double_click, curtain, sound |
 | The hall | hall, audience, leavers, seat_labels, costumes, scenery, backdrop, shadow, perspective |
 | The snapshots | photo, quirks, contact_sheet, album, keepsake |
 | The rest of the page | app, week, show_picker, song_sheet, instructions, stars |

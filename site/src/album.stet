@@ -1,5 +1,6 @@
 // The end of a night: how it went, and the picture that each parent takes home.
 import ./captions
+import ./double_click { note_press }
 import ./families { parent_in }
 import ./keepsake { Keepsake }
 import ./leavers { why_lost }
@@ -21,7 +22,7 @@ pub view Album(performance: Performance, on.choose: Night, on.show_me: Night) {
   live stars = @score.stars(@night)
   live onward = if performance.is_won() { @night.next() } else { none }
 
-  <section class="album">
+  <section class="album" on.pointerdown={note_press(event)}>
     <header>
       <div class="rating"><Stars count={@stars}/></div>
       <div class="words">

@@ -4,6 +4,7 @@ import ./album { Album }
 import ./contact_sheet { ContactSheet }
 import ./controls { HoldButton, Holdable, SideButtons }
 import ./curtain { Curtain, WhyCurtainWaits }
+import ./double_click { stop_second_press }
 import ./hall { Hall }
 import ./instructions { Instructions }
 import ./leavers { Departures, why_lost }
@@ -49,7 +50,9 @@ view Theater() {
   <div class="theater">
     <div class="hall">
       <Holdable is_enabled={show.phase is :ready | :playing and not show.is_lesson}>
-        <Hall performance={show.performance} is_moon_still={show.is_moon_still}/>
+        <div on.pointerdown={stop_second_press(event)}>
+          <Hall performance={show.performance} is_moon_still={show.is_moon_still}/>
+        </div>
       </Holdable>
       <Notice/>
     </div>

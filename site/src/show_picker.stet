@@ -2,6 +2,7 @@
 import viewport
 import widgets/dialog
 import ./controls { keep_space }
+import ./double_click { note_press }
 import ./show
 import ./stars { Stars }
 import ./tour { ShowNumber, show_count }
@@ -20,7 +21,12 @@ pub view ShowPicker(current: ShowNumber) {
     "All shows"
   </button>
   if @is_open {
-    <dialog.Dialog class="picker" aria-label="All shows" on.close={@is_open = false}>
+    <dialog.Dialog
+      class="picker"
+      aria-label="All shows"
+      on.pointerdown={note_press(event)}
+      on.close={@is_open = false}
+    >
       <header>
         <h2>"{show.records.shows_won()} of {show_count} shows won"</h2>
         <button on.click={@is_open = false}>"Close"</button>

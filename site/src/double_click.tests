@@ -1,0 +1,28 @@
+import test_tabs { BrowserTab, css, wait }
+import ./player { idle_album, open_show_1 }
+
+with test_tabs
+
+fn expect_only_a_later_press_starts(tab: BrowserTab, button: Str) {
+  box = tab.bounding_box(button)
+  tab.double_click(button)
+  expect box.overlaps(tab.bounding_box(css(".hall")))
+  wait(600ms)
+  expect tab.is_visible("Start the song")
+  tab.pointer_down()
+  expect tab.is_visible("Hold to stop the moon")
+}
+
+test "a double click on a show doesn't start its song" {
+  set_time_limit(120s)
+  tab = open_show_1()
+  tab.click("All shows")
+  expect_only_a_later_press_starts(tab, css("#show-33"))
+}
+
+test "a double click on Play it again doesn't start the song" {
+  set_time_limit(120s)
+  tab = idle_album("Mon")
+  tab.resize(390, 844)
+  expect_only_a_later_press_starts(tab, "Play it again")
+}
