@@ -1,0 +1,77 @@
+// contrast.py puts this in the page before it loads. The song stands still unless `play` moves it.
+const realFrame = requestAnimationFrame.bind(window);
+let songClock = 0;
+window.requestAnimationFrame = callback => realFrame(() => callback(songClock));
+
+async function until(condition) {
+  do await new Promise(realFrame); while (!condition());
+}
+
+// A frame plays at most a tenth of a second.
+async function play(seconds) {
+  await until(() => true);
+  for (let tenth = 0; tenth < Math.round(seconds * 10); tenth++) {
+    await until(() => true);
+    songClock += 100;
+  }
+
+  await until(() => true);
+}
+
+async function click(label) {
+  const find = () => [...document.querySelectorAll("button, .day")]
+    .find(it => it.ariaLabel == label || it.id == label || it.textContent == label);
+  await until(find);
+  find().click();
+  await until(() => true);
+}
+
+function space(type) {
+  const event = new KeyboardEvent(type, { key: " ", bubbles: true, cancelable: true });
+  document.querySelector("#hold").dispatchEvent(event);
+}
+
+// Waits for this to be there, and for the page to come to rest.
+async function untilShown(selector) {
+  await until(() => document.querySelector(selector) && document.getAnimations().length == 0);
+}
+
+let picture;
+
+async function lookAt(screenshot) {
+  const bytes = Uint8Array.from(atob(screenshot), letter => letter.charCodeAt(0));
+  const image = await createImageBitmap(new Blob([bytes]));
+  const canvas = new OffscreenCanvas(image.width, image.height).getContext("2d");
+  canvas.drawImage(image, 0, 0);
+  picture = canvas.getImageData(0, 0, image.width, image.height);
+}
+
+function luminanceAt(x, y) {
+  const at = (Math.floor(y * devicePixelRatio) * picture.width + Math.floor(x * devicePixelRatio)) * 4;
+  const [red, green, blue] = [0, 1, 2].map(part => (picture.data[at + part] / 255) ** 2.2);
+  return 0.2126 * red + 0.7152 * green + 0.0722 * blue;
+}
+
+// The points of a box that stand out by 3 to 1 from its corner, which is taken as the background.
+function inkIn({ left, top, right, bottom }) {
+  const background = luminanceAt(left, top) + 0.05, step = 1 / devicePixelRatio, ink = [];
+  for (let y = top; y < bottom; y += step) {
+    for (let x = left; x < right; x += step) {
+      const contrast = (luminanceAt(x, y) + 0.05) / background;
+      if (contrast >= 3 || contrast <= 1 / 3) ink.push({ x, y });
+    }
+  }
+
+  return ink;
+}
+
+// How many pixels of ink there are down a line through the song's track, this far along it.
+function inkAcrossTrack(share) {
+  const track = document.querySelector(".track").getBoundingClientRect();
+  const left = track.left + track.width * share, right = left + 0.5 / devicePixelRatio;
+  return inkIn({ left, right, top: track.top - 7, bottom: track.bottom + 7 }).length / devicePixelRatio;
+}
+
+function inkOf(selector) {
+  return inkIn(document.querySelector(selector).getBoundingClientRect()).length;
+}
