@@ -65,7 +65,8 @@ class Tab:
         return self.browser.send(method, self.session, **params)
 
     def run(self, code):
-        reply = self.send("Runtime.evaluate", expression=code, awaitPromise=True, userGesture=True)
+        options = {"awaitPromise": True, "returnByValue": True, "userGesture": True}
+        reply = self.send("Runtime.evaluate", expression=code, **options)
         assert "exceptionDetails" not in reply, reply
         return reply["result"].get("value")
 

@@ -18,6 +18,9 @@ async function play(seconds) {
   await until(() => true);
 }
 
+// After this, the bow lasts for as long as a test needs.
+function stopTimers() { window.setTimeout = () => 0; }
+
 async function click(label) {
   const find = () => [...document.querySelectorAll("button, .day")]
     .find(it => it.ariaLabel == label || it.id == label || it.textContent == label);
@@ -74,4 +77,40 @@ function inkAcrossTrack(share) {
 
 function inkOf(selector) {
   return inkIn(document.querySelector(selector).getBoundingClientRect()).length;
+}
+
+// Down its middle, a solid star is one long stroke of ink, and a hollow one has only short ones.
+function shapeOf(star, style) {
+  const box = star.getBoundingClientRect(), step = 1 / devicePixelRatio;
+  const center = box.left + (box.width - (parseFloat(style.letterSpacing) || 0)) / 2;
+  const middle = inkIn(box).filter(({ x }) => Math.abs(x - center) <= step / 2);
+  let longest = 0, stroke = 0, last = -Infinity;
+  for (const y of new Set(middle.map(point => point.y))) {
+    stroke = y - last < step * 1.5 ? stroke + step : step;
+    [longest, last] = [Math.max(longest, stroke), y];
+  }
+
+  return longest == 0 ? "unseen" : longest >= parseFloat(style.fontSize) * 0.4 ? "solid" : "hollow";
+}
+
+// Every star that's in view, wherever it is, with the shape that it has and the one that it should.
+function starsInView() {
+  const root = document.querySelector("dialog") ?? document.body, stars = [];
+  const texts = document.createTreeWalker(root, NodeFilter.SHOW_TEXT);
+  for (let text; text = texts.nextNode();) {
+    const holder = text.parentElement;
+    if (!holder.checkVisibility()) continue;
+    for (const { index } of text.data.matchAll(/[★☆]/g)) {
+      const star = new Range();
+      star.setStart(text, index);
+      star.setEnd(text, index + 1);
+      stars.push({
+        place: holder.closest("button, .rating, .notice, .track").className || "a tab",
+        wanted: holder.matches(".earned, .mark:not(.passed)") ? "solid" : "hollow",
+        seen: shapeOf(star, getComputedStyle(holder)),
+      });
+    }
+  }
+
+  return stars;
 }
