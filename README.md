@@ -5,7 +5,7 @@ A one-button game in a web page. The sun runs back and forth upstage, and the mo
 It's written in Stet, whose pages are experimental. It has only been tried in Chromium.
 
     stet run --watch    # serves it at http://127.0.0.1:8080, and needs Node 22.15 or later
-    stet test           # the tests, some of which need Chromium. --scripts adds one in Python
+    stet test           # the tests, some of which need Chromium. --scripts adds those in Python
     stet prove          # the proofs
     stet release        # writes the site to site/dist
 
@@ -43,6 +43,7 @@ Where the brief is silent, these were decided:
 - The second half of a double click or tap doesn't start the song from the hall, which the first half may have just brought into view.
 - Nothing moves or is held unless the song is playing.
 - While the song is playing or the children are bowing, only a click or a tap on a night, or Start again, leaves the night. It leaves at once, without asking, since a try is only half a minute. Before the song, in a pause and in the album, Left, Right, Home and End move among the nights too.
+- In a high-contrast theme, an earned star is solid and any other is hollow, so a won show has a solid one. The song's track is an outline that fills, and its stars turn hollow as they go out.
 - Mute cuts off whatever is sounding, in every tab of the game, and nothing is heard until Unmute. What was cut off doesn't come back.
 - A night's record is the fewest parents missed, and then the shortest time. A night that's left before its end isn't recorded.
 
@@ -151,7 +152,9 @@ No claim says what the page draws, or when a tick is played.
 - Saving: after a reload, from several tabs at once, and when storage is full or can't be read. A browser has no lock on its storage, so if two tabs finish within a few milliseconds, one record may be lost.
 - The rest of the page: turning presses into holds, pausing, picking a show, the signs and coats, its figures and words, and fitting windows from 320 by 568 pixels, either way up.
 
-A script, test/mute.py, listens to the built page in Chromium. It checks that there's sound, and silence within a tenth of a second of Mute, but nothing checks how it sounds. Hiding the tab is tested, but a test can't move to another window and leave the page in view. That pauses it too, as tried by hand.
+A script, test/contrast.py, looks at the built page's pixels with Chromium's forced colors, dark and light. It checks the shape of every star on seven screens, and that the track, its bar and a teacher's mark can be seen. No real Windows theme has been tried.
+
+Another, test/mute.py, listens to the built page in Chromium. It checks that there's sound, and silence within a tenth of a second of Mute, but nothing checks how it sounds. Hiding the tab is tested, but a test can't move to another window and leave the page in view. That pauses it too, as tried by hand.
 
 ### Checked as it runs
 

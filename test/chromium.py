@@ -39,7 +39,7 @@ class Browser:
         return reply["result"]
 
     def receive(self):
-        message = b""
+        message = bytearray()
         while (byte := self.process.stdout.read(1)) != b"\0":
             assert byte, "Chromium has gone"
             message += byte

@@ -1,18 +1,33 @@
 // contrast.py puts this in the page before it loads. The song stands still unless `play` moves it.
 const realFrame = requestAnimationFrame.bind(window);
+const waiting = new Map();
 let songClock = 0;
-window.requestAnimationFrame = callback => realFrame(() => callback(songClock));
+
+window.requestAnimationFrame = callback => {
+  const id = realFrame(runFrame);
+  waiting.set(id, callback);
+  return id;
+};
+
+window.cancelAnimationFrame = id => waiting.delete(id);
+
+function runFrame() {
+  for (const [id, callback] of [...waiting]) {
+    if (waiting.delete(id)) callback(songClock);
+  }
+}
 
 async function until(condition) {
   do await new Promise(realFrame); while (!condition());
 }
 
-// A frame plays at most a tenth of a second.
+// A frame plays at most a tenth of a second. These don't wait to be painted.
 async function play(seconds) {
   await until(() => true);
   for (let tenth = 0; tenth < Math.round(seconds * 10); tenth++) {
-    await until(() => true);
     songClock += 100;
+    runFrame();
+    await scheduler.yield();
   }
 
   await until(() => true);

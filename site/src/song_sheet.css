@@ -54,3 +54,27 @@ p { margin: 0; }
 }
 
 .mark.passed { color: #57508f; }
+
+/* A high-contrast theme drops backgrounds and shadows, unless they're in its own colors. */
+@media (forced-colors: active) {
+  .track {
+    forced-color-adjust: none;
+    outline: 1px solid CanvasText;
+    background: Canvas;
+  }
+
+  .played { background: CanvasText; }
+  .band { border-color: CanvasText; }
+
+  .mark {
+    color: CanvasText;
+    text-shadow: none;
+    -webkit-text-stroke: 4px Canvas;
+    paint-order: stroke;
+  }
+
+  .mark.passed {
+    color: Canvas;
+    -webkit-text-stroke: 3px CanvasText;
+  }
+}
