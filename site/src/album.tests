@@ -1,5 +1,5 @@
 import test_tabs { css, role, wait }
-import ./player { open_game, play, wait_for_album }
+import ./player { open_game, pick_show, play, wait_for_album }
 
 with test_tabs
 
@@ -62,6 +62,19 @@ test "the album says what a missing star would take" {
   expect advice(:rehearsal, 1) == "Do it in 22.4 s for another star."
   expect advice(:rehearsal, 2) == "Do it in 16.8 s for another star."
   expect headline(Score { missed: 1, ticks: 3360 }, 6) == "So very nearly"
+}
+
+// The third line ends at 17.04 seconds in show 4, and at 15.12 in show 18.
+test "the album doesn't ask for the time that has just been made" {
+  set_time_limit(120s)
+  (number, from, to, made, asked) =
+    each((4, 2.5s, 9.1s, "17.1", "17.0"), (18, 5.9s, 12s, "15.2", "15.1"))
+  tab = open_game()
+  pick_show(tab, number)
+  play(tab, [from, to])
+  wait_for_album(tab)
+  expect tab.has_text(css("#summary"), "in {made} s. Do it in {asked} s for another star.")
+  expect tab.texts(css(".rating .earned")) == ["★★"]
 }
 
 test "Enter that's still down from the song doesn't skip the album" {

@@ -123,6 +123,13 @@ test "each leaver has their own time, and wears a coat for just their last line"
     == ["A8, B3, B6 and B7 left without an eclipse, so the show is lost."]
 }
 
+test "a leaver's time is rounded down" {
+  tab = open_game()
+  pick_show(tab, 94)
+  expect tab.texts(css(".departures li")).map(line => line.cut_text(", at ").1 else "")
+    == ["4.6 s", "13.9 s", "18.5 s"]
+}
+
 test "a leaver who is still there when the show ends hasn't left early" {
   set_time_limit(120s)
   tab = open_game()
