@@ -1,5 +1,6 @@
 import test_tabs { css, role, wait }
-import ./player { open_game, pick_show, play, wait_for_album }
+import ./nights
+import ./player { open_game, pick_show, play, ticks_in, wait_for_album }
 
 with test_tabs
 
@@ -75,6 +76,22 @@ test "the album doesn't ask for the time that has just been made" {
   wait_for_album(tab)
   expect tab.has_text(css("#summary"), "in {made} s. Do it in {asked} s for another star.")
   expect tab.texts(css(".rating .earned")) == ["★★"]
+}
+
+test "a win that's shown in the time that the album asked for, or less, earns that star" {
+  set_time_limit(120s)
+  for night in nights.week + nights.shows {
+    for stars in 1..=2 {
+      asked = ticks_in(advice(night, stars))
+      for ticks in 1..=night.song_ticks() {
+        earns_it = Score { missed: 0, ticks }.stars(night) > stars
+        if ticks_in(in_seconds(ticks)) <= asked { expect earns_it }
+
+        // Nor does it ask for a whole tenth more than it has to.
+        if ticks >= asked + 10 { expect not earns_it }
+      }
+    }
+  }
 }
 
 test "Enter that's still down from the song doesn't skip the album" {

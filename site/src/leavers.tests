@@ -1,6 +1,6 @@
 import test_tabs { BrowserTab, css, role, wait }
 import ./nights { Night }
-import ./player { open_game, open_show_1, pick_show, play, wait_for_album }
+import ./player { open_game, open_show_1, pick_show, play, ticks_in, wait_for_album }
 
 with test_tabs
 
@@ -128,6 +128,21 @@ test "a leaver's time is rounded down" {
   pick_show(tab, 94)
   expect tab.texts(css(".departures li")).map(line => line.cut_text(", at ").1 else "")
     == ["4.6 s", "13.9 s", "18.5 s"]
+}
+
+test "in every show, a leaver is there until the time that's given, and gone a tenth later" {
+  set_time_limit(120s)
+  (tab, first) = (open_game(), each(1, 26, 51, 76))
+  for number in first..first + 25 {
+    pick_show(tab, number)
+    lines = tab.texts(css(".departures li"))
+    for seat in Performance(:tour(number)).seats {
+      departure = seat.departure else continue
+      line =
+        lines.first_where(it => it.contains(chair_name(seat.chair))) else panic("it's unlisted")
+      expect ticks_in(line) <= departure < ticks_in(line) + 10
+    }
+  }
 }
 
 test "a leaver who is still there when the show ends hasn't left early" {

@@ -63,3 +63,10 @@ pub fn idle_album(day: Str) -> BrowserTab {
   wait_for_album(tab)
   tab
 }
+
+// Reads the last time in these words, such as "17.1 s", as a number of ticks.
+pub fn ticks_in(words: Str) -> Int {
+  figures = words.words().list().filter(word => word.has('.') and word[0].is_digit())
+  tenths = figures.last()?.replace(".", "").to_int() else panic("there's no time in them")
+  tenths * 10
+}
