@@ -45,6 +45,7 @@ Where the brief is silent, these were decided:
 - While the song is playing or the children are bowing, only a click or a tap on a night, or Start again, leaves the night. It leaves at once, without asking, since a try is only half a minute. Before the song, in a pause and in the album, Left, Right, Home and End move among the nights too.
 - In a high-contrast theme, an earned star is solid and any other is hollow, so a won show has a solid one. The song's track is an outline that fills, and its stars turn hollow as they go out.
 - Mute cuts off whatever is sounding, in every tab of the game, and nothing is heard until Unmute. What was cut off doesn't come back.
+- In tenths of a second, a time to beat and a leaver's time are rounded down. The player's own time is rounded up, and so is a snapshot's. Stars go by the exact times.
 - A night's record is the fewest parents missed, and then the shortest time. A night that's left before its end isn't recorded.
 
 ### The tour
@@ -147,6 +148,7 @@ No claim says what the page draws, or when a tick is played.
 - That the costumes are drawn at the rules' sizes, that each snapshot and its glint or corona agree with its caption, and that no thumb, head, tree or blur covers the sun. The tests measure the shapes in Chromium, and don't look at pixels.
 - That the hall's labels line up with their seats, and cover no phone or ring. That the exit signs cover no phone, ring or label, in a few of the fullest shows.
 - That no night of the week can be cut short, and that Curtain waits at most 5.5 seconds for a latecomer. That it's in view at 1280 by 800 and on a small phone, either way up, and that in some fifty window sizes it neither covers nor moves the hall or the big button.
+- That a win which is shown in the time that the album asked for, or less, earns that star. Every time is tried, on every night. That no leaver goes before the time that's given.
 - That the teacher's marks stay and go when they should.
 - That no key leaves a night in the song or the bow. Some twenty keys are tried, from every night's tab.
 - Saving: after a reload, from several tabs at once, and when storage is full or can't be read. A browser has no lock on its storage, so if two tabs finish within a few milliseconds, one record may be lost.

@@ -8,7 +8,7 @@ import ./nights { Night }
 import ./performance { Performance }
 import ./photo { Photo }
 import ./remarks { remark }
-import ./score { Score, in_seconds, star_lines }
+import ./score { Score, deadline_in_seconds, in_seconds, star_lines }
 import ./script
 import ./seat { Picture, Seat }
 import ./seating { Chair, chair_name }
@@ -119,5 +119,5 @@ fn advice(night: Night, stars: Int) -> Text {
   }
 
   line = star_lines.get(stars) else return "Even the tree is impressed."
-  "Do it in {in_seconds(line * night.ticks_per_line())} for another star."
+  "Do it in {deadline_in_seconds(line * night.ticks_per_line())} for another star."
 }

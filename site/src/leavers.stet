@@ -2,7 +2,7 @@
 import ./audience { stand_in }
 import ./nights { ticks_per_second }
 import ./performance { Performance }
-import ./score { in_seconds }
+import ./score { deadline_in_seconds }
 import ./seat { Seat }
 import ./seating { chair_name }
 import ./song
@@ -43,7 +43,7 @@ pub view Departures(performance: Performance) {
       if leavers.is_empty() { continue }
       <li>
         <b>{names_of(leavers)}</b>
-        " {if leavers.size == 1 { "leaves" } else { "leave" }} after line {line}, at {in_seconds(tick)}"
+        " {if leavers.size == 1 { "leaves" } else { "leave" }} after line {line}, at {deadline_in_seconds(tick)}"
       </li>
     }
   </ul>

@@ -40,8 +40,9 @@ pub fn Score.stars(self, night: Night) -> Int {
   star_lines.count(line => @ticks <= line * night.ticks_per_line())
 }
 
-// This rounds up, so a time that missed a star's limit never reads the same as that limit.
-pub fn in_seconds(ticks: Int) -> Text {
-  tenths = (ticks * 10).ceil_div(ticks_per_second)
-  "{tenths / 10}.{tenths % 10} s"
-}
+// A time that was taken is rounded up, and a deadline down, so one that reads as in time was.
+pub fn in_seconds(ticks: Int) -> Text { tenths_in_seconds((ticks * 10).ceil_div(ticks_per_second)) }
+
+pub fn deadline_in_seconds(ticks: Int) -> Text { tenths_in_seconds(ticks * 10 / ticks_per_second) }
+
+fn tenths_in_seconds(tenths: Int) -> Text { "{tenths / 10}.{tenths % 10} s" }
