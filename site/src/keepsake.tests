@@ -1,6 +1,6 @@
-import test_tabs { css }
+import test_tabs { css, wait }
 import ./performance { played }
-import ./player { open_game, play, wait_for_album }
+import ./player { idle_album, open_game, play, wait_for_album }
 
 with test_tabs
 
@@ -24,4 +24,19 @@ test "a snapshot opens at full size, is saved as a picture, and closes again" {
 
   tab.press("escape")
   expect tab.count(css("#keepsake")) == 0 and tab.is_focused("Enlarge the picture from seat B3")
+}
+
+// The sun is the same share of a picture, however large it's drawn.
+test "an enlarged picture is larger than it is in the album" {
+  set_time_limit(120s)
+  tab = idle_album("Tour")
+  for (width, height) in [(844, 390), (568, 320), (320, 568), (1280, 800)] {
+    tab.resize(width, height)
+    in_album = tab.bounding_box(css(".album li:nth-child(4) .sun-disc")).width
+    tab.click("Enlarge the picture from seat B8")
+    wait(1s)
+    expect tab.bounding_box(css(".keepsake .sun-disc")).width > in_album
+    expect tab.has_text(css(".keepsake"), "Left early")
+    tab.click("Close")
+  }
 }
