@@ -76,9 +76,9 @@ class QuietHandler(http.server.SimpleHTTPRequestHandler):
         pass
 
 
-def run_tests(tests, script_name):
-    """Each test is given a function that opens a tab, with the named script already in it."""
-    script = pathlib.Path(__file__).with_name(script_name).read_text()
+def run_tests(tests, *script_names):
+    """Each test is given a function that opens a tab, with the named scripts already in it."""
+    script = "".join(pathlib.Path(__file__).with_name(name).read_text() for name in script_names)
     handler = functools.partial(QuietHandler, directory=os.environ["SITE"])
     server = http.server.ThreadingHTTPServer(("127.0.0.1", 0), handler)
     threading.Thread(target=server.serve_forever, daemon=True).start()

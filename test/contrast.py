@@ -92,4 +92,4 @@ TESTS = [
     only_earned_stars_are_solid_in_a_light_theme,
 ]
 
-run_tests(TESTS, "eye.js")
+run_tests(TESTS, "hands.js", "eye.js")

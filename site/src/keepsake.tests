@@ -40,3 +40,27 @@ test "an enlarged picture is larger than it is in the album" {
     tab.click("Close")
   }
 }
+
+test "a saved picture has the same size and layout, whatever the window" {
+  set_time_limit(120s)
+  tab = idle_album("Tour")
+  tab.click("Enlarge the picture from seat B8")
+  for (width, height) in [(1280, 800), (568, 320)] {
+    tab.resize(width, height)
+    tab.click("Save this picture")
+  }
+
+  [file, other] = tab.downloads() else panic("there should be two downloads")
+  expect file.body == other.body and not file.body.contains("hidden")
+  for part in [
+    `viewBox="0 0 620 720"`,
+    `x="30" y="30" width="560" height="560"`,
+    `x="310" y="642" font-size="26"`,
+    `x="310" y="686" font-size="19"`,
+    `x="310" y="711" font-size="17"`,
+    "Mr Mensah, seat B8 · 4% · ",
+    "Left early",
+  ] {
+    expect file.body.contains(part)
+  }
+}
