@@ -38,6 +38,7 @@ Where the brief is silent, these were decided:
 - A night ends as soon as every parent, latecomers included, has had an eclipse or has gone, or when Curtain is pressed.
 - A snapshot marked Total shows none of the sun's disc, and any other shows some. A sliver is drawn as thin as it is, which may be a thousandth of the sun's radius.
 - A snapshot has a corona just when it's total. It has a white glint just when it isn't total and hides 90% or more. The glint is at the moon's rim, behind both discs, on the side where most of the sun shows. It's on the left if the moon is dead center, as drawn to a thousandth of the sun's radius.
+- In every window that the page fits, an enlarged snapshot is larger than it is in the album. Its words are in type of at least 11 pixels, and are in view with it, Save and Close. The saved file has the same size and layout in any window.
 - Time moves in hundredths of a second, and every seat is looked at on each one, whatever the screen's frame rate. A press takes effect from the next frame, so one that's over before then does nothing. If a frame takes over a tenth of a second, the song waits for it.
 - The press that starts the song, by mouse, key or finger, doesn't stop the moon in the song's first 0.3 seconds. If it's still down then, it's a hold from then on. Any other press is a hold at once, including one that carries on from a pause.
 - The second half of a double click or tap doesn't start the song from the hall, which the first half may have just brought into view.
@@ -156,7 +157,9 @@ No claim says what the page draws, or when a tick is played.
 
 A script, test/contrast.py, looks at the built page's pixels with Chromium's forced colors, dark and light. It checks the shape of every star on seven screens, and that the track, its bar and a teacher's mark can be seen. No real Windows theme has been tried.
 
-Another, test/mute.py, listens to the built page in Chromium. It checks that there's sound, and silence within a tenth of a second of Mute, but nothing checks how it sounds. Hiding the tab is tested, but a test can't move to another window and leave the page in view. That pauses it too, as tried by hand.
+Another, test/enlarge.py, measures a leaver's enlarged snapshot in 49 window sizes, and all 24 of a full house in three of the smallest.
+
+A third, test/mute.py, listens to the built page in Chromium. It checks that there's sound, and silence within a tenth of a second of Mute, but nothing checks how it sounds. Hiding the tab is tested, but a test can't move to another window and leave the page in view. That pauses it too, as tried by hand.
 
 ### Checked as it runs
 

@@ -37,7 +37,7 @@ test "doing nothing on Friday leaves four glints, and a saved picture keeps its 
 
   // C5's moon is 0.8 to the right of the sun, and has a radius of 99.6.
   tab.click("Enlarge the picture from seat C5")
-  expect tab.attribute(css("#keepsake .glint"), "transform") == "translate(-98.8 0)"
+  expect tab.attribute(css(".keepsake .glint"), "transform") == "translate(-98.8 0)"
   tab.click("Save this picture")
   [file] = tab.downloads() else panic("there should be one download")
   expect file.body.contains("translate(-98.8 0)") and file.body.contains("glint")

@@ -11,26 +11,36 @@ import ./seating { Chair, chair_name }
 
 pub view Keepsake(chair: Chair, picture: Picture, left_early: Bool, on.close) {
   live owner = "{parent_in(chair).label}, seat {chair_name(chair)}"
+  live said = "“{remark(chair, picture.sight)}”"
+  live facts = "{@owner} · {captions.verdict(picture.sight)} · {in_seconds(picture.instant.tick)} into the song"
 
   <dialog.Dialog class="keepsake" aria-label={@owner} on.close={on.close()}>
-    <svg id="keepsake" viewBox="0 0 620 720" font-family="Georgia, serif" text-anchor="middle">
-      <rect width="620" height="720" rx="6" fill="#fbf6e9"/>
-      <Photo chair={chair} picture={picture} x="30" y="30" width="560" height="560"/>
-      <text x="310" y="642" font-size="26" font-style="italic" fill="#2b1d3a">
-        "“{remark(chair, picture.sight)}”"
-      </text>
-      <text x="310" y="686" font-size="19" fill="#6a5d73">
-        "{@owner} · {captions.verdict(picture.sight)} · {in_seconds(picture.instant.tick)} into the song"
-      </text>
-      if left_early {
-        <text x="310" y="711" font-size="17" font-weight="700" fill="#08602f">"Left early"</text>
-      }
-    </svg>
+    <figure>
+      <Photo chair={chair} picture={picture} aria-hidden={true}/>
+      <figcaption>
+        <p class="said">{@said}</p>
+        <p class="facts">{@facts}</p>
+        if left_early { <p class="left">"Left early"</p> }
+      </figcaption>
+    </figure>
     <footer>
       <button on.click={save(chair)}>"Save this picture"</button>
       <button class="primary" autofocus on.click={on.close()}>"Close"</button>
     </footer>
   </dialog.Dialog>
+
+  // This is the file that's saved. Its words would shrink with it in a small window.
+  <div hidden>
+    <svg id="keepsake" viewBox="0 0 620 720" font-family="Georgia, serif" text-anchor="middle">
+      <rect width="620" height="720" rx="6" fill="#fbf6e9"/>
+      <Photo chair={chair} picture={picture} x="30" y="30" width="560" height="560"/>
+      <text x="310" y="642" font-size="26" font-style="italic" fill="#2b1d3a">{@said}</text>
+      <text x="310" y="686" font-size="19" fill="#6a5d73">{@facts}</text>
+      if left_early {
+        <text x="310" y="711" font-size="17" font-weight="700" fill="#08602f">"Left early"</text>
+      }
+    </svg>
+  </div>
 }
 
 fn save(chair: Chair) {

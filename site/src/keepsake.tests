@@ -10,11 +10,11 @@ test "a snapshot opens at full size, is saved as a picture, and closes again" {
   play(tab, [500ms, 3.5s])
   wait_for_album(tab)
   tab.click("Enlarge the picture from seat B3")
-  expect tab.texts(css("#keepsake text"))[0] == "“I'm not crying. It's the hall.”"
+  expect tab.texts(css(".keepsake p"))[0] == "“I'm not crying. It's the hall.”"
   tick = played(:rehearsal, [50, 350]).seats[2].best?.instant.tick else panic("B3 has no picture")
-  expect tab.texts(css("#keepsake text"))[1]
+  expect tab.texts(css(".keepsake p"))[1]
     == "Ms Byrne, seat B3 · Total · {in_seconds(tick)} into the song"
-  expect tab.attribute(css("#keepsake .moon-seen"), "transform")
+  expect tab.attribute(css(".keepsake .moon-seen"), "transform")
     == tab.attribute(css(".album li:nth-child(3) .moon-seen"), "transform")
 
   tab.click("Save this picture")
@@ -23,7 +23,8 @@ test "a snapshot opens at full size, is saved as a picture, and closes again" {
   expect file.body.contains("http://www.w3.org/2000/svg") and file.body.contains("Ms Byrne")
 
   tab.press("escape")
-  expect tab.count(css("#keepsake")) == 0 and tab.is_focused("Enlarge the picture from seat B3")
+  expect tab.count(css(".keepsake, #keepsake")) == 0
+    and tab.is_focused("Enlarge the picture from seat B3")
 }
 
 // The sun is the same share of a picture, however large it's drawn.

@@ -78,7 +78,7 @@ test "a leaver's snapshot is the best from before they went" {
 
   tab.click("Enlarge the picture from seat B8")
   if verdict == "37%" {
-    expect tab.texts(css("#keepsake text"))[1..]
+    expect tab.texts(css(".keepsake p"))[1..]
       == ["Mr Mensah, seat B8 · 37% · 5.6 s into the song", "Left early"]
   } else {
     expect not tab.is_visible("Left early")

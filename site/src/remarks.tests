@@ -18,7 +18,7 @@ test "a remark suits its picture, on both sides of each limit" {
   expect remark(0, seen(:missed, 0)) == "Was there meant to be an eclipse?"
 }
 
-// An enlarged picture has one line for its remark, which can't wrap.
+// A saved picture has one line for its remark, which can't wrap.
 test "every remark is short enough for its frame" {
   tables = [on_a_total, on_a_ring, on_a_near_miss, on_a_big_bite, on_a_nibble, on_a_miss]
   for words_of in tables {
@@ -35,5 +35,5 @@ test "all 24 remarks differ after doing nothing on Friday" with test_tabs {
   expect said[9] == "Now I fancy a party ring."
 
   tab.click("Enlarge the picture from seat B2")
-  expect tab.texts(css("#keepsake text"))[0] == "“Now I fancy a party ring.”"
+  expect tab.texts(css(".keepsake p"))[0] == "“Now I fancy a party ring.”"
 }
