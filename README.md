@@ -9,10 +9,6 @@ It's written in Stet, whose pages are experimental. It has only been tried in Ch
     stet prove          # the proofs
     stet release        # writes the site to site/dist
 
-## A question for the owner
-
-Should Curtain wait for latecomers? In 27 shows, such as show 7, a leaver can lose the show a line before a latecomer sits down. Ending it then would send that parent home with no snapshot, and the brief gives everyone one. So for now Curtain waits until they've sat down, which is at most 5.5 seconds. The other choice is to end at once, with an empty place in the album.
-
 ## How to play
 
 - **Hold** the big button or Space, or press on the hall. Each of them starts the song too. Escape pauses, and so does leaving the page. The big button or Space carries on. Before the song and in a pause, Space is for one of the small buttons if that has the focus.
