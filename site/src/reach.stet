@@ -1,14 +1,18 @@
 // The hint that tells the player when it's worth standing still.
 import math { tau }
 import ./nights { Night, sun_run }
-import ./sight { Spot, sight_since }
+import ./sight { Spot, sight_from, sight_since }
+import ./sightlines { passes_over_sun }
 
 // Whether a moon that stops after this tick will give this eye a total eclipse by the tick
 // `until`.
 pub fn is_in_reach(eye: Spot, night: Night, tick: Int, moon_steps: Int, until: Int) -> Bool {
   // A player who is told to hold never waits in vain.
   claim if result {
-    any later in tick + 1..=until { is_total_at(eye, night, later, moon_steps) }
+    any later in tick + 1..=until {
+      (before, scene) = (night.scene(later - 1, moon_steps), night.scene(later, moon_steps))
+      sight_from(eye, scene).eclipse == :total or passes_over_sun(eye, before, scene)
+    }
   }
 
   // The sun's place is rounded to a millimeter, so it changes sides halfway between two of them.
