@@ -37,7 +37,7 @@ Where the brief is silent, these were decided:
 - In every window that the page fits, an enlarged snapshot is larger than it is in the album. Its words are in type of at least 11 pixels, and are in view with it, Save and Close. The saved file has the same size and layout in any window.
 - Time moves in hundredths of a second, and every seat is looked at on each one, whatever the screen's frame rate. A press takes effect from the next frame, so one that's over before then does nothing. If a frame takes over a tenth of a second, the song waits for it.
 - The press that starts the song, by mouse, key or finger, doesn't stop the moon in the song's first 0.3 seconds. If it's still down then, it's a hold from then on. Any other press is a hold at once, including one that carries on from a pause.
-- The second half of a double click or tap doesn't start the song from the hall, which the first half may have just brought into view.
+- Before the song, a finger on the hall starts it, so the page is scrolled from anywhere else. The second half of a double click in the album or All shows doesn't start it, though it may land on the hall.
 - Nothing moves or is held unless the song is playing.
 - While the song is playing or the children are bowing, only a click or a tap on a night, or Start again, leaves the night. It leaves at once, without asking, since a try is only half a minute. Before the song, in a pause and in the album, Left, Right, Home and End move among the nights too.
 - In a high-contrast theme, an earned star is solid and any other is hollow, so a won show has a solid one. The song's track is an outline that fills, and its stars turn hollow as they go out.
@@ -140,7 +140,7 @@ No claim says what the page draws, or when a tick is played.
 - That the teacher earns three stars on all 105 nights, on time or up to a tenth of a second early or late, with holds that a person could make. That a player who copies them does too, after a starting press of up to 0.3 seconds. That doing nothing wins none of them.
 - That the shows differ, vary and haven't changed. That they get harder, going by their parents and leavers, and by a simulated player who obeys the rings. No person has played them.
 - That every seat leaves at least 0.3 seconds, in one stretch, in which to stop the moon, and that it has a ring for as long as stopping would reach it. Both are tried for every night, seat and place on the moon's path, as if the parent stayed to the end. A leaver's ring is tried on each tick of the sun's last lap before they go, at every 17th place.
-- That the shadow is drawn over just the seats that see an eclipse, and that the dashed outline goes as far as the shadow will. That every seat under the outline is reached by holding, wherever the moon stops with the whole song to go.
+- That the shadow is drawn over just the seats that see an eclipse at that tick, and that the dashed outline goes as far as the shadow will. That every seat under the outline is reached by holding, wherever the moon stops with the whole song to go.
 - That the page shows the same children, shadows, rings and pictures as the rules at 10, 24, 60 and 144 frames a second, and after a stall or a pause.
 - That the costumes are drawn at the rules' sizes, that each snapshot and its glint or corona agree with its caption, and that no thumb, head, tree or blur covers the sun. The tests measure the shapes in Chromium, and don't look at pixels.
 - That the hall's labels line up with their seats, and cover no phone or ring. That the exit signs cover no phone, ring or label, in a few of the fullest shows.
