@@ -54,7 +54,7 @@ Where the brief is silent, these were decided:
 - The shows get harder. Someone who holds whenever any ring shows, 0.3 seconds late, wins at least five of shows 1 to 10, and at most fifteen of shows 51 to 100.
 - Every show has a leaver, who goes when a given line ends, from the first to the fifth, and at least a line after sitting down. They see that line's last hundredth of a second, and nothing later. They wear a coat for that line, and then their chair is empty.
 - A leaver still counts once, and keeps their best picture from while they were seated. The album marks it "Left early", and so does the saved picture. If the show ends before they're due to go, they haven't left, and it isn't marked.
-- A leaver's phone has a white ring just when holding would reach them before they go.
+- Until the bow, a leaver's phone has a white ring just when holding would reach them before they go.
 - If they go without a total eclipse, the show is lost, and the page says so at once. The song goes on for the others, and the stars on its track go out.
 
 ### Curtain
@@ -64,7 +64,7 @@ Where the brief is silent, these were decided:
 - It stops the song where it is. The children bow, the page says that the show is lost, and the album has the pictures as they stand. Only those who had already gone are marked "Left early".
 - That's a finished try. Everyone without a total eclipse is missed, and the record goes by the usual rule. Curtain never earns a star or makes a record worse, and a try in which it isn't pressed is like any other.
 - Pressing it isn't a hold. Enter presses it, and so does Space in a pause, but in the song Space is only a hold.
-- It appears without taking the focus, or covering or moving the hall or the big button. In the song it has the place of All shows, which can't be opened then, and in a pause both are there.
+- It appears without taking the focus, or covering the hall or the big button. It doesn't move them either, unless it brings a scrollbar that takes up room. In the song it has the place of All shows, which can't be opened then, and in a pause both are there.
 
 ### The teacher
 
@@ -74,10 +74,16 @@ Where the brief is silent, these were decided:
 - However the teacher's try ends, their holds stay marked on the track for the player's tries of that night, until another night is chosen or the page is reloaded. The marks only guide, and those tries earn stars as usual.
 - Only the player's own finished try changes a record, and only that night's. The teacher never earns the player anything.
 
-### Two limits
+### Limits
 
 - Holding is the only way to stop the moon, as the brief says. A screen reader's click starts the song, but can't stop her.
-- Albums aren't kept. One goes for good on a reload, on playing again or on choosing another night, apart from any pictures that were saved by hand.
+- Albums aren't kept. One goes for good on a reload, on playing again, on Show me or on choosing another night, apart from any pictures that were saved by hand.
+- All shows keeps typed digits however long you wait, so typing 7 and then 12 opens show 2.
+- Where a scrollbar takes up room, the hall and the big button can move by up to 15 pixels as Curtain appears.
+- Pause, Mute and Start again ignore a second finger while the first holds the moon.
+- Damaged records are dropped without a word, or shown as they are.
+- White rings and the dashed outline stay in the bow after Curtain, though there's nothing left to hold for.
+- A snapshot from a leaver's last moment can read a tenth of a second later than they were said to go.
 
 ### Proved
 
@@ -109,7 +115,7 @@ The proofs cover the rules. What the page draws from them, such as a picture, a 
 
 **The white rings** (reach.stet, performance.stet)
 
-- If a seat has a white ring, a moon that stands still from that tick on gives it a total eclipse before the song ends, and before its owner goes. That every such seat gets a white ring is only tested.
+- If a seat has a white ring, a moon that stands still from that tick on gives it a total eclipse before the song ends, and before its owner goes, unless Curtain ends the show first. That every such seat gets a white ring is only tested.
 
 **Stars and records** (score.stet, records.stet)
 
@@ -144,7 +150,7 @@ No claim says what the page draws, or when a tick is played.
 - That the page shows the same children, shadows, rings and pictures as the rules at 10, 24, 60 and 144 frames a second, and after a stall or a pause.
 - That the costumes are drawn at the rules' sizes, that each snapshot and its glint or corona agree with its caption, and that no thumb, head, tree or blur covers the sun. The tests measure the shapes in Chromium, and don't look at pixels.
 - That the hall's labels line up with their seats, and cover no phone or ring. That the exit signs cover no phone, ring or label, in a few of the fullest shows.
-- That no night of the week can be cut short, and that Curtain waits at most 5.5 seconds for a latecomer. That it's in view at 1280 by 800 and on a small phone, either way up, and that in some fifty window sizes it neither covers nor moves the hall or the big button.
+- That no night of the week can be cut short, and that Curtain waits at most 5.5 seconds for a latecomer. That it's in view at 1280 by 800 and on a small phone, either way up, and that in some fifty window sizes, with no scrollbar, it neither covers nor moves the hall or the big button.
 - That a win which is shown in the time that the album asked for, or less, earns that star. Every time is tried, on every night. That no leaver goes before the time that's given.
 - That the teacher's marks stay and go when they should.
 - That no key leaves a night in the song or the bow. Some twenty keys are tried, from every night's tab.
