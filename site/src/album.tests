@@ -1,6 +1,6 @@
 import test_tabs { css, role, wait }
-import ./nights
-import ./player { open_game, pick_show, play, ticks_in, wait_for_album }
+import ./page_helpers { open_game, pick_show, play, ticks_in, wait_for_album }
+import ./rule_helpers { all_nights }
 
 with test_tabs
 
@@ -80,7 +80,7 @@ test "the album doesn't ask for the time that has just been made" {
 
 test "a win that's shown in the time that the album asked for, or less, earns that star" {
   set_time_limit(120s)
-  for night in nights.week + nights.shows {
+  for night in all_nights {
     for stars in 1..=2 {
       asked = ticks_in(advice(night, stars))
       for ticks in 1..=night.song_ticks() {

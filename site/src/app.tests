@@ -1,5 +1,5 @@
 import test_tabs { BrowserTab, css, wait }
-import ./player { idle_album, open_game, pick_show, play, wait_for_album }
+import ./page_helpers { idle_album, open_game, pick_show, play, wait_for_album }
 
 with test_tabs
 

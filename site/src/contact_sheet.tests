@@ -1,5 +1,5 @@
 import test_tabs { css, wait }
-import ./player { open_game, play, wait_for_album }
+import ./page_helpers { open_game, play, wait_for_album }
 
 with test_tabs
 

@@ -1,7 +1,7 @@
 import test_tabs { BrowserTab, css, open_blank_tab, wait }
 import ./nights { Night }
+import ./page_helpers { open_game, pick_show, place_of, play, wait_for_album }
 import ./perspective { stand_at }
-import ./player { open_game, pick_show, place_of, play, wait_for_album }
 
 with test_tabs
 

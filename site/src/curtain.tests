@@ -1,6 +1,8 @@
 import test_tabs { BrowserTab, css, open_blank_tab, role, wait }
 import ./game { Phase }
-import ./player { idle_album, open_game, open_show_1, pick_show, place_of, play, wait_for_album }
+import ./page_helpers {
+  idle_album, open_game, open_show_1, pick_show, place_of, play, wait_for_album,
+}
 
 with test_tabs
 

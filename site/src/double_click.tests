@@ -1,5 +1,5 @@
 import test_tabs { BrowserTab, css, wait }
-import ./player { idle_album, open_show_1 }
+import ./page_helpers { idle_album, open_show_1 }
 
 with test_tabs
 

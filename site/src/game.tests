@@ -1,5 +1,5 @@
-import ./lessons { teachers_cues }
 import ./nights
+import ./rule_helpers { all_nights, teachers_cues }
 
 // Plays with nothing pressed, and asks for the curtain before every tick.
 fn impatient(night: Night, player: Player) -> Game {
@@ -33,7 +33,7 @@ test "the curtain comes down once, in the song or in a pause, and lets go of wha
 
 test "copying the teacher earns three stars, after a starting press of up to 0.3 seconds" {
   set_time_limit(120s)
-  night = each(nights.week + nights.shows)
+  night = each(all_nights)
   cues = teachers_cues(night)
   for length in [0, 1, 15, 29, 30] {
     var game = Game(night)

@@ -1,5 +1,5 @@
 import test_tabs { BrowserTab, css }
-import ./player { idle_album }
+import ./page_helpers { idle_album }
 import ./sight { Eclipse }
 
 fn side_of(eclipse: Eclipse, coverage: Coverage, moon_offset: Int) -> Side? {

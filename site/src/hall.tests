@@ -1,5 +1,5 @@
 import test_tabs { css, open_tab, wait }
-import ./player { open_game, play }
+import ./page_helpers { open_game, play }
 
 with test_tabs
 

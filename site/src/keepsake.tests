@@ -1,6 +1,6 @@
 import test_tabs { css, wait }
-import ./performance { played }
-import ./player { idle_album, open_game, play, wait_for_album }
+import ./page_helpers { idle_album, open_game, play, wait_for_album }
+import ./rule_helpers { played }
 
 with test_tabs
 

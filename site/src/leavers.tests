@@ -1,6 +1,6 @@
 import test_tabs { BrowserTab, css, role, wait }
 import ./nights { Night }
-import ./player { open_game, open_show_1, pick_show, play, ticks_in, wait_for_album }
+import ./page_helpers { open_game, open_show_1, pick_show, play, ticks_in, wait_for_album }
 
 with test_tabs
 

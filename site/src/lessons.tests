@@ -1,13 +1,8 @@
-import ./performance { played }
+import ./rule_helpers { all_nights, played, teachers_cues }
 import ./score { Score }
 
-// The ticks at which the teacher presses and lets go, in turn.
-pub fn teachers_cues(night: Night) -> List<Int> {
-  lesson_for(night).flat_map(stop => [stop.from, stop.to])
-}
-
 test "the teacher makes at most five holds, and no hold or gap is under 0.3 seconds" {
-  night = each(nights.week + nights.shows)
+  night = each(all_nights)
   cues = teachers_cues(night)
   expect 2 <= cues.size <= 10
 
@@ -25,7 +20,7 @@ test "the teacher makes at most five holds, and no hold or gap is under 0.3 seco
 
 test "the teacher's holds earn three stars, even when they're up to 0.1 seconds early or late" {
   set_time_limit(120s)
-  night = each(nights.week + nights.shows)
+  night = each(all_nights)
   for lateness in -10..=10 {
     performance = played(night, teachers_cues(night).map(cue => cue + lateness))
     expect Score.of(performance).stars(night) == 3

@@ -1,3 +1,4 @@
+import ./rule_helpers { all_nights }
 import ./seating { chair_count }
 
 test "the sun runs to the right, back through the middle and to the left" {
@@ -32,6 +33,5 @@ test "four parents are late on Thursday, by one line or two" {
 fn chairs() -> List<Chair> { List.filled_by(chair_count, chair => chair) }
 
 test "each night leads to the next, from Monday to the last show" {
-  all = week + shows
-  for index, night in all { expect night.next() == all.get(index + 1) }
+  for index, night in all_nights { expect night.next() == all_nights.get(index + 1) }
 }

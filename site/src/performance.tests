@@ -1,21 +1,10 @@
-import ./lessons { teachers_cues }
+import ./eclipse_model { is_eclipsed }
 import ./nights
-import ./reach { is_eclipsed }
+import ./rule_helpers { all_nights, played, teachers_cues }
 import ./seating
 
-// Plays to the end, or until the given tick. The player presses at the first of the cues, lets go
-// at the second, and so on.
-pub fn played(night: Night, cues: [Int], until: Int? = none) -> Performance {
-  var performance = Performance(night)
-  while not performance.is_over() and performance.tick != until {
-    performance.advance(cues.count(cue => cue <= performance.tick) % 2 == 1)
-  }
-
-  performance
-}
-
 test "every night can be won by halfway through the song" {
-  night = each(nights.week + nights.shows)
+  night = each(all_nights)
   performance = played(night, teachers_cues(night))
   expect performance.is_won() and performance.tick <= night.song_ticks() / 2
 }
@@ -31,7 +20,7 @@ table lucky_count(night: Night) -> Int? {
 }
 
 test "doing nothing wins no night, and on all but twelve leaves most without an eclipse" {
-  night = each(nights.week + nights.shows)
+  night = each(all_nights)
   performance = played(night, [])
   expect performance.tick == night.song_ticks() and not performance.is_won()
   if lucky_count(night) is some(count) {
@@ -42,7 +31,7 @@ test "doing nothing wins no night, and on all but twelve leaves most without an 
 }
 
 test "no night is won by stopping once and never letting go" {
-  night = each(nights.week + nights.shows)
+  night = each(all_nights)
   for tick in 0..night.staging().moon_lap by 50 { expect not played(night, [tick]).is_won() }
 }
 

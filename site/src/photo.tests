@@ -1,8 +1,9 @@
 // These measure the discs as the browser has laid them out, after every style and transform.
 import test_tabs { BoundingBox, BrowserTab, css, wait }
 import ./nights { Night }
-import ./performance { Performance, played }
-import ./player { open_game, play, wait_for_album }
+import ./page_helpers { open_game, play, wait_for_album }
+import ./performance { Performance }
+import ./rule_helpers { played }
 import ./seating { chair_name }
 
 with test_tabs

@@ -1,22 +1,6 @@
+import ./eclipse_model { is_eclipsed }
+import ./rule_helpers { all_nights }
 import ./seating { Chair, chair_count, eye_at }
-import ./sight { Scene }
-
-// A plain model of the rule for a total eclipse, which carries the moon back along the lines of
-// sight to the sun's track.
-pub fn is_eclipsed(eye: Spot, before: Scene, after: Scene) -> Bool {
-  (offset, margin) = on_the_track(eye, after)
-  if offset.abs() <= margin { return true }
-  (offset_before, margin_before) = on_the_track(eye, before)
-  margin >= 0 and margin_before >= 0 and offset * offset_before < 0
-}
-
-// Returns how far the moon is to the right of the sun, and how much larger its radius is. Both are
-// multiplied by the moon's distance, so that nothing is divided.
-fn on_the_track(eye: Spot, scene: Scene) -> (Int, Int) {
-  distance = eye.y - scene.moon.center.y
-  moon_x = eye.x * distance + (scene.moon.center.x - eye.x) * eye.y
-  (moon_x - scene.sun.center.x * distance, scene.moon.radius * eye.y - scene.sun.radius * distance)
-}
 
 fn is_eclipsed_at(eye: Spot, night: Night, tick: Int, steps: Int) -> Bool {
   is_eclipsed(eye, night.scene(tick - 1, steps), night.scene(tick, steps))
@@ -26,7 +10,7 @@ fn is_eclipsed_at(eye: Spot, night: Night, tick: Int, steps: Int) -> Bool {
 // would get past a sample.
 test "a seat is in reach from the start, until the last tick that would give it an eclipse" {
   set_time_limit(120s)
-  night = each(nights.week + nights.shows)
+  night = each(all_nights)
   for steps in 0..night.staging().moon_lap {
     first = night.song_ticks() - night.staging().sun_lap + 1
     last_lap = List.filled_by(night.staging().sun_lap, i => {
@@ -67,7 +51,7 @@ test "the rings are the same on every lap of the moon" (night: Night, chair: Cha
 }
 
 test "the player has at least 0.3 seconds in one stretch to stop the moon for any seat" {
-  night = each(nights.week + nights.shows)
+  night = each(all_nights)
   for chair in 0..chair_count {
     if night.arrival(chair) is none { continue }
 

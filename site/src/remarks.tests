@@ -1,5 +1,5 @@
 import test_tabs { css }
-import ./player { idle_album }
+import ./page_helpers { idle_album }
 import ./sight { Coverage, Eclipse }
 
 fn seen(eclipse: Eclipse, coverage: Coverage) -> Sight {

@@ -1,5 +1,5 @@
 import test_tabs { BoundingBox, css }
-import ./player { open_game }
+import ./page_helpers { open_game }
 
 with test_tabs
 

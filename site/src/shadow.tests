@@ -1,5 +1,6 @@
 import ./perspective { project }
 import ./reach { is_in_reach }
+import ./rule_helpers { all_nights }
 import ./seating { chair_count, eye_at }
 import ./sight { sight_from, sight_since }
 
@@ -46,7 +47,7 @@ test "the sweep is drawn over every seat that a still moon gives an eclipse" (
 // The player is told that the shadow will go wherever the outline is, however thin its tip.
 test "every seat under the sweep is in reach, wherever the moon stops" {
   set_time_limit(120s)
-  night = each(nights.week + nights.shows)
+  night = each(all_nights)
   for steps in 0..night.staging().moon_lap {
     outline = sweep(night, 0, steps)
     for chair in 0..chair_count {
@@ -58,7 +59,7 @@ test "every seat under the sweep is in reach, wherever the moon stops" {
 }
 
 test "the sweep goes just as far as the shadow's tip will before the song ends" {
-  night = each(nights.week + nights.shows)
+  night = each(all_nights)
   steps = night.staging().moon_lap / 8
   var (left, right) = (F64.infinity(), -F64.infinity())
   for tick in reverse 0..=night.song_ticks() {

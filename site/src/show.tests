@@ -1,11 +1,11 @@
 // The page is compared with the rules, which are played a tick at a time and have no frames.
 import test_tabs { BrowserTab, css, wait }
 import ./captions
-import ./lessons { teachers_cues }
-import ./performance { Performance, played }
+import ./page_helpers { idle_album, open_game, place_of, play, wait_for_album }
+import ./performance { Performance }
 import ./perspective { polygon, stand_at }
-import ./player { idle_album, open_game, place_of, play, wait_for_album }
 import ./reach { is_in_reach }
+import ./rule_helpers { played, teachers_cues }
 import ./seating { chair_name, eye_at }
 import ./shadow
 import ./sight { Disc }

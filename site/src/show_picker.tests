@@ -1,6 +1,6 @@
 import test_tabs { BrowserTab, css, open_blank_tab, role, wait }
-import ./lessons { teachers_cues }
-import ./player { open_game, open_show_1, pick_show, play, wait_for_album, week_won }
+import ./page_helpers { open_game, open_show_1, pick_show, play, wait_for_album, week_won }
+import ./rule_helpers { teachers_cues }
 
 with test_tabs
 

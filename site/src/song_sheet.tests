@@ -1,5 +1,5 @@
 import test_tabs { BrowserTab, css, role, wait }
-import ./player { idle_album, open_show_1, pick_show, play, wait_for_album }
+import ./page_helpers { idle_album, open_show_1, pick_show, play, wait_for_album }
 
 with test_tabs
 

@@ -1,7 +1,8 @@
 import test_tabs { css, role }
 import ./nights { Night, shows }
-import ./performance { Performance, played }
-import ./player { open_game, play, wait_for_album, week_won }
+import ./page_helpers { open_game, play, wait_for_album, week_won }
+import ./performance { Performance }
+import ./rule_helpers { played }
 import ./staging { Visit }
 
 fn visits_to(night: Night) -> List<Visit> { night.staging().visits.filter_map(visit => visit) }

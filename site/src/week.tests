@@ -1,6 +1,6 @@
 import test_tabs { BrowserTab, css, open_blank_tab, wait }
 import ./game { Phase }
-import ./player { open_game, place_of, play, wait_for_album }
+import ./page_helpers { open_game, place_of, play, wait_for_album }
 
 with test_tabs
 

@@ -1,0 +1,22 @@
+// Helpers for the tests that play the game by its rules, with no page.
+import ./lessons { lesson_for }
+import ./nights { Night }
+import ./performance { Performance }
+
+pub const all_nights = nights.week + nights.shows
+
+// Plays to the end, or until the given tick. The player presses at the first of the cues, lets go
+// at the second, and so on.
+pub fn played(night: Night, cues: [Int], until: Int? = none) -> Performance {
+  var performance = Performance(night)
+  while not performance.is_over() and performance.tick != until {
+    performance.advance(cues.count(cue => cue <= performance.tick) % 2 == 1)
+  }
+
+  performance
+}
+
+// The ticks at which the teacher presses and lets go, in turn.
+pub fn teachers_cues(night: Night) -> List<Int> {
+  lesson_for(night).flat_map(stop => [stop.from, stop.to])
+}
