@@ -1,5 +1,5 @@
 import test_tabs { css, role, wait }
-import ./page_helpers { open_game, pick_show, play, ticks_in, wait_for_album }
+import ./page_helpers { open_game, open_night, open_show, play, ticks_in, wait_for_album }
 import ./rule_helpers { all_nights }
 
 with test_tabs
@@ -48,8 +48,7 @@ test "when the song runs out, everyone still takes a picture home" {
 // Thursday's third line ends at 15.6 seconds, and Monday's at 16.8.
 test "a win is rated by its own night's song" {
   set_time_limit(120s)
-  tab = open_game()
-  tab.click(css(".day", text: "Thu"))
+  tab = open_night("Thu")
   play(tab, [7.5s, 10.3s])
   wait_for_album(tab)
   expect tab.texts(css("#summary"))
@@ -70,8 +69,7 @@ test "the album doesn't ask for the time that has just been made" {
   set_time_limit(120s)
   (number, from, to, made, asked) =
     each((4, 2.5s, 9.1s, "17.1", "17.0"), (18, 5.9s, 12s, "15.2", "15.1"))
-  tab = open_game()
-  pick_show(tab, number)
+  tab = open_show(number)
   play(tab, [from, to])
   wait_for_album(tab)
   expect tab.has_text(css("#summary"), "in {made} s. Do it in {asked} s for another star.")

@@ -1,5 +1,7 @@
 import test_tabs { BrowserTab, css, wait }
-import ./page_helpers { idle_album, open_game, pick_show, play, wait_for_album }
+import ./page_helpers {
+  idle_album, open_game, open_night, pick_show, play, store_records, wait_for_album,
+}
 
 with test_tabs
 
@@ -50,8 +52,7 @@ test "the game fits a small phone, either way up" {
 test "the game fits every window from a small phone's up, with a hall that's large enough to play" {
   set_time_limit(120s)
   width = each(320, 400, 559, 568, 639, 640, 700, 767, 768, 991, 992, 1400)
-  tab = open_game()
-  tab.click(css(".day", text: "Tue"))
+  tab = open_night("Tue")
   for height in [320, 360, 480, 543, 544, 568, 700, 1000] {
     if max(width, height) < 568 { continue }
 
@@ -65,7 +66,7 @@ test "the tour fits the smallest windows, with all of its shows won" {
   set_time_limit(120s)
   tab = open_game()
   won = List.filled_by(100, index => `"show-` + "{index + 1}" + `":{"missed":0,"ticks":900}`)
-  tab.store(:local, "eclipse-records", `{"best":{` + won.join(",") + `}}`)
+  store_records(tab, `{"best":{` + won.join(",") + `}}`)
   pick_show(tab, 100)
   expect tab.texts(css(".shows-won")) == ["100 won"]
   for (width, height) in [(320, 568), (568, 320), (680, 320), (991, 320), (720, 544)] {
@@ -106,8 +107,7 @@ test "clicking about at random breaks nothing" {
 
 test "a full house can be won from the keyboard" {
   set_time_limit(120s)
-  tab = open_game()
-  tab.click(css(".day", text: "Fri"))
+  tab = open_night("Fri")
   play(tab, [0s, 1.3s, 7.55s, 8.8s])
   wait_for_album(tab)
   expect tab.texts(css(".verdict")) == List.filled(24, "Total")

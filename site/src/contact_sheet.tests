@@ -1,5 +1,5 @@
 import test_tabs { css, wait }
-import ./page_helpers { open_game, play, wait_for_album }
+import ./page_helpers { open_game, open_night, play, wait_for_album }
 
 with test_tabs
 
@@ -32,8 +32,7 @@ test "a picture keeps the moon's face as it was, after she has walked on" {
 
 test "a parent who has seen nothing hasn't missed it until the night is over" {
   set_time_limit(120s)
-  tab = open_game()
-  tab.click(css(".day", text: "Tue"))
+  tab = open_night("Tue")
   play(tab, [])
   wait(5s)
   expect tab.is_visible("A1 Not yet") and tab.is_visible("A3 32%")

@@ -1,6 +1,8 @@
-import test_tabs { BrowserTab, css, open_blank_tab, wait }
+import test_tabs { BrowserTab, css, wait }
 import ./nights { Night }
-import ./page_helpers { open_game, pick_show, place_of, play, wait_for_album }
+import ./page_helpers {
+  hold_pointer, hold_space, open_by_touch, open_game, open_show, place_of, play, wait_for_album,
+}
 import ./perspective { stand_at }
 
 with test_tabs
@@ -51,9 +53,7 @@ test "the pointer holds the moon, and can be let go anywhere" {
 }
 
 test "a finger on the hall holds the moon" {
-  tab = open_blank_tab()
-  tab.add_touch_screen()
-  tab.visit("/")
+  tab = open_by_touch()
   tab.tap("Start the song")
   tab.finger_down(css(".hall"), 100.0, 100.0)
   tab.finger_move(css(".hall"), 100.0, 200.0)
@@ -64,9 +64,7 @@ test "a finger on the hall holds the moon" {
 
 test "two fingers each hold the moon, and a touch that's interrupted lets go" {
   set_time_limit(120s)
-  tab = open_blank_tab()
-  tab.add_touch_screen()
-  tab.visit("/")
+  tab = open_by_touch()
   tab.tap("Start the song")
   tab.finger_down(css(".hall"), 100.0, 100.0)
   tab.finger_down(css(".hall"), 200.0, 100.0, finger: 2)
@@ -232,24 +230,10 @@ test "a change of visibility is enough to pause the song" {
   expect movement(tab) == nobody and tab.is_visible("Paused")
 }
 
-fn hold_space(tab: BrowserTab, time: Duration) {
-  tab.key_down("space")
-  wait(time)
-  tab.key_up("space")
-}
-
-fn hold_pointer(tab: BrowserTab, target: Str, time: Duration) {
-  tab.hover(css(target))
-  tab.pointer_down()
-  wait(time)
-  tab.pointer_up()
-}
-
 test "a slow press on Start doesn't spoil a copy of the teacher" {
   set_time_limit(120s)
   (way, time) = (each("#hold", "space", ".hall"), each(50ms, 150ms, 250ms))
-  tab = open_game()
-  pick_show(tab, 27)
+  tab = open_show(27)
   if way == "space" { hold_space(tab, time) } else { hold_pointer(tab, way, time) }
   wait(1.7s - time)
   hold_space(tab, 2.1s)
@@ -273,9 +257,7 @@ test "the press that starts the song is a hold from 0.3 seconds on" {
 
 test "a finger that starts the song waits 0.3 seconds too, but a second finger doesn't" {
   set_time_limit(120s)
-  tab = open_blank_tab()
-  tab.add_touch_screen()
-  tab.visit("/")
+  tab = open_by_touch()
   tab.finger_down(css(each("#hold", ".hall")), 100.0, 20.0)
   wait(100ms)
   expect tab.is_visible("Hold to stop the moon")

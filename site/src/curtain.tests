@@ -1,14 +1,11 @@
-import test_tabs { BrowserTab, css, open_blank_tab, role, wait }
+import test_tabs { BrowserTab, css, role, wait }
 import ./game { Phase }
 import ./page_helpers {
-  idle_album, open_game, open_show_1, pick_show, place_of, play, wait_for_album,
+  chairs_in, idle_album, night_tab, open_by_touch, open_game, open_night, open_show, pick_night,
+  pick_show, place_of, play, stored_records, wait_for_album,
 }
 
 with test_tabs
-
-fn chairs_in(tab: BrowserTab, citations: Str) -> List<Text> {
-  tab.texts(css(citations)).map(cite => "{cite.cut_last(' ').1 else ""}")
-}
 
 fn chairs_with(tab: BrowserTab, verdict: Str) -> List<Text> {
   (chairs, verdicts) = (chairs_in(tab, ".album cite"), tab.texts(css(".verdict")))
@@ -43,8 +40,7 @@ fn lose_show_1(tab: BrowserTab) {
 
 // Show 94 is lost at 4.64 s, and this plays it up to 7.0 s.
 fn lose_show_94() -> BrowserTab {
-  tab = open_game()
-  pick_show(tab, 94)
+  tab = open_show(94)
   play(tab, [])
   wait(7s)
   tab
@@ -52,7 +48,7 @@ fn lose_show_94() -> BrowserTab {
 
 test "Curtain ends a lost show with the pictures as they stand, and it counts as a try" {
   set_time_limit(120s)
-  tab = open_show_1()
+  tab = open_night("Tour")
   lose_show_1(tab)
   (sun, moon) = (place_of(tab, ".sun"), place_of(tab, ".moon"))
   expect tab.count(css(".contact-sheet b", text: "Not yet")) == 2
@@ -71,14 +67,14 @@ test "Curtain ends a lost show with the pictures as they stand, and it counts as
   tab.click("Play it again")
   expect_best(tab, "all but 3")
   tab.reload()
-  tab.click(css(".day", text: "Tour"))
+  pick_night(tab, "Tour")
   expect_best(tab, "all but 3")
-  expect tab.stored(:local, "eclipse-records") == `{"best":{"show-1":{"missed":3,"ticks":700}}}`
+  expect stored_records(tab) == `{"best":{"show-1":{"missed":3,"ticks":700}}}`
 }
 
 test "a show plays on if Curtain is left alone, and pressing it later doesn't spoil that record" {
   set_time_limit(120s)
-  tab = open_show_1()
+  tab = open_night("Tour")
   lose_show_1(tab)
   wait(5.1s)
   expect tab.is_visible("Curtain")
@@ -151,7 +147,7 @@ test "the mouse doesn't hold the moon while it's down on Curtain" {
 
 test "Space that's held through the curtain presses nothing, and doesn't hold the next try" {
   set_time_limit(120s)
-  tab = open_show_1()
+  tab = open_night("Tour")
   play(tab, [1s])
   wait(6s)
   tab.click("Curtain")
@@ -171,14 +167,13 @@ test "Space that's held through the curtain presses nothing, and doesn't hold th
 
 test "there's no Curtain in the week, in a show that's being won, or for the teacher" {
   set_time_limit(120s)
-  tab = open_game()
-  tab.set_frame_rate(10)
+  tab = open_game(frame_rate: 10)
   always(
     () => not tab.is_visible("Curtain"),
     () => {
       play(tab, [])
       wait_for_album(tab)
-      tab.click(css(".day", text: "Tour"))
+      pick_night(tab, "Tour")
       play(tab, [500ms, 3.5s])
       wait_for_album(tab)
     },
@@ -206,14 +201,13 @@ test "All shows can still be opened in a lost show's pause" {
   tab.click("All shows")
   tab.click(css("#show-2"))
   expect tab.is_focused("Start the song") and not tab.is_visible("Curtain")
-  expect tab.stored(:local, "eclipse-records") is none
+  expect stored_records(tab) is none
 }
 
 // A8 loses show 7 at 5.2 s, and B1 sits down at 10.4 s.
 test "Curtain waits for a latecomer and says so, and then they have a snapshot too" {
   set_time_limit(120s)
-  tab = open_game()
-  pick_show(tab, 7)
+  tab = open_show(7)
   play(tab, [])
   wait(5.15s)
   expect tab.count(css(".curtain, .curtain-waits")) == 0
@@ -231,12 +225,9 @@ test "Curtain waits for a latecomer and says so, and then they have a snapshot t
 }
 
 fn lose_show_1_by_touch() -> BrowserTab {
-  tab = open_blank_tab()
-  tab.add_touch_screen()
-  tab.visit("/")
-  tab.resize(320, 568)
+  tab = open_by_touch(width: 320, height: 568)
   tab.set_frame_rate(10)
-  tab.tap(css(".day", text: "Tour"))
+  tab.tap(night_tab("Tour"))
   tab.tap("Start the song")
   wait(6s)
   tab

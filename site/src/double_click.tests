@@ -1,5 +1,5 @@
 import test_tabs { BrowserTab, css, wait }
-import ./page_helpers { idle_album, open_show_1 }
+import ./page_helpers { idle_album, open_night }
 
 with test_tabs
 
@@ -15,7 +15,7 @@ fn expect_only_a_later_press_starts(tab: BrowserTab, button: Str) {
 
 test "a double click on a show doesn't start its song" {
   set_time_limit(120s)
-  tab = open_show_1()
+  tab = open_night("Tour")
   tab.click("All shows")
   expect_only_a_later_press_starts(tab, css("#show-33"))
 }

@@ -1,5 +1,5 @@
 import test_tabs { BrowserTab, css }
-import ./page_helpers { idle_album }
+import ./page_helpers { chairs_in, idle_album, save_picture }
 import ./sight { Eclipse }
 
 fn side_of(eclipse: Eclipse, coverage: Coverage, moon_offset: Int) -> Side? {
@@ -16,12 +16,12 @@ test "a glint starts at 90%, and is on the left of a moon that's dead center" {
 fn glints(tab: BrowserTab) -> List<Text> {
   var found = List<Text>()
   verdicts = tab.texts(css(".verdict"))
-  for i, owner in tab.texts(css("cite")) {
+  for i, chair in chairs_in(tab, "cite") {
     glint = css(".album li:nth-child({i + 1}) .glint")
     if tab.count(glint) == 0 { continue }
 
     is_left = tab.attribute(glint, "transform")?.starts_with("translate(-") == true
-    found.push("{owner[owner.size - 2..]} {verdicts[i]} {if is_left { "left" } else { "right" }}")
+    found.push("{chair} {verdicts[i]} {if is_left { "left" } else { "right" }}")
   }
 
   found
@@ -38,8 +38,7 @@ test "doing nothing on Friday leaves four glints, and a saved picture keeps its 
   // C5's moon is 0.8 to the right of the sun, and has a radius of 99.6.
   tab.click("Enlarge the picture from seat C5")
   expect tab.attribute(css(".keepsake .glint"), "transform") == "translate(-98.8 0)"
-  tab.click("Save this picture")
-  [file] = tab.downloads() else panic("there should be one download")
+  file = save_picture(tab)
   expect file.body.contains("translate(-98.8 0)") and file.body.contains("glint")
 }
 

@@ -1,5 +1,5 @@
 import test_tabs { css, open_tab, wait }
-import ./page_helpers { open_game, play }
+import ./page_helpers { open_game, open_night, pick_night, play }
 
 with test_tabs
 
@@ -14,7 +14,7 @@ test "the costumes in the hall are as wide as the rules have them, on every nigh
   set_time_limit(120s)
   tab = open_game()
   for (day, moon_radius) in [("Mon", 480), ("Tue", 460), ("Wed", 438), ("Thu", 455), ("Fri", 440)] {
-    tab.click(css(".day", text: day))
+    pick_night(tab, day)
     pixel = 1100.0 / tab.bounding_box(css(".hall svg[role=img]")).width
     for (disc, width) in [
       (".sun-disc", 1520.0 * 0.08),
@@ -75,9 +75,7 @@ test "a phone with an eclipse keeps it and loses its ring, while the others stay
 test "near the end of the song, a phone is ringed just if holding gets it an eclipse" {
   set_time_limit(120s)
   (stop, eclipses) = each((30s, 0), (31.3s, 1))
-  tab = open_game()
-  tab.set_frame_rate(10)
-  tab.click(css(".day", text: "Wed"))
+  tab = open_night("Wed", frame_rate: 10)
   play(tab, [stop])
   rings = tab.count(css("[data-chair=C5].in-reach"))
   wait(34s - stop)

@@ -1,5 +1,5 @@
 import test_tabs { css, wait }
-import ./page_helpers { idle_album, open_game, play, wait_for_album }
+import ./page_helpers { idle_album, open_game, play, save_picture, wait_for_album }
 import ./rule_helpers { played }
 
 with test_tabs
@@ -17,8 +17,7 @@ test "a snapshot opens at full size, is saved as a picture, and closes again" {
   expect tab.attribute(css(".keepsake .moon-seen"), "transform")
     == tab.attribute(css(".album li:nth-child(3) .moon-seen"), "transform")
 
-  tab.click("Save this picture")
-  [file] = tab.downloads() else panic("there should be one download")
+  file = save_picture(tab)
   expect file.name == "eclipse-B3.svg" and file.body.starts_with("<svg")
   expect file.body.contains("http://www.w3.org/2000/svg") and file.body.contains("Ms Byrne")
 

@@ -1,13 +1,15 @@
 import test_tabs { BrowserTab, css, role, wait }
 import ./nights { Night }
-import ./page_helpers { open_game, open_show_1, pick_show, play, ticks_in, wait_for_album }
+import ./page_helpers {
+  chairs_in, open_game, open_night, open_show, pick_show, play, ticks_in, wait_for_album,
+}
 
 with test_tabs
 
 fn b8_so_far(tab: BrowserTab) -> Text { tab.texts(css(".contact-sheet p"))[3] }
 
 test "a leaver is marked before the song, puts on a coat, and leaves an empty chair" {
-  tab = open_show_1()
+  tab = open_night("Tour")
   expect tab.texts(css(".departures li")) == ["B8 leaves after line 1, at 5.6 s"]
   expect tab.texts(css(".exit-sign")) == ["6 s"] and tab.count(css("[data-leaver=B8]")) == 1
   expect tab.count(css(".coat")) == 0
@@ -23,7 +25,7 @@ test "a leaver is marked before the song, puts on a coat, and leaves an empty ch
 
 test "a leaver who was reached in time counts, and the album says that they left early" {
   set_time_limit(120s)
-  tab = open_show_1()
+  tab = open_night("Tour")
   play(tab, [500ms, 3.5s])
   wait(2.5s)
   expect b8_so_far(tab) == "B8 Total" and tab.count(css(".lost, .notice")) == 0
@@ -37,7 +39,7 @@ test "a leaver who was reached in time counts, and the album says that they left
 
 test "a leaver who goes without an eclipse loses the show at once, and the song goes on" {
   set_time_limit(120s)
-  tab = open_show_1()
+  tab = open_night("Tour")
   play(tab, [500ms])
   wait(5s)
   expect b8_so_far(tab) == "B8 Not yet" and tab.count(css(".lost, .notice, .mark.passed")) == 0
@@ -67,8 +69,7 @@ test "a leaver who goes without an eclipse loses the show at once, and the song 
 test "a leaver's snapshot is the best from before they went" {
   set_time_limit(120s)
   (day, verdict) = each(("Mon", "45%"), ("Tour", "37%"))
-  tab = open_game()
-  tab.click(css(".day", text: day))
+  tab = open_night(day)
   play(tab, [1s])
   wait(32.5s)
   expect tab.is_visible("1 s left")
@@ -87,9 +88,7 @@ test "a leaver's snapshot is the best from before they went" {
 
 test "a leaver's phone is ringed later than it would be if they stayed" {
   (day, first) = each(("Mon", 1260ms), ("Tour", 1300ms))
-  tab = open_game()
-  tab.set_frame_rate(100)
-  tab.click(css(".day", text: day))
+  tab = open_night(day, frame_rate: 100)
   play(tab, [])
   wait(first - 10ms)
   expect tab.count(css("[data-chair=B8].in-reach")) == 0
@@ -99,8 +98,7 @@ test "a leaver's phone is ringed later than it would be if they stayed" {
 
 test "each leaver has their own time, and wears a coat for just their last line" {
   set_time_limit(120s)
-  tab = open_game()
-  tab.set_frame_rate(10)
+  tab = open_game(frame_rate: 10)
   pick_show(tab, 73)
   expect tab.texts(css(".departures li")) == [
     "A8 and B7 leave after line 1, at 4.8 s",
@@ -124,8 +122,7 @@ test "each leaver has their own time, and wears a coat for just their last line"
 }
 
 test "a leaver's time is rounded down" {
-  tab = open_game()
-  pick_show(tab, 94)
+  tab = open_show(94)
   expect tab.texts(css(".departures li")).map(line => line.cut_text(", at ").1 else "")
     == ["4.6 s", "13.9 s", "18.5 s"]
 }
@@ -147,13 +144,11 @@ test "in every show, a leaver is there until the time that's given, and gone a t
 
 test "a leaver who is still there when the show ends hasn't left early" {
   set_time_limit(120s)
-  tab = open_game()
-  pick_show(tab, 73)
+  tab = open_show(73)
   play(tab, [900ms, 3.3s, 5.8s, 7.4s])
   wait_for_album(tab)
   expect tab.is_visible("A standing ovation")
-  expect tab.texts(css(".left-early + cite")).map(cite => cite.cut_last(' ').1 else "")
-    == ["A8", "B6", "B7"]
+  expect chairs_in(tab, ".left-early + cite") == ["A8", "B6", "B7"]
 }
 
 // A ring can be measured even while it doesn't show.
@@ -183,8 +178,7 @@ test "a latecomer who will also leave has both a card and a sign, and then just 
   set_time_limit(120s)
   night = nights.shows.first_where(is_left_by_a_latecomer) else panic("no show has one")
   :tour(number) = night else panic("it isn't a show")
-  tab = open_game()
-  pick_show(tab, number)
+  tab = open_show(number)
   signs = tab.count(css(".exit-sign"))
   expect signs == night.staging().visits.count(visit => visit?.leaves_after is not none)
   play(tab, [])

@@ -1,7 +1,7 @@
 // These measure the discs as the browser has laid them out, after every style and transform.
 import test_tabs { BoundingBox, BrowserTab, css, wait }
 import ./nights { Night }
-import ./page_helpers { open_game, play, wait_for_album }
+import ./page_helpers { open_game, open_night, play, save_picture, wait_for_album }
 import ./performance { Performance }
 import ./rule_helpers { played }
 import ./seating { chair_name }
@@ -85,8 +85,7 @@ test "a snapshot marked Total shows none of the sun's disc, and any other shows 
   set_time_limit(120s)
   (day, night, stop) =
     each(("Fri", Night.closing, 40), ("Wed", Night.matinee, 128), ("Wed", Night.matinee, 219))
-  tab = open_game()
-  tab.click(css(".day", text: day))
+  tab = open_night(day)
   play(tab, [10ms * stop])
   wait(3s)
   expect_true_snapshots(tab, ".contact-sheet", played(night, [stop], until: stop + 300))
@@ -100,9 +99,7 @@ test "a glint is drawn truly in the small pictures, whoever takes them" {
   set_time_limit(120s)
   (cue_count, glints) = each((0, 4), (1, 2), (2, 4))
   cues = [0, 160][..cue_count]
-  tab = open_game()
-  tab.set_frame_rate(10)
-  tab.click(css(".day", text: "Fri"))
+  tab = open_night("Fri", frame_rate: 10)
   play(tab, cues.map(cue => 10ms * cue))
   wait(8s - 10ms * (cues.last() else 0))
   expect_true_snapshots(tab, ".contact-sheet", played(:closing, cues, until: 800))
@@ -115,8 +112,7 @@ test "a glint is drawn truly in the small pictures, whoever takes them" {
 
 test "the album's snapshots are drawn as truly" {
   set_time_limit(120s)
-  tab = open_game()
-  tab.set_frame_rate(10)
+  tab = open_game(frame_rate: 10)
   play(tab, [0s])
   wait_for_album(tab)
   expect_true_snapshots(tab, ".album", played(:rehearsal, [0]))
@@ -142,8 +138,7 @@ test "each phone's discs are the sizes that its seat sees" {
 
 // Her ring is 0.4% of the sun's radius wide, which is far thinner than her phone's blur.
 test "Gran's thin ring of sun isn't blurred away" {
-  tab = open_game()
-  tab.click(css(".day", text: "Tue"))
+  tab = open_night("Tue")
   play(tab, [5.75s])
   wait(3s)
   expect tab.is_visible("C1 Ring 99%") and tab.count(css("[filter*=blur]")) == 1
@@ -153,8 +148,7 @@ test "Gran's thin ring of sun isn't blurred away" {
 // C8 is the last of Tuesday's twelve parents.
 test "an eclipse between two ticks hides the whole sun, in the album, enlarged and saved" {
   set_time_limit(120s)
-  tab = open_game()
-  tab.click(css(".day", text: "Tue"))
+  tab = open_night("Tue")
   play(tab, [500ms, 3.1s])
   wait_for_album(tab)
   expect tab.has_text(css("#summary"), "All 12 parents saw a total eclipse, in 9.8 s.")
@@ -167,8 +161,7 @@ test "an eclipse between two ticks hides the whole sun, in the album, enlarged a
   expect moon.offset == 0 and moon.radius >= 1000
   expect tab.count(css(".keepsake .corona")) == 1 and tab.count(css(".keepsake .glint")) == 0
 
-  tab.click("Save this picture")
-  [file] = tab.downloads() else panic("there should be one download")
+  file = save_picture(tab)
   expect file.body.contains("translate(0 0) scale({F64(moon.radius) / 1000.0})")
   expect file.body.contains("corona") and not file.body.contains("glint")
 }

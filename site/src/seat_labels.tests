@@ -1,5 +1,5 @@
 import test_tabs { BoundingBox, css }
-import ./page_helpers { open_game }
+import ./page_helpers { open_game, pick_night }
 
 with test_tabs
 
@@ -10,7 +10,7 @@ test "the hall's labels can be read, show who is in C6, and cover no phone or ri
   set_time_limit(120s)
   tab = open_game()
   tab.resize(each(1280, 390), 800)
-  tab.click(css(".day", text: "Fri"))
+  pick_night(tab, "Fri")
   expect tab.texts(css(".row-label text")) == ["A", "B", "C"]
   expect tab.texts(css(".number-label text")) == ["1", "2", "3", "4", "5", "6", "7", "8"]
 

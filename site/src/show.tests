@@ -1,7 +1,10 @@
 // The page is compared with the rules, which are played a tick at a time and have no frames.
 import test_tabs { BrowserTab, css, wait }
 import ./captions
-import ./page_helpers { idle_album, open_game, place_of, play, wait_for_album }
+import ./page_helpers {
+  idle_album, open_game, open_night, pick_night, place_of, play, store_records, stored_records,
+  wait_for_album,
+}
 import ./performance { Performance }
 import ./perspective { polygon, stand_at }
 import ./reach { is_in_reach }
@@ -64,12 +67,7 @@ fn expect_pictures(tab: BrowserTab, performance: Performance) {
 fn place(disc: Disc) -> Text { stand_at(disc.center, unit: F64(disc.radius) / 100.0) }
 
 // The sun is fastest on Friday, so a tick that nobody looked at would change some of the pictures.
-fn open_friday(frame_rate: Int) -> BrowserTab {
-  tab = open_game()
-  tab.set_frame_rate(frame_rate)
-  tab.click(css(".day", text: "Fri"))
-  tab
-}
+fn open_friday(frame_rate: Int) -> BrowserTab { open_night("Fri", frame_rate) }
 
 test "the same presses give the same pictures at any frame rate" {
   set_time_limit(120s)
@@ -86,8 +84,7 @@ test "a win is timed to its tick, wherever in a frame it comes" {
   play(tab, [500ms, 3.5s])
   wait_for_album(tab)
   ticks = played(:rehearsal, [50, 350]).tick
-  expect tab.stored(:local, "eclipse-records")
-    == `{"best":{"rehearsal":{"missed":0,"ticks":` + "{ticks}" + `}}}`
+  expect stored_records(tab) == `{"best":{"rehearsal":{"missed":0,"ticks":` + "{ticks}" + `}}}`
 }
 
 test "the song waits for a frame that stalls, and doesn't hurry afterward" {
@@ -126,7 +123,7 @@ test "no time passes in a pause" {
 test "the teacher wins Friday, whatever the player holds, and earns the player nothing" {
   set_time_limit(120s)
   tab = idle_album("Fri")
-  (before, cues) = (tab.stored(:local, "eclipse-records"), teachers_cues(:closing))
+  (before, cues) = (stored_records(tab), teachers_cues(:closing))
   tab.click("Show me")
   expect tab.texts(css(".notice")) == ["The teacher is playing"]
     and tab.is_focused("Watch the teacher")
@@ -160,16 +157,16 @@ test "the teacher wins Friday, whatever the player holds, and earns the player n
     expect tab.count(css(".band")) == bands
     expect tab.texts(css(".record")) == ["Your best: all but 12"]
     expect tab.texts(css(".week .earned")) == ["", "", "", "", ""]
-    expect tab.stored(:local, "eclipse-records") == before
+    expect stored_records(tab) == before
     tab.reload()
-    tab.click(css(".day", text: "Fri"))
+    pick_night(tab, "Fri")
   }
 }
 
 test "Start again in the middle of the teacher's hold gives the player a try of their own" {
   set_time_limit(120s)
   tab = idle_album("Fri")
-  tab.store(:local, "eclipse-records", none)
+  store_records(tab, none)
   tab.click("Show me")
   wait(1s)
   expect tab.is_visible("The teacher is holding")
@@ -178,19 +175,19 @@ test "Start again in the middle of the teacher's hold gives the player a try of 
   wait(9s)
   expect_shown(tab, played(:closing, [], until: 900))
   wait_for_album(tab)
-  expect tab.stored(:local, "eclipse-records") == `{"best":{"closing":{"missed":12,"ticks":2880}}}`
+  expect stored_records(tab) == `{"best":{"closing":{"missed":12,"ticks":2880}}}`
 }
 
 test "a lesson is left as any song is, by a click and not by a key" {
   set_time_limit(120s)
   tab = idle_album("Mon")
-  before = tab.stored(:local, "eclipse-records")
+  before = stored_records(tab)
   tab.click("Show me")
   wait(each(1s, 11s))
   tab.press_in(css("[aria-selected=true]"), "right")
   expect tab.is_visible("Dress rehearsal") and tab.count(css(".band")) == 1
-  tab.click(css(".day", text: "Wed"))
+  pick_night(tab, "Wed")
   wait(3s)
   expect tab.is_visible("Wednesday") and tab.is_visible("Start the song")
-  expect tab.stored(:local, "eclipse-records") == before
+  expect stored_records(tab) == before
 }

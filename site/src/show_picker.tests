@@ -1,5 +1,8 @@
-import test_tabs { BrowserTab, css, open_blank_tab, role, wait }
-import ./page_helpers { open_game, open_show_1, pick_show, play, wait_for_album, week_won }
+import test_tabs { BrowserTab, css, role, wait }
+import ./page_helpers {
+  night_tab, open_by_touch, open_game, open_night, pick_night, pick_show, play, store_records,
+  wait_for_album, week_won,
+}
 import ./rule_helpers { teachers_cues }
 
 with test_tabs
@@ -10,13 +13,12 @@ const show_73: List<Text> = ["Show 73", "The Carpet Warehouse"]
 
 test "every show is listed with its own stars" {
   tab = open_game()
-  tab.store(
-    :local,
-    "eclipse-records",
+  store_records(
+    tab,
     `{"best":{"show-1":{"missed":0,"ticks":2000},"show-2":{"missed":1,"ticks":900},`
       + `"show-10":{"missed":0,"ticks":3000},"show-100":{"missed":0,"ticks":900}}}`,
   )
-  tab.click(css(".day", text: "Tour"))
+  pick_night(tab, "Tour")
   tab.click("All shows")
   expect tab.texts(css(".shows b")) == List.filled_by(100, index => "{index + 1}")
   var stars = List<Text>.filled(100, "")
@@ -28,7 +30,7 @@ test "every show is listed with its own stars" {
 test "copying the teacher wins show 100, which is the same in any browser and has none after it" {
   set_time_limit(120s)
   (tab, other) = (open_game(), test_tabs.open_tab("/", browser: "another"))
-  tab.store(:local, "eclipse-records", week_won)
+  store_records(tab, week_won)
   tab.reload()
   for each_tab in [tab, other] { pick_show(each_tab, 100) }
   expect tab.texts(css(".theater")) == other.texts(css(".theater"))
@@ -51,14 +53,11 @@ test "copying the teacher wins show 100, which is the same in any browser and ha
 test "all six tabs fit, and show 73 can be picked by touch" {
   set_time_limit(120s)
   (width, height) = each((1280, 800), (320, 568), (568, 320))
-  tab = open_blank_tab()
-  tab.add_touch_screen()
-  tab.resize(width, height)
-  tab.visit("/")
+  tab = open_by_touch(width, height)
   boxes = tab.bounding_boxes(css("[role=tab]"))
   expect boxes.size == 6 and boxes.all(box => box.x >= 0.0 and box.x + box.width <= F64(width))
 
-  tab.tap(css(".day", text: "Tour"))
+  tab.tap(night_tab("Tour"))
   tab.tap("All shows")
   expect not tab.overflows_horizontally(css(".picker"))
   expect tab.bounding_boxes(css(".shows button")).all(box => min(box.width, box.height) >= 44.0)
@@ -86,7 +85,7 @@ test "show 73 can be picked by keys alone, by its number or with the arrows" {
 
 test "no key changes the show in the song or the bow" {
   set_time_limit(120s)
-  tab = open_show_1()
+  tab = open_night("Tour")
   play(tab, [500ms, 3.5s])
   wait(each(1s, 7.5s))
   expect tab.is_disabled("All shows")
@@ -99,7 +98,7 @@ test "no key changes the show in the song or the bow" {
 }
 
 test "looking at the list in a pause doesn't lose the try, even if Enter stays down" {
-  tab = open_show_1()
+  tab = open_night("Tour")
   play(tab, [])
   wait(3s)
   tab.press("escape")

@@ -1,5 +1,7 @@
 import test_tabs { BrowserTab, css, role, wait }
-import ./page_helpers { idle_album, open_show_1, pick_show, play, wait_for_album }
+import ./page_helpers {
+  idle_album, open_night, pick_night, pick_show, play, stored_records, wait_for_album,
+}
 
 with test_tabs
 
@@ -10,7 +12,7 @@ fn expect_guided(tab: BrowserTab) {
 }
 
 fn begin_lesson_in_show_1() -> BrowserTab {
-  tab = open_show_1()
+  tab = open_night("Tour")
   play(tab, [])
   wait(6s)
   tab.click("Curtain")
@@ -36,7 +38,7 @@ test "the teacher's holds stay marked for the player to copy, until another nigh
   wait_for_album(tab)
   expect tab.has_text(css("#summary"), "All 6 parents saw a total eclipse, in 10.5 s.")
   expect tab.is_visible(role(:img, "3 of 3 stars"))
-  expect tab.stored(:local, "eclipse-records") == `{"best":{"show-1":{"missed":0,"ticks":1050}}}`
+  expect stored_records(tab) == `{"best":{"show-1":{"missed":0,"ticks":1050}}}`
   tab.click("Play it again")
   expect_guided(tab)
 
@@ -59,7 +61,7 @@ test "the marks stay if the lesson is left for the same show, and go on a reload
 
   expect_guided(tab)
   tab.reload()
-  tab.click(css(".day", text: "Tour"))
+  pick_night(tab, "Tour")
   expect tab.texts(css("hgroup p")) == ["Show 1"] and tab.count(css(".band")) == 0
 }
 
@@ -68,10 +70,10 @@ test "the marks stay in the week too, and go when another night's tab is chosen"
   tab = idle_album("Mon")
   tab.click("Show me")
   tab.click("Start again")
-  tab.click(css(".day", text: "Mon"))
+  pick_night(tab, "Mon")
   expect_guided(tab)
   for day in ["Tour", "Mon"] {
-    tab.click(css(".day", text: day))
+    pick_night(tab, day)
     expect tab.count(css(".band")) == 0
   }
 }

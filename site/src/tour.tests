@@ -1,6 +1,8 @@
 import test_tabs { css, role }
 import ./nights { Night, shows }
-import ./page_helpers { open_game, play, wait_for_album, week_won }
+import ./page_helpers {
+  open_game, pick_night, play, store_records, stored_records, wait_for_album, week_won,
+}
 import ./performance { Performance }
 import ./rule_helpers { played }
 import ./staging { Visit }
@@ -94,7 +96,7 @@ test "each twenty shows have more parents and more leavers than the twenty befor
 test "records from before the tour still open, and a week that's won leads to show 1"
     with test_tabs {
   tab = open_game()
-  tab.store(:local, "eclipse-records", week_won)
+  store_records(tab, week_won)
   tab.reload()
   expect tab.texts(css(".week .earned")) == ["★★★", "★★", "★", "★★★", "★★"]
   expect tab.texts(css("[aria-selected=true] .day")) == ["Tour"]
@@ -102,7 +104,7 @@ test "records from before the tour still open, and a week that's won leads to sh
   for (day, time) in [
     ("Mon", "10.5"), ("Tue", "20.0"), ("Wed", "33.6"), ("Thu", "15.6"), ("Fri", "14.5"),
   ] {
-    tab.click(css(".day", text: day))
+    pick_night(tab, day)
     expect tab.texts(css(".record")) == ["Your best: everyone, in {time} s"]
   }
 }
@@ -110,15 +112,15 @@ test "records from before the tour still open, and a week that's won leads to sh
 test "a show has a record of its own, and the tab counts it" with test_tabs {
   tab = open_game()
   expect tab.texts(css(".shows-won")) == ["0 won"]
-  tab.click(css(".day", text: "Tour"))
+  pick_night(tab, "Tour")
   play(tab, [500ms, 3.5s])
   wait_for_album(tab)
   expect tab.is_visible(role(:img, "3 of 3 stars")) and tab.is_focused("On to show 2")
-  expect tab.stored(:local, "eclipse-records") == `{"best":{"show-1":{"missed":0,"ticks":1050}}}`
+  expect stored_records(tab) == `{"best":{"show-1":{"missed":0,"ticks":1050}}}`
 
   tab.reload()
   expect tab.texts(css(".shows-won")) == ["1 won"] and tab.is_visible("Dress rehearsal")
   expect tab.texts(css(".week .earned")) == ["", "", "", "", ""]
-  tab.click(css(".day", text: "Tour"))
+  pick_night(tab, "Tour")
   expect tab.texts(css("hgroup > *")) == ["Show 2", "Little Wapping Library"]
 }

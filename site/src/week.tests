@@ -1,6 +1,9 @@
-import test_tabs { BrowserTab, css, open_blank_tab, wait }
+import test_tabs { BrowserTab, css, wait }
 import ./game { Phase }
-import ./page_helpers { open_game, place_of, play, wait_for_album }
+import ./page_helpers {
+  hold_space, night_tab, open_by_touch, open_game, open_night, pick_night, place_of, play,
+  store_records, stored_records, wait_for_album,
+}
 
 with test_tabs
 
@@ -16,7 +19,7 @@ test "a win is remembered after a worse try and a reload, and the week goes on f
   tab.reload()
   expect tab.texts(css(".week .earned")) == ["★★★", "", "", "", ""]
   expect tab.is_visible("Opening night") and tab.count(css(".record")) == 0
-  tab.click(css(".day", text: "Mon"))
+  pick_night(tab, "Mon")
   expect tab.texts(css(".record")) == ["Your best: everyone, in 10.5 s"]
 }
 
@@ -41,23 +44,23 @@ test "a night that's left before its end isn't recorded" {
   for leave in ["Tue", "Mon"] {
     play(tab, [])
     wait(8s)
-    tab.click(css(".day", text: leave))
+    pick_night(tab, leave)
   }
 
   play(tab, [])
   wait(8s)
   tab.reload()
-  expect tab.stored(:local, "eclipse-records") is none
+  expect stored_records(tab) is none
 
   play(tab, [0s])
   wait_for_album(tab)
-  expect tab.stored(:local, "eclipse-records") == `{"best":{"rehearsal":{"missed":3,"ticks":3360}}}`
+  expect stored_records(tab) == `{"best":{"rehearsal":{"missed":3,"ticks":3360}}}`
 }
 
 test "tabs that play at the same time keep each other's records" {
   set_time_limit(120s)
   (winner, loser, other) = (open_game(), open_game(), open_game())
-  other.click(css(".day", text: "Tue"))
+  pick_night(other, "Tue")
   play(loser, [0s])
   play(other, [0s])
   play(winner, [500ms, 3.5s])
@@ -68,7 +71,7 @@ test "tabs that play at the same time keep each other's records" {
   for tab in [winner, loser, other] {
     tab.reload()
     expect tab.texts(css(".record")) == ["Your best: all but 8"]
-    tab.click(css(".day", text: "Mon"))
+    pick_night(tab, "Mon")
     expect tab.texts(css(".record")) == ["Your best: everyone, in 10.5 s"]
   }
 }
@@ -78,12 +81,12 @@ test "a night still ends with its album when the record can't be saved" {
   tab.set_storage_full(true)
   play(tab, [500ms, 3.5s])
   wait_for_album(tab)
-  expect tab.is_visible("A standing ovation") and tab.stored(:local, "eclipse-records") is none
+  expect tab.is_visible("A standing ovation") and stored_records(tab) is none
 }
 
 test "records that can't be read don't stop the game" {
   tab = open_game()
-  tab.store(:local, "eclipse-records", `{"best":{"rehearsal":{"missed":-1}}}`)
+  store_records(tab, `{"best":{"rehearsal":{"missed":-1}}}`)
   tab.reload()
   play(tab, [500ms, 3.5s])
   wait_for_album(tab)
@@ -94,7 +97,7 @@ test "choosing a night in the middle of a song starts afresh, and Space then sta
   tab = open_game()
   play(tab, [0s])
   wait(3s)
-  tab.click(css(".day", text: "Fri"))
+  pick_night(tab, "Fri")
   tab.key_up("space")
   wait(3s)
   expect tab.is_visible("29 s left") and tab.count(css(".phone")) == 24
@@ -110,15 +113,14 @@ test "choosing a night during the bow doesn't bring up the album" {
   play(tab, [500ms, 3.5s])
   wait(7.5s)
   expect tab.is_visible("Everyone saw it!")
-  tab.click(css(".day", text: "Wed"))
+  pick_night(tab, "Wed")
   wait(3s)
   expect tab.is_visible("Start the song") and tab.texts(css(".week .earned"))[0] == "★★★"
 }
 
 // The click leaves the focus on the night's tab, and Space doesn't move it.
 fn start_with_space(day: Str) -> BrowserTab {
-  tab = open_game()
-  tab.click(css(".day", text: day))
+  tab = open_night(day)
   tab.press("space")
   tab
 }
@@ -126,9 +128,7 @@ fn start_with_space(day: Str) -> BrowserTab {
 fn win_monday_with_space() -> BrowserTab {
   tab = start_with_space("Mon")
   wait(500ms)
-  tab.key_down("space")
-  wait(3s)
-  tab.key_up("space")
+  hold_space(tab, 3s)
   wait(7.5s)
   expect tab.is_visible("Everyone saw it!")
   tab
@@ -174,7 +174,7 @@ fn monday_in(phase: Phase) -> BrowserTab {
   tab
 }
 
-fn night_tab(number: Int) -> Text { css("[role=tab]:nth-child({number})") }
+fn nth_tab(number: Int) -> Text { css("[role=tab]:nth-child({number})") }
 
 const keys = [
   "left", "right", "up", "down", "home", "end", "pageup", "pagedown", "enter", "space", "w", "3",
@@ -188,7 +188,7 @@ test "no key leaves the night in the song or the bow, or moves the focus among t
   tab = monday_in(each(Phase.playing, Phase.bowing))
   sun = place_of(tab, ".sun")
   others = ["Unmute", css("[role=tabpanel]"), css("#hold")]
-  for target in List.filled_by(6, i => night_tab(i + 1)) + others {
+  for target in List.filled_by(6, i => nth_tab(i + 1)) + others {
     for key in keys {
       // That would turn on the sound.
       if target == "Unmute" and key.ends_with("enter") { continue }
@@ -210,7 +210,7 @@ test "before the song, in a pause and in the album, the keys move among the nigh
     (6, "left", "Friday"),
     (3, "enter", "Wednesday"),
   )
-  tab.press_in(night_tab(focus), key)
+  tab.press_in(nth_tab(focus), key)
   expect tab.texts(css("hgroup p")) == [day] and tab.is_visible("Start the song")
   tab.press_in(css("[aria-selected=true]"), "home")
   expect tab.texts(css("hgroup p")) == ["Monday"]
@@ -219,28 +219,25 @@ test "before the song, in a pause and in the album, the keys move among the nigh
 test "a click on a night or on Start again leaves at once, even after a stray key" {
   set_time_limit(120s)
   tab = monday_in(each(Phase.playing, Phase.bowing))
-  (target, day) = each((night_tab(3), "Wednesday"), ("Start again", "Monday"))
-  tab.press_in(night_tab(1), "right")
+  (target, day) = each((nth_tab(3), "Wednesday"), ("Start again", "Monday"))
+  tab.press_in(nth_tab(1), "right")
   tab.click(target)
   expect tab.texts(css("hgroup p")) == [day] and tab.is_visible("Start the song")
 }
 
 test "a tap on a night leaves at once, even while a key is held" {
   set_time_limit(120s)
-  tab = open_blank_tab()
-  tab.add_touch_screen()
-  tab.visit("/")
-  tab.tap(css(".day", text: "Tue"))
+  tab = open_by_touch()
+  tab.tap(night_tab("Tue"))
   tab.press("space")
   tab.key_down("right")
   expect tab.is_visible("Tuesday") and tab.is_visible("Hold to stop the moon")
-  tab.tap(css(".day", text: "Fri"))
+  tab.tap(night_tab("Fri"))
   expect tab.is_visible("Friday") and tab.is_visible("Start the song")
 }
 
 test "latecomers sit down after the first line and the second" {
-  tab = open_game()
-  tab.click(css(".day", text: "Thu"))
+  tab = open_night("Thu")
   play(tab, [])
   for (phones, late) in [(14, 4), (16, 2), (18, 0)] {
     wait(5s)
@@ -251,8 +248,7 @@ test "latecomers sit down after the first line and the second" {
 }
 
 test "a latecomer's chair counts down to when they arrive" {
-  tab = open_game()
-  tab.click(css(".day", text: "Thu"))
+  tab = open_night("Thu")
   play(tab, [])
 
   // A1 and B8 are due at 10.4 seconds, and A8 and C2 at 5.2.
