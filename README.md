@@ -150,7 +150,7 @@ No claim says what the page draws, or when a tick is played.
 - That the page shows the same children, shadows, rings and pictures as the rules at 10, 24, 60 and 144 frames a second, and after a stall or a pause.
 - That the costumes are drawn at the rules' sizes, that each snapshot and its glint or corona agree with its caption, and that no thumb, head, tree or blur covers the sun. The tests measure the shapes in Chromium, and don't look at pixels.
 - That the hall's labels line up with their seats, and cover no phone or ring. That the exit signs cover no phone, ring or label, in a few of the fullest shows.
-- That no night of the week can be cut short, and that Curtain waits at most 5.5 seconds for a latecomer. That it's in view at 1280 by 800 and on a small phone, either way up, and that in some fifty window sizes, with no scrollbar, it neither covers nor moves the hall or the big button.
+- That no night of the week can be cut short, and that Curtain waits at most 5.5 seconds for a latecomer. That it's in view at 1280 by 800 and on a small phone, either way up, and that in some eighty window sizes, with no scrollbar, it neither covers nor moves the hall or the big button.
 - That a win which is shown in the time that the album asked for, or less, earns that star. Every time is tried, on every night. That no leaver goes before the time that's given.
 - That the teacher's marks stay and go when they should.
 - That no key leaves a night in the song or the bow. Some twenty keys are tried, from every night's tab.

@@ -1,6 +1,7 @@
 import test_tabs { BrowserTab, css, wait }
 import ./page_helpers {
-  idle_album, open_game, open_night, pick_show, play, store_records, wait_for_album,
+  idle_album, open_game, open_night, pick_show, play, store_records, wait_for_album, window_widths,
+  windows_of,
 }
 
 with test_tabs
@@ -48,14 +49,12 @@ test "the game fits a small phone, either way up" {
   expect_fit(open_game(), width, height)
 }
 
-// These sizes are on both sides of each of the style sheets' limits. Tuesday has the longest line.
+// Tuesday has the longest line.
 test "the game fits every window from a small phone's up, with a hall that's large enough to play" {
   set_time_limit(120s)
-  width = each(320, 400, 559, 568, 639, 640, 700, 767, 768, 991, 992, 1400)
+  sizes = windows_of(each(window_widths))
   tab = open_night("Tue")
-  for height in [320, 360, 480, 543, 544, 568, 700, 1000] {
-    if max(width, height) < 568 { continue }
-
+  for (width, height) in sizes {
     expect_fit(tab, width, height)
     expect tab.bounding_box(css(".hall")).width >= 240.0
     for part in [".sheet", ".lyric"] { expect not tab.overflows_horizontally(css(part)) }

@@ -2,7 +2,7 @@ import test_tabs { BrowserTab, css, role, wait }
 import ./game { Phase }
 import ./page_helpers {
   chairs_in, idle_album, night_tab, open_by_touch, open_game, open_night, open_show, pick_night,
-  pick_show, place_of, play, stored_records, wait_for_album,
+  pick_show, place_of, play, stored_records, wait_for_album, window_widths, windows_of,
 }
 
 with test_tabs
@@ -296,16 +296,10 @@ test "Curtain comes into view as the show is lost, and doesn't take the focus" {
   }
 }
 
-// These sizes are on both sides of each of the style sheets' limits.
+// The tests' browser has no scrollbar that takes up room. README.md says what one would move.
 test "in any window, Curtain neither moves nor covers the hall or the big button" {
   set_time_limit(120s)
-  var sizes = List<(Int, Int)>()
-  for width in each([320, 400, 559], [568, 639, 640], [700, 767, 768], [991, 992, 1400]) {
-    for height in [320, 543, 544, 568, 1000] {
-      if max(width, height) >= 568 { sizes.push((width, height)) }
-    }
-  }
-
+  sizes = each(window_widths.chunks(3).list()).flat_map(windows_of)
   tab = nearly_lose_show_94(1280, 800)
   before = sizes.map(((width, height)) => {
     tab.resize(width, height)

@@ -20,6 +20,15 @@ pub fn open_by_touch(width: Int = 1280, height: Int = 800) -> BrowserTab {
   tab
 }
 
+// These sizes are on both sides of each of the style sheets' limits.
+pub const window_widths: List<Int> = [320, 400, 559, 568, 639, 640, 700, 767, 768, 991, 992, 1400]
+const window_heights: List<Int> = [320, 360, 480, 543, 544, 568, 700, 1000]
+
+// No window is smaller than a small phone's, which is 320 by 568 either way up.
+pub fn windows_of(width: Int) -> List<(Int, Int)> {
+  window_heights.filter(height => max(width, height) >= 568).map(height => (width, height))
+}
+
 // A label is "Mon" to "Fri", or "Tour", which opens show 1 until that has been won.
 pub fn night_tab(label: Str) -> Text { css(".day", text: label) }
 
