@@ -45,6 +45,19 @@ test "when the song runs out, everyone still takes a picture home" {
   expect tab.is_visible("34 s left") and tab.count(css(".phone.done")) == 0
 }
 
+test "missing a quarter of the parents is very nearly a win, and missing half isn't" {
+  set_time_limit(120s)
+  (to, reached, words) = each((2.5s, 9, "So very nearly"), (2s, 6, "Polite applause"))
+  tab = open_night("Tue", frame_rate: 10)
+  play(tab, [500ms, to])
+  wait_for_album(tab)
+  expect tab.texts(css(".album h2")) == [words]
+  expect tab.texts(css("#summary")) == [
+    "{reached} of 12 parents saw a total eclipse. "
+      + "Stop the moon when a phone has a white ring, and wait for the shadow.",
+  ]
+}
+
 // Thursday's third line ends at 15.6 seconds, and Monday's at 16.8.
 test "a win is rated by its own night's song" {
   set_time_limit(120s)

@@ -255,6 +255,18 @@ test "the press that starts the song is a hold from 0.3 seconds on" {
   expect tab.has_text(css("#summary"), "in 10.7 s.")
 }
 
+test "the press that starts the song waits 0.3 seconds after Start again and Play it again too" {
+  set_time_limit(120s)
+  tab = start_game()
+  wait(2s)
+  for button in ["Start again", "Play it again"] {
+    tab.click(button)
+    hold_space(tab, 3.5s)
+    wait_for_album(tab)
+    expect tab.has_text(css("#summary"), "All 6 parents saw a total eclipse, in 10.7 s.")
+  }
+}
+
 test "a finger that starts the song waits 0.3 seconds too, but a second finger doesn't" {
   set_time_limit(120s)
   tab = open_by_touch()
@@ -276,6 +288,17 @@ test "a press that carries on from a pause is a hold at once" {
   hold_space(tab, 3s)
   wait_for_album(tab)
   expect tab.has_text(css("#summary"), "in 10.5 s.")
+}
+
+test "a press on the hall doesn't carry on from a pause" {
+  set_time_limit(120s)
+  tab = start_game()
+  wait(500ms)
+  tab.press("escape")
+  always(() => tab.is_visible("Paused"), () => hold_pointer(tab, ".hall", 1s))
+  hold_space(tab, 3s)
+  wait_for_album(tab)
+  expect tab.has_text(css("#summary"), "All 6 parents saw a total eclipse, in 10.5 s.")
 }
 
 // A control goes down if it's up, and up if it's down.

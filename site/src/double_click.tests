@@ -1,5 +1,5 @@
 import test_tabs { BrowserTab, css, wait }
-import ./page_helpers { idle_album, open_night }
+import ./page_helpers { idle_album, open_night, open_show }
 
 with test_tabs
 
@@ -25,4 +25,13 @@ test "a double click on Play it again doesn't start the song" {
   tab = idle_album("Mon")
   tab.resize(390, 844)
   expect_only_a_later_press_starts(tab, "Play it again")
+}
+
+test "a press that's too far from a click on a show to be a double click starts the song" {
+  set_time_limit(120s)
+  tab = open_show(33)
+  wait(200ms)
+  tab.point_at(css(".hall"), 20.0, 20.0)
+  tab.pointer_down()
+  expect tab.is_visible("Show 33") and tab.is_visible("Hold to stop the moon")
 }

@@ -66,6 +66,19 @@ test "a leaver who goes without an eclipse loses the show at once, and the song 
   expect tab.texts(css(".shows-won")) == ["0 won"]
 }
 
+test "a lost show that's played to the last note bows as any song that's over does" {
+  set_time_limit(120s)
+  tab = open_night("Tour", frame_rate: 10)
+  play(tab, [])
+  wait(33s)
+  expect tab.texts(css(".notice")) == ["The show is lost"] and tab.is_visible("Curtain")
+  wait(1s)
+  expect tab.texts(css(".notice")) == ["The song is over"] and not tab.is_visible("Curtain")
+  wait_for_album(tab)
+  expect tab.texts(css("#summary"))
+    == ["1 of 6 parents saw a total eclipse. B8 left without an eclipse, so the show is lost."]
+}
+
 test "a leaver's snapshot is the best from before they went" {
   set_time_limit(120s)
   (day, verdict) = each(("Mon", "45%"), ("Tour", "37%"))
@@ -125,6 +138,22 @@ test "a leaver's time is rounded down" {
   tab = open_show(94)
   expect tab.texts(css(".departures li")).map(line => line.cut_text(", at ").1 else "")
     == ["4.6 s", "13.9 s", "18.5 s"]
+}
+
+// They go at 4.64 s. The later time on A8's picture is one of the limits in README.md.
+test "of three who leave together, only the one without an eclipse is named, and all left early" {
+  set_time_limit(120s)
+  tab = open_show(94)
+  expect tab.texts(css(".departures li"))[0] == "A6, A8 and B7 leave after line 1, at 4.6 s"
+  play(tab, [2s])
+  wait(3s)
+  expect tab.texts(css(".lost")) == ["B7 left without an eclipse, so the show is lost."]
+  tab.click("Curtain")
+  wait_for_album(tab)
+  expect chairs_in(tab, ".left-early + cite") == ["A6", "A8", "B7"]
+  tab.click("Enlarge the picture from seat A8")
+  expect tab.texts(css(".keepsake p"))[1..]
+    == ["Tree's dad, seat A8 · Total · 4.7 s into the song", "Left early"]
 }
 
 test "in every show, a leaver is there until the time that's given, and gone a tenth later" {

@@ -1,7 +1,7 @@
 import test_tabs { BrowserTab, css, role, wait }
 import ./page_helpers {
-  night_tab, open_by_touch, open_game, open_night, pick_night, pick_show, play, store_records,
-  wait_for_album, week_won,
+  night_tab, open_by_touch, open_game, open_night, open_show, pick_night, pick_show, play,
+  store_records, wait_for_album, week_won,
 }
 import ./rule_helpers { teachers_cues }
 
@@ -81,6 +81,15 @@ test "show 73 can be picked by keys alone, by its number or with the arrows" {
   expect box.y >= 0.0 and box.y + box.height <= F64(height)
   tab.press("enter")
   expect billing(tab) == show_73 and tab.is_focused("Start the song")
+}
+
+test "a typed number starts afresh when it's too large, and after an arrow key" {
+  (keys, number) = each(("1 0 0", 100), ("1 0 1", 1), ("7 right 1 2", 12))
+  tab = open_show(50)
+  tab.click("All shows")
+  for key in keys.words() { tab.press(key) }
+  tab.press("enter")
+  expect billing(tab)[0] == "Show {number}"
 }
 
 test "no key changes the show in the song or the bow" {

@@ -1,6 +1,6 @@
 import test_tabs { BrowserTab, css, role, wait }
 import ./page_helpers {
-  idle_album, open_night, pick_night, pick_show, play, stored_records, wait_for_album,
+  idle_album, open_night, open_show, pick_night, pick_show, play, stored_records, wait_for_album,
 }
 
 with test_tabs
@@ -76,4 +76,18 @@ test "the marks stay in the week too, and go when another night's tab is chosen"
     pick_night(tab, day)
     expect tab.count(css(".band")) == 0
   }
+}
+
+test "show 23's last hold is listed and marked, though the teacher wins before it" {
+  set_time_limit(120s)
+  tab = open_show(23)
+  play(tab, [])
+  wait_for_album(tab)
+  tab.click("Show me")
+  expect tab.texts(css("p.lesson")) == [
+    "The teacher holds from 0.5 s to 3.4 s, then from 7.4 s to 9.9 s, then from 12.3 s to 16.4 s.",
+  ]
+  expect tab.count(css(".band")) == 3
+  wait(12.2s)
+  expect tab.texts(css(".notice .earned")) == ["★★★"]
 }
