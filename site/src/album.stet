@@ -27,7 +27,7 @@ pub view Album(performance: Performance, on.choose: Night, on.show_me: Night) {
       <div class="rating"><Stars count={@stars}/></div>
       <div class="words">
         if @night is :tour(_) {
-          <p class="venue">"{script.name(@night)}: {script.title(@night)}"</p>
+          <p class="venue">"{script.name(@night)}: {@night.title()}"</p>
         }
         <h2>{headline(@score, performance.seats.size)}</h2>
         <p id="summary">

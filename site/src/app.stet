@@ -8,7 +8,6 @@ import ./double_click { stop_second_press }
 import ./hall { Hall }
 import ./instructions { Instructions }
 import ./leavers { Departures, why_lost }
-import ./lessons { lesson_for }
 import ./nights { Night }
 import ./performance { Performance }
 import ./score { Score, in_seconds }
@@ -89,7 +88,7 @@ view Programme() {
     <div class="billing">
       <hgroup>
         <p>{script.name(@night)}</p>
-        <h2>{script.title(@night)}</h2>
+        <h2>{@night.title()}</h2>
       </hgroup>
       if @night is :tour(number) {
         <div class="tour-buttons">
@@ -127,6 +126,6 @@ fn describe(score: Score) -> Text {
 }
 
 fn describe_lesson(night: Night) -> Text {
-  holds = lesson_for(night).map(stop => "from {in_seconds(stop.from)} to {in_seconds(stop.to)}")
+  holds = night.lesson().map(hold => "from {in_seconds(hold.from)} to {in_seconds(hold.to)}")
   "The teacher holds {holds.join(", then ")}."
 }

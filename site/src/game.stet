@@ -1,6 +1,5 @@
 // One try at a night: whose try it is, whether the song is playing, and what's being held down.
-import ./lessons { is_teacher_holding }
-import ./nights { Night }
+import ./nights { Night, is_teacher_holding }
 import ./performance { Performance }
 import ./score { Score }
 

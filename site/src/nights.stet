@@ -1,6 +1,8 @@
 // The nights of the week and of the tour, and how the two children move in each. Time is counted in
 // ticks.
 import math { tau }
+import ./booking { Booking }
+import ./lessons { TeachersHold, read_lesson }
 import ./seating { Chair, eye_at }
 import ./sight { Disc, Millimeters, Radius, Scene, Spot }
 import ./song
@@ -16,11 +18,35 @@ pub const shows = List.filled_by(show_count, index => Night.tour(index + 1))
 
 // In the week, the sun runs one lap or two to each of the moon's, which keeps the shadow near the
 // aisle until the player does something about it.
-const monday = staged(480, moon_lap: 800, sun_lap: 800, beat: 70, "o...o... ..o....o ...o.o..")
-const tuesday = staged(460, moon_lap: 720, sun_lap: 720, beat: 70, "o.o..oo. .o.oo..o o.o..o.o")
-const wednesday = staged(438, moon_lap: 760, sun_lap: 760, beat: 70, "..o..o.. oo.oo.oo oooooooo")
-const thursday = staged(455, moon_lap: 660, sun_lap: 660, beat: 65, "2oo.o.o1 o.oooo.2 o1.o.ooo")
-const friday = staged(440, moon_lap: 800, sun_lap: 400, beat: 60, "oooooooo oooooooo oooooooo")
+const monday = Booking {
+  title: "Dress rehearsal",
+  staging: staged(480, moon_lap: 800, sun_lap: 800, beat: 70, "o...o... ..o....o ...o.o.."),
+  lesson: read_lesson("50-350"),
+}
+
+const tuesday = Booking {
+  title: "Opening night",
+  staging: staged(460, moon_lap: 720, sun_lap: 720, beat: 70, "o.o..oo. .o.oo..o o.o..o.o"),
+  lesson: read_lesson("40-350"),
+}
+
+const wednesday = Booking {
+  title: "The moon has shrunk",
+  staging: staged(438, moon_lap: 760, sun_lap: 760, beat: 70, "..o..o.. oo.oo.oo oooooooo"),
+  lesson: read_lesson("40-420"),
+}
+
+const thursday = Booking {
+  title: "Trouble in the car park",
+  staging: staged(455, moon_lap: 660, sun_lap: 660, beat: 65, "2oo.o.o1 o.oooo.2 o1.o.ooo"),
+  lesson: read_lesson("50-330"),
+}
+
+const friday = Booking {
+  title: "Closing night",
+  staging: staged(440, moon_lap: 800, sun_lap: 400, beat: 60, "oooooooo oooooooo oooooooo"),
+  lesson: read_lesson("40-180 730-1230"),
+}
 
 fn staged(moon_radius: Radius, moon_lap: Int, sun_lap: Int, beat: Tempo, chart: Str) -> Staging {
   Staging {
@@ -32,15 +58,26 @@ fn staged(moon_radius: Radius, moon_lap: Int, sun_lap: Int, beat: Tempo, chart: 
   }
 }
 
-pub fn Night.staging(self) -> read Staging {
+fn Night.booking(self) -> read Booking {
   match self {
     :rehearsal => monday
     :opening => tuesday
     :matinee => wednesday
     :latecomers => thursday
     :closing => friday
-    :tour(number) => tour.booking(number).staging
+    :tour(number) => tour.booking_for(number)
   }
+}
+
+pub fn Night.title(self) -> Str { @booking().title }
+
+pub fn Night.staging(self) -> read Staging { @booking().staging }
+
+pub fn Night.lesson(self) -> [TeachersHold] { @booking().lesson }
+
+// Whether the teacher holds the button for the tick that comes after this one.
+pub fn is_teacher_holding(night: Night, tick: Int) -> Bool {
+  night.lesson().any(hold => hold.from <= tick < hold.to)
 }
 
 pub const sun_radius = 760

@@ -1,5 +1,4 @@
 // Helpers for the tests that play the game by its rules, with no page.
-import ./lessons { lesson_for }
 import ./nights { Night }
 import ./performance { Performance }
 
@@ -18,5 +17,5 @@ pub fn played(night: Night, cues: [Int], until: Int? = none) -> Performance {
 
 // The ticks at which the teacher presses and lets go, in turn.
 pub fn teachers_cues(night: Night) -> List<Int> {
-  lesson_for(night).flat_map(stop => [stop.from, stop.to])
+  night.lesson().flat_map(hold => [hold.from, hold.to])
 }

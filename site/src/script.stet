@@ -1,6 +1,5 @@
 // What the programme says about each night, and what the children sing.
 import ./nights { Night }
-import ./tour
 
 pub table name(night: Night) -> Text {
   :rehearsal    => "Monday"
@@ -9,15 +8,6 @@ pub table name(night: Night) -> Text {
   :latecomers   => "Thursday"
   :closing      => "Friday"
   :tour(number) => "Show {number}"
-}
-
-pub table title(night: Night) -> Str {
-  :rehearsal    => "Dress rehearsal"
-  :opening      => "Opening night"
-  :matinee      => "The moon has shrunk"
-  :latecomers   => "Trouble in the car park"
-  :closing      => "Closing night"
-  :tour(number) => tour.booking(number).venue
 }
 
 pub table blurb(night: Night) -> Str {

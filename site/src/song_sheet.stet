@@ -1,6 +1,5 @@
 // The line that's being sung, and how much of the song is left. A mark shows when each star is
 // lost, and from Show me on, a band shows each of the teacher's holds.
-import ./lessons { lesson_for }
 import ./nights { Night, ticks_per_second }
 import ./performance { Performance }
 import ./score { star_lines }
@@ -21,11 +20,11 @@ pub view SongSheet(performance: Performance, has_bands: Bool) {
         style.width="{percent_of_song(performance.tick, performance.night)}%"
       ></div>
       if has_bands {
-        for stop in lesson_for(performance.night) key stop.from {
+        for hold in performance.night.lesson() key hold.from {
           <div
             class="band"
-            style.left="{percent_of_song(stop.from, performance.night)}%"
-            style.width="{percent_of_song(stop.to - stop.from, performance.night)}%"
+            style.left="{percent_of_song(hold.from, performance.night)}%"
+            style.width="{percent_of_song(hold.to - hold.from, performance.night)}%"
           ></div>
         }
       }

@@ -1,17 +1,16 @@
 // The shows of the tour. tour.txt is read when the page is built, so a mistake in it stops the
 // build.
-import ./lessons { Stop, read_lesson }
+import ./booking { Booking }
+import ./lessons { read_lesson }
 import ./staging { Staging, read_visits }
 
 pub const show_count = 100
 pub type ShowNumber = Int where 1 <= it <= show_count
 
-pub data Booking { staging: Staging, lesson: List<Stop>, venue: Text }
-
 const itinerary: Str = embed "tour.txt"
 const bookings = read_bookings(itinerary)
 
-pub fn booking(number: ShowNumber) -> read Booking { bookings[number - 1] }
+pub fn booking_for(number: ShowNumber) -> read Booking { bookings[number - 1] }
 
 fn read_bookings(text: Str) -> List<Booking> {
   rows = text.lines().filter(line => not line.starts_with("//"))
@@ -26,9 +25,9 @@ fn read_booking(row: Str, number: Int) -> Booking {
   [moon_radius, moon_lap, sun_lap, beat] = numbers_in(figures) else panic("a figure is missing")
   visits = read_visits(chart, leavers)
   Booking {
+    title: venue.trim(),
     staging: Staging { moon_radius, moon_lap, sun_lap, ticks_per_beat: beat, visits },
     lesson: read_lesson(holds),
-    venue: venue.trim(),
   }
 }
 

@@ -16,7 +16,7 @@ fn leaver_count(night: Night) -> Int {
 test "show 1 is Monday, except that B8 leaves after the first line" {
   var monday = copy Night.rehearsal.staging()
   monday.visits[15] = Visit { arrives_after: 0, leaves_after: 1 }
-  expect booking(1).staging == monday
+  expect booking_for(1).staging == monday
 }
 
 test "every show has 6 to 24 parents, one of whom leaves" {
@@ -27,7 +27,7 @@ test "every show has 6 to 24 parents, one of whom leaves" {
 }
 
 test "no two shows have the same venue, or the same audience" {
-  expect Set.of(bookings.map(it => it.venue)).size == 100
+  expect Set.of(bookings.map(it => it.title)).size == 100
   expect Set.of(bookings.map(it => it.staging.visits)).size == 100
 }
 
