@@ -126,7 +126,7 @@ The proofs cover the rules. What the page draws from them, such as a picture, a 
 
 That the page saves each score by these rules, keeps the other records as it does so, and reads them all back, is only tested.
 
-**A try on the page** (game.stet, show.stet, app.stet)
+**A try on the page** (game.stet, state.stet, app.stet)
 
 These assume that Stet's experimental model of a page is right. They say what a hold, a pause or Curtain does to a try. What sets each one off is only tested. So it isn't proved that only its button brings down the curtain, or that a try is thrown away only when the player asks.
 
@@ -176,7 +176,7 @@ It's all in site/src.
 | Part | Files |
 |-|-|
 | Rules, with no vars or views | sight, sightlines, glint, seat, performance, game, nights, staging, tour, lessons, seating, song, score, records, reach |
-| State, input and sound | show, controls, double_click, curtain, sound |
+| State, input and sound | state, controls, double_click, curtain, sound |
 | The hall | hall, audience, leavers, seat_labels, costumes, scenery, backdrop, shadow, perspective |
 | The snapshots | photo, quirks, contact_sheet, album, keepsake |
 | The rest of the page | app, week, show_picker, song_sheet, instructions, stars |

@@ -12,15 +12,15 @@ import ./nights { Night }
 import ./performance { Performance }
 import ./score { Score, in_seconds }
 import ./script
-import ./show
 import ./show_picker { ShowPicker }
 import ./song_sheet { SongSheet }
 import ./sound
 import ./stars { Stars }
+import ./state
 import ./week { Week }
 
 // The page saves nothing but a finished night's record, and whether the sound is on.
-claim never uses Storage.set except [show.save_record, sound.toggle]
+claim never uses Storage.set except [state.save_record, sound.toggle]
 
 view Page() {
   <div class="page dark" on.keydown={controls.key_down(event)} on.keyup={controls.key_up(event)}>
@@ -31,11 +31,11 @@ view Page() {
     </header>
     <main>
       <tabs.Panel id="nights">
-        if show.phase == :over {
+        if state.phase == :over {
           <Album
-            performance={show.performance}
-            on.choose={show.choose(value)}
-            on.show_me={show.show_me(value)}
+            performance={state.performance}
+            on.choose={state.choose(value)}
+            on.show_me={state.show_me(value)}
           />
         } else {
           <Theater/>
@@ -48,15 +48,15 @@ view Page() {
 view Theater() {
   <div class="theater">
     <div class="hall">
-      <Holdable is_enabled={show.phase is :ready | :playing and not show.is_lesson}>
+      <Holdable is_enabled={state.phase is :ready | :playing and not state.is_lesson}>
         <div on.pointerdown={stop_second_press(event)}>
-          <Hall performance={show.performance} is_moon_still={show.is_moon_still}/>
+          <Hall performance={state.performance} is_moon_still={state.is_moon_still}/>
         </div>
       </Holdable>
       <Notice/>
     </div>
     <div class="console">
-      <SongSheet performance={show.performance} has_bands={show.has_been_taught}/>
+      <SongSheet performance={state.performance} has_bands={state.has_been_taught}/>
       <HoldButton/>
     </div>
     <Programme/>
@@ -64,14 +64,15 @@ view Theater() {
 }
 
 view Notice() {
-  match show.phase {
+  match state.phase {
     :paused => <p class="notice">"Paused"</p>
-    :playing if show.is_lesson => <p class="notice slim">"The teacher is playing"</p>
-    :bowing if show.is_lesson => <p class="notice">
-      "The teacher gets " <Stars count={Score.of(show.performance).stars(show.performance.night)}/>
+    :playing if state.is_lesson => <p class="notice slim">"The teacher is playing"</p>
+    :bowing if state.is_lesson => <p class="notice">
+      "The teacher gets "
+      <Stars count={Score.of(state.performance).stars(state.performance.night)}/>
     </p>
-    :playing if show.performance.is_lost() => <p class="notice slim">"The show is lost"</p>
-    :bowing => <p class="notice">{last_word(show.performance)}</p>
+    :playing if state.performance.is_lost() => <p class="notice slim">"The show is lost"</p>
+    :bowing => <p class="notice">{last_word(state.performance)}</p>
     else => {}
   }
 }
@@ -82,7 +83,7 @@ fn last_word(performance: Performance) -> Str {
 }
 
 view Programme() {
-  live night = show.performance.night
+  live night = state.performance.night
 
   <aside class="programme">
     <div class="billing">
@@ -92,27 +93,29 @@ view Programme() {
       </hgroup>
       if @night is :tour(number) {
         <div class="tour-buttons">
-          if show.has_curtain { <Curtain/> }
+          if state.has_curtain { <Curtain/> }
           <ShowPicker current={number}/>
         </div>
       }
     </div>
-    if show.phase == :ready {
-      if @night is :tour(_) { <Departures performance={show.performance}/> }
+    if state.phase == :ready {
+      if @night is :tour(_) { <Departures performance={state.performance}/> }
       <p>{script.blurb(@night)}</p>
       <Instructions/>
-      if show.records.best_on(@night) is some(best) {
+      if state.records.best_on(@night) is some(best) {
         <p class="record">"Your best: {describe(best)}"</p>
       }
     } else {
-      if show.is_lesson { <p class="lesson">{describe_lesson(@night)}</p> }
+      if state.is_lesson { <p class="lesson">{describe_lesson(@night)}</p> }
       <p class="tally" role="status">
-        <strong>"{show.performance.eclipse_count()} of {show.performance.seats.size}"</strong>
+        <strong>"{state.performance.eclipse_count()} of {state.performance.seats.size}"</strong>
         " have seen a total eclipse"
-        if show.performance.is_lost() { " " <span class="lost">{why_lost(show.performance)}</span> }
-        if show.has_curtain { <WhyCurtainWaits/> }
+        if state.performance.is_lost() {
+          " " <span class="lost">{why_lost(state.performance)}</span>
+        }
+        if state.has_curtain { <WhyCurtainWaits/> }
       </p>
-      <ContactSheet performance={show.performance}/>
+      <ContactSheet performance={state.performance}/>
     }
   </aside>
 }

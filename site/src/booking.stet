@@ -1,4 +1,5 @@
-// What's arranged for one night. The week's bookings are in nights.stet, and the shows' in tour.txt.
+// What's arranged for one night. The week's bookings are in nights.stet, and the shows' in
+// tour.txt.
 import ./lessons { TeachersHold }
 import ./staging { Staging }
 

@@ -1,8 +1,8 @@
 // The one button, and the other ways to hold it down.
 import icons { Icon }
 import ./game { Phase }
-import ./show
 import ./sound
+import ./state
 
 table button_label(phase: Phase, is_lesson: Bool, is_moon_still: Bool) -> Str {
   :ready   | _     | _     => "Start the song"
@@ -19,15 +19,15 @@ pub view HoldButton() {
     <button
       id="hold"
       class="plain hold"
-      class.lesson={show.is_lesson}
-      class.held={show.is_moon_still}
+      class.lesson={state.is_lesson}
+      class.held={state.is_moon_still}
       autofocus
-      aria-disabled={not show.can_press}
+      aria-disabled={not state.can_press}
       on.keydown={if event.key is " " | "Enter" { hold_key(event) }}
       // A screen reader sends a click that no press came before.
-      on.click={if event.click_count == 0 { show.start() }}
+      on.click={if event.click_count == 0 { state.start() }}
     >
-      {button_label(show.phase, show.is_lesson, show.is_moon_still)}
+      {button_label(state.phase, state.is_lesson, state.is_moon_still)}
     </button>
   </Holdable>
 }
@@ -37,9 +37,9 @@ pub view SideButtons() {
     <button
       class="ghost icon"
       aria-label="Pause"
-      disabled={show.phase != :playing}
+      disabled={state.phase != :playing}
       on.click={
-        show.pause()
+        state.pause()
         Window.focus("hold")
       }
     >
@@ -48,9 +48,9 @@ pub view SideButtons() {
     <button
       class="ghost icon"
       aria-label="Start again"
-      disabled={show.phase == :ready}
+      disabled={state.phase == :ready}
       on.click={
-        show.choose(show.performance.night)
+        state.choose(state.performance.night)
         Window.focus("hold")
       }
     >
@@ -68,7 +68,7 @@ pub view SideButtons() {
 
 // Before the song and in a pause, a new press of Space is for the button that has the focus.
 pub fn keep_space(event: KeyEvent) {
-  if event.key == " " and not event.repeat and show.phase is :ready | :paused {
+  if event.key == " " and not event.repeat and state.phase is :ready | :paused {
     event.stop_propagation()
   }
 }
@@ -77,11 +77,11 @@ pub fn keep_space(event: KeyEvent) {
 pub view Holdable(children: view(), is_enabled: Bool = true) {
   <div
     class.holdable={is_enabled}
-    on.pointerdown={if is_enabled and event.button == 0 { show.press(:pointer(event.id)) }}
+    on.pointerdown={if is_enabled and event.button == 0 { state.press(:pointer(event.id)) }}
     // Having this handler is what makes the element follow the pointer outside its edges.
     on.pointermove={}
-    on.pointerup={show.release(:pointer(event.id))}
-    on.pointercancel={show.release(:pointer(event.id))}
+    on.pointerup={state.release(:pointer(event.id))}
+    on.pointercancel={state.release(:pointer(event.id))}
     // A long press on a touch screen would open a menu.
     on.contextmenu={if is_enabled { event.prevent_default() }}
   >
@@ -94,21 +94,21 @@ pub fn key_down(event: KeyEvent) {
   match event.key {
     // A key that's still down from the song mustn't press whatever has the focus next.
     " " | "Enter" if event.repeat => event.prevent_default()
-    " " if show.phase != :over => hold_key(event)
-    "Escape" => show.pause()
+    " " if state.phase != :over => hold_key(event)
+    "Escape" => state.pause()
     else => return
   }
 }
 
 pub fn key_up(event: KeyEvent) {
   // Some browsers click the focused button when Space comes up, whatever happened as it went down.
-  if show.is_under_way { event.prevent_default() }
-  show.release(:key(event.key))
+  if state.is_under_way { event.prevent_default() }
+  state.release(:key(event.key))
 }
 
 fn hold_key(event: KeyEvent) {
   event.prevent_default()
 
   // A key that was already down mustn't undo a pause.
-  if not event.repeat { show.press(:key(event.key)) }
+  if not event.repeat { state.press(:key(event.key)) }
 }

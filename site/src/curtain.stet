@@ -2,14 +2,14 @@
 import ./controls { keep_space }
 import ./leavers { names_of }
 import ./nights { ticks_per_second }
-import ./show
+import ./state
 
-live still_to_come = show.performance.seats.filter(seat => seat.arrival > show.performance.tick)
+live still_to_come = state.performance.seats.filter(seat => seat.arrival > state.performance.tick)
 
 pub view Curtain() {
   <button
     class="curtain"
-    disabled={not show.performance.can_be_cut_short()}
+    disabled={not state.performance.can_be_cut_short()}
     on.keydown={keep_space(event)}
     on.click={press()}
     // A finger makes no click while another is holding the moon.
@@ -19,7 +19,7 @@ pub view Curtain() {
   >
     "Curtain"
     if @still_to_come.map(seat => seat.arrival).max() is some(arrival) {
-      " " <small>"in {(arrival - show.performance.tick).ceil_div(ticks_per_second)} s"</small>
+      " " <small>"in {(arrival - state.performance.tick).ceil_div(ticks_per_second)} s"</small>
     }
   </button>
 }
@@ -38,6 +38,6 @@ fn is_inside(event: PointerEvent) -> Bool {
 }
 
 fn press() {
-  show.drop_curtain()
+  state.drop_curtain()
   Window.focus("hold")
 }

@@ -1,6 +1,6 @@
 // A double click on a show, or on one of the album's buttons, can end on the hall, which its first
 // half brought into view. That mustn't start the song.
-import ./show
+import ./state
 
 var last_press: PointerEvent? = none
 
@@ -11,5 +11,5 @@ pub fn stop_second_press(second: PointerEvent) {
   first = @last_press else return
   is_soon = second.time_stamp - first.time_stamp < 500.0
   is_near = (second.client_x - first.client_x).hypot(second.client_y - first.client_y) < 20.0
-  if show.phase == :ready and is_soon and is_near { second.stop_propagation() }
+  if state.phase == :ready and is_soon and is_near { second.stop_propagation() }
 }

@@ -3,8 +3,8 @@ import viewport
 import widgets/dialog
 import ./controls { keep_space }
 import ./double_click { note_press }
-import ./show
 import ./stars { Stars }
+import ./state
 import ./tour { ShowNumber, show_count }
 
 // It can't be opened in the song or the bow, so no key can change the show then.
@@ -14,7 +14,7 @@ pub view ShowPicker(current: ShowNumber) {
   <button
     class="all-shows"
     aria-haspopup="dialog"
-    disabled={show.is_under_way}
+    disabled={state.is_under_way}
     on.keydown={keep_space(event)}
     on.click={@is_open = true}
   >
@@ -28,14 +28,14 @@ pub view ShowPicker(current: ShowNumber) {
       on.close={@is_open = false}
     >
       <header>
-        <h2>"{show.records.shows_won()} of {show_count} shows won"</h2>
+        <h2>"{state.records.shows_won()} of {show_count} shows won"</h2>
         <button on.click={@is_open = false}>"Close"</button>
       </header>
       <Shows
         current={current}
         on.pick={
           @is_open = false
-          show.choose(:tour(value))
+          state.choose(:tour(value))
           Window.focus("hold")
         }
       />
@@ -67,7 +67,7 @@ view Shows(current: ShowNumber, on.pick: ShowNumber) {
     on.keydown={move_focus(event)}
   >
     for number in 1..=show_count {
-      stars = show.records.stars_on(:tour(number))
+      stars = state.records.stars_on(:tour(number))
       <button
         id="show-{number}"
         class="plain"

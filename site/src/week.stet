@@ -3,8 +3,8 @@ import browser
 import widgets/tabs
 import ./nights { Night }
 import ./script
-import ./show
 import ./stars { Stars }
+import ./state
 import ./tour { show_count }
 
 type Tab = day(Night) | tour
@@ -17,17 +17,17 @@ pub view Week() {
       id="nights"
       aria-label="Nights"
       items={all_tabs}
-      selected={tab_of(show.performance.night)}
+      selected={tab_of(state.performance.night)}
       on.select={open(value)}
     >
       view label(tab) {
         match tab {
           :day(night) => {
             <span class="day">{script.name(night).first_bytes(3)}</span>
-            <Stars count={show.records.stars_on(night)}/>
+            <Stars count={state.records.stars_on(night)}/>
           }
           :tour => {
-            won = show.records.shows_won()
+            won = state.records.shows_won()
             <span class="day">"Tour"</span>
             <span class="shows-won" role="img" aria-label="{won} of {show_count} shows won">
               "{won} won"
@@ -45,8 +45,8 @@ fn tab_of(night: Night) -> Tab {
 
 fn open(tab: Tab) {
   match tab {
-    :day(night) => show.choose(night)
-    :tour => show.choose(:tour(show.records.first_unwon_show()))
+    :day(night) => state.choose(night)
+    :tour => state.choose(:tour(state.records.first_unwon_show()))
   }
 }
 
@@ -56,7 +56,7 @@ fn stop_stray_key(event: KeyboardEvent) {
   // With these held, an arrow key is the browser's own, and the tabs ignore it.
   is_shortcut = event.alt_key or event.ctrl_key or event.meta_key
   is_move = event.key is "ArrowLeft" | "ArrowRight" | "Home" | "End" and not is_shortcut
-  if show.is_under_way and (is_move or event.key == "Enter") {
+  if state.is_under_way and (is_move or event.key == "Enter") {
     event.stop_propagation()
     event.prevent_default()
   }
