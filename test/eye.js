@@ -66,7 +66,7 @@ function starsInView() {
       star.setEnd(text, index + 1);
       stars.push({
         place: holder.closest("button, .rating, .notice, .track").className || "a tab",
-        wanted: holder.matches(".earned, .mark:not(.passed)") ? "solid" : "hollow",
+        wanted: holder.matches(".earned, .track-star:not(.passed)") ? "solid" : "hollow",
         seen: shapeOf(star, getComputedStyle(holder)),
       });
     }

@@ -56,7 +56,7 @@ view Theater() {
       <Notice/>
     </div>
     <div class="console">
-      <SongSheet performance={state.performance} has_bands={state.has_been_taught}/>
+      <SongSheet performance={state.performance} has_marks={state.has_been_taught}/>
       <HoldButton/>
     </div>
     <Programme/>

@@ -17,12 +17,12 @@ test "the instructions say what the dashed outline shows" {
     == "The dashed outline shows where the shadow would go if the moon stopped now."
 }
 
-test "the marks on the song go out as each star's time passes" {
+test "the stars on the song's track go out as each star's time passes" {
   tab = open_game()
   play(tab, [0s])
-  for (time, marks) in [(16.5s, 3), (1s, 2), (4.5s, 2), (1s, 1), (11s, 0)] {
+  for (time, stars) in [(16.5s, 3), (1s, 2), (4.5s, 2), (1s, 1), (11s, 0)] {
     wait(time)
-    expect tab.count(css(".mark:not(.passed)")) == marks
+    expect tab.count(css(".track-star:not(.passed)")) == stars
   }
 }
 

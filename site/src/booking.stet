@@ -1,5 +1,4 @@
-// What's arranged for one night. The week's bookings are in nights.stet, and the shows' in
-// tour.txt.
+// What's arranged for one night. The week's are in nights.stet, and the shows' are in tour.txt.
 import ./lessons { TeachersHold }
 import ./staging { Staging }
 

@@ -42,11 +42,12 @@ test "a leaver who goes without an eclipse loses the show at once, and the song 
   tab = open_night("Tour")
   play(tab, [500ms])
   wait(5s)
-  expect b8_so_far(tab) == "B8 Not yet" and tab.count(css(".lost, .notice, .mark.passed")) == 0
+  expect b8_so_far(tab) == "B8 Not yet"
+    and tab.count(css(".lost, .notice, .track-star.passed")) == 0
   wait(100ms)
   expect b8_so_far(tab) == "B8 Missed" and tab.texts(css(".notice")) == ["The show is lost"]
   expect tab.texts(css(".lost")) == ["B8 left without an eclipse, so the show is lost."]
-  expect tab.count(css(".mark.passed")) == 3
+  expect tab.count(css(".track-star.passed")) == 3
   wait(400ms)
   tab.key_up("space")
 

@@ -36,14 +36,14 @@ p { margin: 0; }
   background: var(--moon);
 }
 
-.band {
+.teachers-mark {
   position: absolute;
   inset-block: -0.3rem;
   border: 2px solid var(--teacher);
   border-radius: 4px;
 }
 
-.mark {
+.track-star {
   position: absolute;
   top: 50%;
   translate: -50% -55%;
@@ -53,7 +53,7 @@ p { margin: 0; }
   text-shadow: 0 0 3px var(--night), 0 0 3px var(--night);
 }
 
-.mark.passed { color: #57508f; }
+.track-star.passed { color: #57508f; }
 
 /* A high-contrast theme drops backgrounds and shadows, unless they're in its own colors. */
 @media (forced-colors: active) {
@@ -64,16 +64,16 @@ p { margin: 0; }
   }
 
   .played { background: CanvasText; }
-  .band { border-color: CanvasText; }
+  .teachers-mark { border-color: CanvasText; }
 
-  .mark {
+  .track-star {
     color: CanvasText;
     text-shadow: none;
     -webkit-text-stroke: 4px Canvas;
     paint-order: stroke;
   }
 
-  .mark.passed {
+  .track-star.passed {
     color: Canvas;
     -webkit-text-stroke: 3px CanvasText;
   }

@@ -1,12 +1,12 @@
-// The line that's being sung, and how much of the song is left. A mark shows when each star is
-// lost, and from Show me on, a band shows each of the teacher's holds.
+// The line that's being sung, and how much of the song is left. Each star is on the track at its
+// deadline, and from Show me on, each of the teacher's holds is marked there.
 import ./nights { Night, ticks_per_second }
 import ./performance { Performance }
 import ./score { star_lines }
 import ./script
 import ./song
 
-pub view SongSheet(performance: Performance, has_bands: Bool) {
+pub view SongSheet(performance: Performance, has_marks: Bool) {
   live beat = performance.beat()
   live verse = script.verse(performance.night)
   live lyric = song.lyric_on(@verse, @beat)
@@ -19,10 +19,10 @@ pub view SongSheet(performance: Performance, has_bands: Bool) {
         class="played"
         style.width="{percent_of_song(performance.tick, performance.night)}%"
       ></div>
-      if has_bands {
+      if has_marks {
         for hold in performance.night.lesson() key hold.from {
           <div
-            class="band"
+            class="teachers-mark"
             style.left="{percent_of_song(hold.from, performance.night)}%"
             style.width="{percent_of_song(hold.to - hold.from, performance.night)}%"
           ></div>
@@ -30,7 +30,7 @@ pub view SongSheet(performance: Performance, has_bands: Bool) {
       }
       for line in star_lines {
         <span
-          class="mark"
+          class="track-star"
           class.passed={is_too_late(performance, line)}
           style.left="{line * 100 / song.line_count}%"
         >

@@ -7,7 +7,7 @@ with test_tabs
 
 // On Monday and in show 1, the teacher holds from 0.5 s to 3.5 s of a song of 33.6.
 fn expect_guided(tab: BrowserTab) {
-  expect tab.attribute(css(".band"), "style")?.replace(" ", "") == "left:1.5%;width:8.9%;"
+  expect tab.attribute(css(".teachers-mark"), "style")?.replace(" ", "") == "left:1.5%;width:8.9%;"
   expect not tab.screen().contains("teacher") and tab.count(css(".lesson")) == 0
 }
 
@@ -44,7 +44,7 @@ test "the teacher's holds stay marked for the player to copy, until another nigh
 
   for number in [2, 1] {
     pick_show(tab, number)
-    expect tab.texts(css("hgroup p")) == ["Show {number}"] and tab.count(css(".band")) == 0
+    expect tab.texts(css("hgroup p")) == ["Show {number}"] and tab.count(css(".teachers-mark")) == 0
   }
 }
 
@@ -62,7 +62,7 @@ test "the marks stay if the lesson is left for the same show, and go on a reload
   expect_guided(tab)
   tab.reload()
   pick_night(tab, "Tour")
-  expect tab.texts(css("hgroup p")) == ["Show 1"] and tab.count(css(".band")) == 0
+  expect tab.texts(css("hgroup p")) == ["Show 1"] and tab.count(css(".teachers-mark")) == 0
 }
 
 test "the marks stay in the week too, and go when another night's tab is chosen" {
@@ -74,7 +74,7 @@ test "the marks stay in the week too, and go when another night's tab is chosen"
   expect_guided(tab)
   for day in ["Tour", "Mon"] {
     pick_night(tab, day)
-    expect tab.count(css(".band")) == 0
+    expect tab.count(css(".teachers-mark")) == 0
   }
 }
 
@@ -87,7 +87,7 @@ test "show 23's last hold is listed and marked, though the teacher wins before i
   expect tab.texts(css("p.lesson")) == [
     "The teacher holds from 0.5 s to 3.4 s, then from 7.4 s to 9.9 s, then from 12.3 s to 16.4 s.",
   ]
-  expect tab.count(css(".band")) == 3
+  expect tab.count(css(".teachers-mark")) == 3
   wait(12.2s)
   expect tab.texts(css(".notice .earned")) == ["★★★"]
 }

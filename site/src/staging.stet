@@ -27,8 +27,9 @@ pub data Visit { arrives_after: Int, leaves_after: Int? }
 // A chart has the three rows, with spaces between them. A chair is empty (.), taken (o), or taken
 // late, after the given number of lines. The leavers are written as "B8:1 C2:4", with their lines.
 pub fn read_visits(chart: Str, leavers: Str) -> Visits {
-  marks = chart.replace(" ", "")
-  visits = List.filled_by(marks.size, chair => read_visit(marks[chair], chair_name(chair), leavers))
+  symbols = chart.replace(" ", "")
+  visits =
+    List.filled_by(symbols.size, chair => read_visit(symbols[chair], chair_name(chair), leavers))
   if visits.count(visit => visit?.leaves_after is not none) != leavers.words().list().size {
     panic("a leaver isn't on the chart")
   }
@@ -36,10 +37,15 @@ pub fn read_visits(chart: Str, leavers: Str) -> Visits {
   visits
 }
 
-fn read_visit(mark: u8, chair: Str, leavers: Str) -> Visit? {
-  if mark == '.' { return none }
+fn read_visit(symbol: u8, chair: Str, leavers: Str) -> Visit? {
+  if symbol == '.' { return none }
 
-  arrives_after = if mark == 'o' { 0 } else { mark.to_digit(10) else panic("a mark is unknown") }
+  arrives_after = if symbol == 'o' {
+    0
+  } else {
+    symbol.to_digit(10) else panic("a symbol is unknown")
+  }
+
   lines = leavers.words().list().filter_map(leaver => leaver.strip_prefix("{chair}:")?.to_int())
   Visit { arrives_after, leaves_after: lines.first() }
 }

@@ -129,7 +129,8 @@ test "the teacher wins Friday, whatever the player holds, and earns the player n
     and tab.is_focused("Watch the teacher")
   expect tab.texts(css("p.lesson"))
     == ["The teacher holds from 0.4 s to 1.8 s, then from 7.3 s to 12.3 s."]
-  expect tab.attribute(css(".band + .band"), "style")?.replace(" ", "") == "left:25.3%;width:17.4%;"
+  expect tab.attribute(css(".teachers-mark + .teachers-mark"), "style")?.replace(" ", "")
+    == "left:25.3%;width:17.4%;"
 
   wait(1s)
   expect tab.texts(css(".held")) == ["The teacher is holding"]
@@ -152,9 +153,9 @@ test "the teacher wins Friday, whatever the player holds, and earns the player n
   wait(2.4s)
   expect tab.count(css(".phone.done")) == 24 and tab.texts(css(".notice .earned")) == ["★★★"]
   wait(2s)
-  for bands in [2, 0] {
+  for marks in [2, 0] {
     expect tab.is_visible("Start the song") and tab.count(css(".album, .lesson")) == 0
-    expect tab.count(css(".band")) == bands
+    expect tab.count(css(".teachers-mark")) == marks
     expect tab.texts(css(".record")) == ["Your best: all but 12"]
     expect tab.texts(css(".week .earned")) == ["", "", "", "", ""]
     expect stored_records(tab) == before
@@ -185,7 +186,7 @@ test "a lesson is left as any song is, by a click and not by a key" {
   tab.click("Show me")
   wait(each(1s, 11s))
   tab.press_in(css("[aria-selected=true]"), "right")
-  expect tab.is_visible("Dress rehearsal") and tab.count(css(".band")) == 1
+  expect tab.is_visible("Dress rehearsal") and tab.count(css(".teachers-mark")) == 1
   pick_night(tab, "Wed")
   wait(3s)
   expect tab.is_visible("Wednesday") and tab.is_visible("Start the song")
