@@ -180,7 +180,7 @@ It's all in site/src.
 | The hall | hall, audience, leavers, seat_labels, costumes, scenery, backdrop, shadow, perspective |
 | The snapshots | photo, quirks, contact_sheet, album, keepsake |
 | The rest of the page | app, week, show_picker, song_sheet, instructions, stars |
-| Words | script, captions, remarks, families |
+| Words | script, wording, captions, remarks, families |
 
 The shows are listed in tour.txt. They and the teacher's holds were found by a search, which isn't kept, since a show must never change.
 

@@ -8,12 +8,13 @@ import ./nights { Night }
 import ./performance { Performance }
 import ./photo { Photo }
 import ./remarks { remark }
-import ./score { Score, deadline_in_seconds, in_seconds, star_lines }
+import ./score { Score, star_lines }
 import ./script
 import ./seat { Picture, Seat }
 import ./seating { Chair, chair_name }
 import ./show_picker { ShowPicker }
 import ./stars { Stars }
+import ./wording { time_rounded_down, time_rounded_up }
 
 pub view Album(performance: Performance, on.choose: Night, on.show_me: Night) {
   var enlarged: Seat? = none
@@ -107,7 +108,7 @@ fn headline(score: Score, parents: Int) -> Str {
 fn summary(performance: Performance) -> Text {
   parents = performance.seats.size
   if performance.is_won() {
-    "All {parents} parents saw a total eclipse, in {in_seconds(performance.tick)}."
+    "All {parents} parents saw a total eclipse, in {time_rounded_up(performance.tick)}."
   } else {
     "{performance.eclipse_count()} of {parents} parents saw a total eclipse."
   }
@@ -119,5 +120,5 @@ fn advice(night: Night, stars: Int) -> Text {
   }
 
   line = star_lines.get(stars) else return "Even the tree is impressed."
-  "Do it in {deadline_in_seconds(line * night.ticks_per_line())} for another star."
+  "Do it in {time_rounded_down(line * night.ticks_per_line())} for another star."
 }

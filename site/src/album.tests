@@ -96,7 +96,7 @@ test "a win that's shown in the time that the album asked for, or less, earns th
       asked = ticks_in(advice(night, stars))
       for ticks in 1..=night.song_ticks() {
         earns_it = Score { missed: 0, ticks }.stars(night) > stars
-        if ticks_in(in_seconds(ticks)) <= asked { expect earns_it }
+        if ticks_in(time_rounded_up(ticks)) <= asked { expect earns_it }
 
         // Nor does it ask for a whole tenth more than it has to.
         if ticks >= asked + 10 { expect not earns_it }

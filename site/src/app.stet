@@ -10,7 +10,7 @@ import ./instructions { Instructions }
 import ./leavers { Departures, why_lost }
 import ./nights { Night }
 import ./performance { Performance }
-import ./score { Score, in_seconds }
+import ./score { Score }
 import ./script
 import ./show_picker { ShowPicker }
 import ./song_sheet { SongSheet }
@@ -18,6 +18,7 @@ import ./sound
 import ./stars { Stars }
 import ./state
 import ./week { Week }
+import ./wording { time_rounded_up }
 
 // The page saves nothing but a finished night's record, and whether the sound is on.
 claim never uses Storage.set except [state.save_record, sound.toggle]
@@ -122,13 +123,14 @@ view Programme() {
 
 fn describe(score: Score) -> Text {
   if score.missed == 0 {
-    "everyone, in {in_seconds(score.ticks)}"
+    "everyone, in {time_rounded_up(score.ticks)}"
   } else {
     "all but {score.missed}"
   }
 }
 
 fn describe_lesson(night: Night) -> Text {
-  holds = night.lesson().map(hold => "from {in_seconds(hold.from)} to {in_seconds(hold.to)}")
+  holds =
+    night.lesson().map(hold => "from {time_rounded_up(hold.from)} to {time_rounded_up(hold.to)}")
   "The teacher holds {holds.join(", then ")}."
 }

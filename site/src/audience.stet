@@ -1,11 +1,11 @@
 // The parents, seen from behind. Each holds up a phone, which marks the spot that they watch from.
 import ./families { Parent, jumper_in, parent_in }
-import ./nights { ticks_per_second }
 import ./performance { Performance }
 import ./perspective { stand_at }
 import ./seat { Seat }
 import ./seating { Chair, chair_count, chair_name, eye_at }
 import ./sight { Scene, Sight }
+import ./wording { countdown }
 
 // The drawings in this file are in centimeters.
 pub fn stand_in(chair: Chair) -> Text { stand_at(eye_at(chair), unit: 10.0) }
@@ -25,7 +25,7 @@ pub view Audience(performance: Performance) {
       <path d="M-20 76v14M20 76v14" stroke="#5d4a4a" stroke-width="3" stroke-linecap="round"/>
       <rect x="-25" y="62" width="50" height="18" rx="6" fill="#9c5a36"/>
       if booked is some(seat) and tick < seat.arrival {
-        <Reserved seconds={(seat.arrival - tick).ceil_div(ticks_per_second)}/>
+        <Reserved time_left={countdown(seat.arrival - tick)}/>
       }
     </g>
   }
@@ -37,11 +37,11 @@ fn is_in_last_line(seat: Seat, performance: Performance) -> Bool {
 }
 
 // A card on a latecomer's chair counts down to when they'll arrive.
-view Reserved(seconds: Int) {
+view Reserved(time_left: Str) {
   <g class="reserved" transform="translate(0 34) rotate(-4)" fill="#b02a3c" text-anchor="middle">
     <rect x="-34" y="-20" width="68" height="42" rx="3" fill="#fbf6e9"/>
     <text y="-4" font-size="13">"Reserved"</text>
-    <text y="16" font-size="20" font-weight="700">"{seconds} s"</text>
+    <text y="16" font-size="20" font-weight="700">{time_left}</text>
   </g>
 }
 

@@ -1,8 +1,7 @@
 // The button that ends a lost show early.
 import ./controls { keep_space }
-import ./leavers { names_of }
-import ./nights { ticks_per_second }
 import ./state
+import ./wording { countdown, names_of }
 
 live still_to_come = state.performance.seats.filter(seat => seat.arrival > state.performance.tick)
 
@@ -19,7 +18,7 @@ pub view Curtain() {
   >
     "Curtain"
     if @still_to_come.map(seat => seat.arrival).max() is some(arrival) {
-      " " <small>"in {(arrival - state.performance.tick).ceil_div(ticks_per_second)} s"</small>
+      " " <small>"in {countdown(arrival - state.performance.tick)}"</small>
     }
   </button>
 }

@@ -5,14 +5,14 @@ import ./captions
 import ./families { parent_in }
 import ./photo { Photo }
 import ./remarks { remark }
-import ./score { in_seconds }
 import ./seat { Picture }
 import ./seating { Chair, chair_name }
+import ./wording { time_rounded_up }
 
 pub view Keepsake(chair: Chair, picture: Picture, left_early: Bool, on.close) {
   live owner = "{parent_in(chair).label}, seat {chair_name(chair)}"
   live said = "“{remark(chair, picture.sight)}”"
-  live facts = "{@owner} · {captions.verdict(picture.sight)} · {in_seconds(picture.instant.tick)} into the song"
+  live facts = "{@owner} · {captions.verdict(picture.sight)} · {time_rounded_up(picture.instant.tick)} into the song"
 
   <dialog.Dialog class="keepsake" aria-label={@owner} on.close={on.close()}>
     <figure>

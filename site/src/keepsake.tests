@@ -13,7 +13,7 @@ test "a snapshot opens at full size, is saved as a picture, and closes again" {
   expect tab.texts(css(".keepsake p"))[0] == "“I'm not crying. It's the hall.”"
   tick = played(:rehearsal, [50, 350]).seats[2].best?.instant.tick else panic("B3 has no picture")
   expect tab.texts(css(".keepsake p"))[1]
-    == "Ms Byrne, seat B3 · Total · {in_seconds(tick)} into the song"
+    == "Ms Byrne, seat B3 · Total · {time_rounded_up(tick)} into the song"
   expect tab.attribute(css(".keepsake .moon-seen"), "transform")
     == tab.attribute(css(".album li:nth-child(3) .moon-seen"), "transform")
 

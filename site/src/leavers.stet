@@ -1,11 +1,10 @@
 // Who will leave early, and when.
 import ./audience { stand_in }
-import ./nights { ticks_per_second }
 import ./performance { Performance }
-import ./score { deadline_in_seconds }
 import ./seat { Seat }
 import ./seating { chair_name }
 import ./song
+import ./wording { countdown, names_of, time_rounded_down }
 
 // An exit sign on each leaver counts down to when they'll go. It just fits between their own ring
 // and the next row's, or above the card on their chair if they haven't come yet.
@@ -28,7 +27,7 @@ pub view ExitSigns(seats: [Seat], tick: Int) {
         <path d="M-40-10h15v20h-15z" fill="#5fd39a"/>
         <circle cx="-29" cy="1" r="2" fill="#08602f"/>
         <text x="11" y="10.5" font-size="29" font-weight="700" text-anchor="middle" fill="#fff">
-          "{(departure - tick).ceil_div(ticks_per_second)} s"
+          {countdown(departure - tick)}
         </text>
       </g>
     </g>
@@ -43,7 +42,7 @@ pub view Departures(performance: Performance) {
       if leavers.is_empty() { continue }
       <li>
         <b>{names_of(leavers)}</b>
-        " {if leavers.size == 1 { "leaves" } else { "leave" }} after line {line}, at {deadline_in_seconds(tick)}"
+        " {if leavers.size == 1 { "leaves" } else { "leave" }} after line {line}, at {time_rounded_down(tick)}"
       </li>
     }
   </ul>
@@ -54,10 +53,4 @@ pub fn why_lost(performance: Performance) -> Text {
   gone =
     performance.seats.filter(seat => seat.has_gone_by(performance.tick) and not seat.has_eclipse())
   "{names_of(gone)} left without an eclipse, so the show is lost."
-}
-
-pub fn names_of(seats: [Seat]) -> Text {
-  var names = seats.map(seat => chair_name(seat.chair))
-  last = names.pop() else return "Nobody"
-  if names.is_empty() { last } else { "{names.join(", ")} and {last}" }
 }

@@ -1,6 +1,6 @@
 // How well a performance went.
 import json { Json }
-import ./nights { Night, ticks_per_second }
+import ./nights { Night }
 import ./performance { Performance }
 
 // `missed` is how many parents went home without a total eclipse.
@@ -39,10 +39,3 @@ pub fn Score.stars(self, night: Night) -> Int {
   if @missed > 0 { return 0 }
   star_lines.count(line => @ticks <= line * night.ticks_per_line())
 }
-
-// A time that was taken is rounded up, and a deadline down, so one that reads as in time was.
-pub fn in_seconds(ticks: Int) -> Text { tenths_in_seconds((ticks * 10).ceil_div(ticks_per_second)) }
-
-pub fn deadline_in_seconds(ticks: Int) -> Text { tenths_in_seconds(ticks * 10 / ticks_per_second) }
-
-fn tenths_in_seconds(tenths: Int) -> Text { "{tenths / 10}.{tenths % 10} s" }

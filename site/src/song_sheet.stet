@@ -1,10 +1,11 @@
 // The line that's being sung, and how much of the song is left. Each star is on the track at its
 // deadline, and from Show me on, each of the teacher's holds is marked there.
-import ./nights { Night, ticks_per_second }
+import ./nights { Night }
 import ./performance { Performance }
 import ./score { star_lines }
 import ./script
 import ./song
+import ./wording { countdown }
 
 pub view SongSheet(performance: Performance, has_marks: Bool) {
   live beat = performance.beat()
@@ -13,7 +14,7 @@ pub view SongSheet(performance: Performance, has_marks: Bool) {
 
   <div class="sheet">
     <p class="lyric"><span class.sung={performance.tick > 0}>{@lyric.sung}</span>{@lyric.unsung}</p>
-    <p class="time-left">"{performance.ticks_left().ceil_div(ticks_per_second)} s left"</p>
+    <p class="time-left">"{countdown(performance.ticks_left())} left"</p>
     <div class="track" aria-hidden={true}>
       <div
         class="played"
