@@ -1,23 +1,20 @@
 // The end of a night: how it went, and the picture that each parent takes home.
-import ./captions
 import ./double_click { note_press }
-import ./families { parent_in }
 import ./keepsake { Keepsake }
 import ./leavers { why_lost }
 import ./nights { Night }
 import ./performance { Performance }
 import ./photo { Photo }
-import ./remarks { remark }
 import ./score { Score, star_lines }
 import ./script
-import ./seat { Picture, Seat }
-import ./seating { Chair, chair_name }
+import ./seating { chair_name }
 import ./show_picker { ShowPicker }
+import ./snapshot { Snapshot }
 import ./stars { Stars }
 import ./wording { time_rounded_down, time_rounded_up }
 
 pub view Album(performance: Performance, on.choose: Night, on.show_me: Night) {
-  var enlarged: Seat? = none
+  var enlarged: Snapshot? = none
   live night = performance.night
   live score = Score.of(performance)
   live stars = @score.stars(@night)
@@ -56,43 +53,32 @@ pub view Album(performance: Performance, on.choose: Night, on.show_me: Night) {
     </header>
     <ul>
       for seat in performance.seats {
-        if seat.best is some(picture) {
-          <Print
-            chair={seat.chair}
-            picture={picture}
-            left_early={seat.has_gone_by(performance.tick)}
-            on.enlarge={@enlarged = seat}
-          />
-        }
+        snapshot = Snapshot.of(seat, last_tick: performance.tick) else continue
+        <Print snapshot={snapshot} on.enlarge={@enlarged = snapshot}/>
       }
     </ul>
-    if @enlarged is some(seat) and seat.best is some(picture) {
-      <Keepsake
-        chair={seat.chair}
-        picture={picture}
-        left_early={seat.has_gone_by(performance.tick)}
-        on.close={@enlarged = none}
-      />
+    if @enlarged is some(snapshot) {
+      <Keepsake snapshot={snapshot} on.close={@enlarged = none}/>
     }
   </section>
 }
 
-view Print(chair: Chair, picture: Picture, left_early: Bool, on.enlarge) {
+view Print(snapshot: Snapshot, on.enlarge) {
   <li
-    class.total={picture.sight.eclipse == :total}
-    style.rotate="{F64(chair * 5 % 7 - 3) * 0.7}deg"
+    class.total={snapshot.picture.sight.eclipse == :total}
+    style.rotate="{F64(snapshot.chair * 5 % 7 - 3) * 0.7}deg"
   >
     <button
       class="plain"
-      aria-label="Enlarge the picture from seat {chair_name(chair)}"
+      aria-label="Enlarge the picture from seat {chair_name(snapshot.chair)}"
       on.click={on.enlarge()}
     >
-      <Photo chair={chair} picture={picture} aria-hidden={true}/>
+      <Photo chair={snapshot.chair} picture={snapshot.picture} aria-hidden={true}/>
     </button>
-    <b class="verdict">{captions.verdict(picture.sight)}</b>
-    <q>{remark(chair, picture.sight)}</q>
-    if left_early { <span class="left-early">"Left early"</span> }
-    <cite>"{parent_in(chair).label}, seat {chair_name(chair)}"</cite>
+    <b class="verdict">{snapshot.verdict()}</b>
+    <q>{snapshot.remark()}</q>
+    if snapshot.left_early { <span class="left-early">"Left early"</span> }
+    <cite>{snapshot.owner()}</cite>
   </li>
 }
 

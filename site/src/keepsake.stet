@@ -1,30 +1,27 @@
 // One snapshot at full size, in a frame, to look at or to save.
 import browser
 import widgets/dialog
-import ./captions
-import ./families { parent_in }
 import ./photo { Photo }
-import ./remarks { remark }
-import ./seat { Picture }
 import ./seating { Chair, chair_name }
+import ./snapshot { Snapshot }
 import ./wording { time_rounded_up }
 
-pub view Keepsake(chair: Chair, picture: Picture, left_early: Bool, on.close) {
-  live owner = "{parent_in(chair).label}, seat {chair_name(chair)}"
-  live said = "“{remark(chair, picture.sight)}”"
-  live facts = "{@owner} · {captions.verdict(picture.sight)} · {time_rounded_up(picture.instant.tick)} into the song"
+pub view Keepsake(snapshot: Snapshot, on.close) {
+  live said = "“{snapshot.remark()}”"
+  live time = time_rounded_up(snapshot.picture.instant.tick)
+  live facts = "{snapshot.owner()} · {snapshot.verdict()} · {@time} into the song"
 
-  <dialog.Dialog class="keepsake" aria-label={@owner} on.close={on.close()}>
+  <dialog.Dialog class="keepsake" aria-label={snapshot.owner()} on.close={on.close()}>
     <figure>
-      <Photo chair={chair} picture={picture} aria-hidden={true}/>
+      <Photo chair={snapshot.chair} picture={snapshot.picture} aria-hidden={true}/>
       <figcaption>
         <p class="said">{@said}</p>
         <p class="facts">{@facts}</p>
-        if left_early { <p class="left">"Left early"</p> }
+        if snapshot.left_early { <p class="left">"Left early"</p> }
       </figcaption>
     </figure>
     <footer>
-      <button on.click={save(chair)}>"Save this picture"</button>
+      <button on.click={save(snapshot.chair)}>"Save this picture"</button>
       <button class="primary" autofocus on.click={on.close()}>"Close"</button>
     </footer>
   </dialog.Dialog>
@@ -33,10 +30,17 @@ pub view Keepsake(chair: Chair, picture: Picture, left_early: Bool, on.close) {
   <div hidden>
     <svg id="keepsake" viewBox="0 0 620 720" font-family="Georgia, serif" text-anchor="middle">
       <rect width="620" height="720" rx="6" fill="#fbf6e9"/>
-      <Photo chair={chair} picture={picture} x="30" y="30" width="560" height="560"/>
+      <Photo
+        chair={snapshot.chair}
+        picture={snapshot.picture}
+        x="30"
+        y="30"
+        width="560"
+        height="560"
+      />
       <text x="310" y="642" font-size="26" font-style="italic" fill="#2b1d3a">{@said}</text>
       <text x="310" y="686" font-size="19" fill="#6a5d73">{@facts}</text>
-      if left_early {
+      if snapshot.left_early {
         <text x="310" y="711" font-size="17" font-weight="700" fill="#08602f">"Left early"</text>
       }
     </svg>
