@@ -179,7 +179,7 @@ It's all in site/src.
 | State, input and sound | state, controls, double_click, curtain, sound |
 | The hall | hall, audience, leavers, seat_labels, costumes, scenery, backdrop, shadow, perspective |
 | The snapshots | photo, quirks, contact_sheet, snapshot, album, keepsake |
-| The rest of the page | app, week, show_picker, song_sheet, instructions, stars |
+| The rest of the page | app, notice, programme, week, show_picker, song_sheet, instructions, stars |
 | Words | script, wording, captions, remarks, families |
 
 The shows are listed in tour.txt. They and the teacher's holds were found by a search, which isn't kept, since a show must never change.

@@ -49,25 +49,6 @@ main > :global([role="tabpanel"]) {
   border-radius: 14px;
 }
 
-.notice {
-  position: absolute;
-  top: 1.5%;
-  left: 50%;
-  translate: -50%;
-  padding: 0.3em 1em;
-  border-radius: 1rem;
-  background: color-mix(in srgb, var(--night) 88%, transparent);
-  font: 700 clamp(1.1rem, 3vw, 2rem) var(--font-heading);
-  white-space: nowrap;
-}
-
-/* This one is up while the song plays, so it keeps clear of the sun and lets presses through. */
-.notice.slim {
-  padding-block: 0.1em;
-  font-size: clamp(0.8rem, min(2.2vw, 3.2dvh), 1.4rem);
-  pointer-events: none;
-}
-
 .console {
   grid-area: console;
   display: grid;
@@ -77,54 +58,7 @@ main > :global([role="tabpanel"]) {
   align-self: start;
 }
 
-.programme {
-  grid-area: programme;
-  display: flex;
-  flex-direction: column;
-  gap: 0.9rem;
-}
-
-.billing {
-  display: flex;
-  gap: 0.5rem;
-  align-items: start;
-  justify-content: space-between;
-}
-
-.tour-buttons {
-  display: grid;
-  flex: none;
-  gap: 0.5rem;
-}
-
-/* In the song, Curtain takes the place of a button that can't be used then, so it needs no room. */
-.tour-buttons > :global(.curtain + .all-shows:disabled) { display: none; }
-
-hgroup p {
-  color: var(--sun);
-  font-size: 0.8rem;
-  font-weight: 700;
-  letter-spacing: 0.12em;
-  text-transform: uppercase;
-}
-
-h2 { font: 700 1.6rem var(--font-heading); }
-
-p { margin: 0; }
-
-.record { color: var(--faint); }
-
-.lesson { color: var(--teacher); }
-
-.lost {
-  display: block;
-  color: #ffb3a7;
-}
-
-.tally strong {
-  color: var(--sun);
-  font-size: 1.4rem;
-}
+.theater > :global(.programme) { grid-area: programme; }
 
 @media (width < 62rem) {
   .page { --hall-width: calc((100dvh - 14.5rem) * 1100 / 780); }
@@ -143,7 +77,7 @@ p { margin: 0; }
   h1 { font-size: clamp(1.3rem, 6.6vw, 1.9rem); }
 
   .theater { grid-template: "hall" "console" "programme" / minmax(0, 1fr); }
-  .programme { margin-top: 0.5rem; }
+  .theater > :global(.programme) { margin-top: 0.5rem; }
 
   .hall {
     justify-self: center;

@@ -1,8 +1,10 @@
 import test_tabs { BrowserTab, css, wait }
+import ./nights { Night }
 import ./page_helpers {
   idle_album, open_game, open_night, pick_show, play, store_records, wait_for_album, window_widths,
   windows_of,
 }
+import ./script
 
 with test_tabs
 
