@@ -176,7 +176,7 @@ It's all in site/src.
 | Part | Files |
 |-|-|
 | Rules, with no vars or views | sight, sightlines, glint, seat, performance, game, nights, staging, tour, lessons, seating, song, score, records, reach |
-| State, input and sound | state, controls, double_click, curtain, sound |
+| State, input and sound | state, controls, hall_press, curtain, sound |
 | The hall | hall, audience, leavers, seat_labels, costumes, scenery, backdrop, shadow, perspective |
 | The snapshots | photo, quirks, contact_sheet, snapshot, album, keepsake |
 | The rest of the page | app, notice, programme, week, show_picker, song_sheet, instructions, stars |

@@ -1,5 +1,5 @@
 // The end of a night: how it went, and the picture that each parent takes home.
-import ./double_click { note_press }
+import ./hall_press { guard_hall_after }
 import ./keepsake { Keepsake }
 import ./leavers { why_lost }
 import ./nights { Night }
@@ -20,7 +20,7 @@ pub view Album(performance: Performance, on.choose: Night, on.show_me: Night) {
   live stars = @score.stars(@night)
   live onward = if performance.is_won() { @night.next() } else { none }
 
-  <section class="album" on.pointerdown={note_press(event)}>
+  <section class="album" on.pointerdown={guard_hall_after(event)}>
     <header>
       <div class="rating"><Stars count={@stars}/></div>
       <div class="words">

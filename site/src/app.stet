@@ -1,9 +1,8 @@
 // A game about giving every parent at a school play a total eclipse from their own seat.
 import widgets/tabs
 import ./album { Album }
-import ./controls { HoldButton, Holdable, SideButtons }
-import ./double_click { stop_second_press }
-import ./hall { Hall }
+import ./controls { HoldButton, SideButtons }
+import ./hall_press { HoldableHall }
 import ./notice { Notice }
 import ./programme { Programme }
 import ./song_sheet { SongSheet }
@@ -40,11 +39,7 @@ view Page() {
 view Theater() {
   <div class="theater">
     <div class="hall">
-      <Holdable is_enabled={state.phase is :ready | :playing and not state.is_lesson}>
-        <div on.pointerdown={stop_second_press(event)}>
-          <Hall performance={state.performance} is_moon_still={state.is_moon_still}/>
-        </div>
-      </Holdable>
+      <HoldableHall/>
       <Notice/>
     </div>
     <div class="console">

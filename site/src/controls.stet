@@ -15,7 +15,7 @@ table button_label(phase: Phase, is_lesson: Bool, is_moon_still: Bool) -> Str {
 }
 
 pub view HoldButton() {
-  <Holdable>
+  <Holdable on.press={state.press(:pointer(value.id))}>
     <button
       id="hold"
       class="plain hold"
@@ -73,11 +73,12 @@ pub fn keep_space(event: KeyEvent) {
   }
 }
 
-// Pressing on the children holds the moon still, wherever the pointer goes before it's lifted.
-pub view Holdable(children: view(), is_enabled: Bool = true) {
+// Makes whatever is drawn inside it a place to press. If the caller takes a press as a hold, this
+// lets go of it when the pointer is lifted, wherever that is.
+pub view Holdable(children: view(), on.press: PointerEvent, is_enabled: Bool = true) {
   <div
     class.holdable={is_enabled}
-    on.pointerdown={if is_enabled and event.button == 0 { state.press(:pointer(event.id)) }}
+    on.pointerdown={if is_enabled and event.button == 0 { on.press(event) }}
     // Having this handler is what makes the element follow the pointer outside its edges.
     on.pointermove={}
     on.pointerup={state.release(:pointer(event.id))}

@@ -2,7 +2,7 @@
 import viewport
 import widgets/dialog
 import ./controls { keep_space }
-import ./double_click { note_press }
+import ./hall_press { guard_hall_after }
 import ./stars { Stars }
 import ./state
 import ./tour { ShowNumber, show_count }
@@ -24,7 +24,7 @@ pub view ShowPicker(current: ShowNumber) {
     <dialog.Dialog
       class="picker"
       aria-label="All shows"
-      on.pointerdown={note_press(event)}
+      on.pointerdown={guard_hall_after(event)}
       on.close={@is_open = false}
     >
       <header>
