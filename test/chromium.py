@@ -51,12 +51,12 @@ class Browser:
 
 
 class Tab:
-    def __init__(self, browser, storage, url, script):
+    def __init__(self, browser, storage, url, script, bypass_policy):
         self.browser = browser
         target = browser.send("Target.createTarget", url="about:blank", **storage)
         self.session = browser.send("Target.attachToTarget", flatten=True, **target)["sessionId"]
         self.send("Page.enable")
-        self.send("Page.setBypassCSP", enabled=True)  # The ear's worklet is in a blob.
+        self.send("Page.setBypassCSP", enabled=bypass_policy)
         self.send("Page.addScriptToEvaluateOnNewDocument", source=script)
         self.send("Page.navigate", url=url)
         self.run("until(() => document.querySelector('#hold'))")
@@ -70,15 +70,24 @@ class Tab:
         assert "exceptionDetails" not in reply, reply
         return reply["result"].get("value")
 
+    def resize(self, width, height, scale=1):
+        size = {"width": width, "height": height, "deviceScaleFactor": scale, "mobile": False}
+        self.send("Emulation.setDeviceMetricsOverride", **size)
+
+    def set_media(self, settings):
+        features = [{"name": name, "value": value} for name, value in settings.items()]
+        self.send("Emulation.setEmulatedMedia", features=features)
+
 
 class QuietHandler(http.server.SimpleHTTPRequestHandler):
     def log_message(self, *_):
         pass
 
 
-def run_tests(tests, *script_names):
-    """Each test is given a function that opens a tab, with the named scripts already in it."""
-    script = "".join(pathlib.Path(__file__).with_name(name).read_text() for name in script_names)
+def run_tests(tests, *script_names, bypass_policy=False):
+    """Each test is given a function that opens a tab, with hands.js and the named scripts in it."""
+    folder = pathlib.Path(__file__).parent
+    script = "".join((folder / name).read_text() for name in ["hands.js", *script_names])
     handler = functools.partial(QuietHandler, directory=os.environ["SITE"])
     server = http.server.ThreadingHTTPServer(("127.0.0.1", 0), handler)
     threading.Thread(target=server.serve_forever, daemon=True).start()
@@ -92,7 +101,7 @@ def run_tests(tests, *script_names):
                 signal.alarm(120)
                 storage = browser.send("Target.createBrowserContext")
                 try:
-                    test(lambda: Tab(browser, storage, url, script))
+                    test(lambda: Tab(browser, storage, url, script, bypass_policy))
                     print(f"ok: {test.__name__}", flush=True)
                 except AssertionError as error:
                     failures += 1

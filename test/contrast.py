@@ -11,11 +11,8 @@ RECORDS = json.dumps({"best": {night: {"missed": 0, "ticks": ticks} for night, t
 
 def open_in_theme(open_tab, scheme, scale=1):
     tab = open_tab()
-    theme = {"forced-colors": "active", "prefers-color-scheme": scheme}
-    features = [{"name": name, "value": value} for name, value in theme.items()]
-    tab.send("Emulation.setEmulatedMedia", features=features)
-    size = {"width": 1280, "height": 800, "deviceScaleFactor": scale, "mobile": False}
-    tab.send("Emulation.setDeviceMetricsOverride", **size)
+    tab.set_media({"forced-colors": "active", "prefers-color-scheme": scheme})
+    tab.resize(1280, 800, scale)
     return tab
 
 
@@ -92,4 +89,4 @@ TESTS = [
     only_earned_stars_are_solid_in_a_light_theme,
 ]
 
-run_tests(TESTS, "hands.js", "eye.js")
+run_tests(TESTS, "song_clock.js", "eye.js")

@@ -13,7 +13,7 @@ const listener = `registerProcessor("ear", class extends AudioWorkletProcessor {
 // Times are on each context's own clock, so a busy page can't make a sound seem late.
 window.AudioContext = class extends AudioContext {
   heardAt = -Infinity;
-  markedAt = 0;
+  listeningSince = 0;
   #tap = new GainNode(this);
 
   constructor(...options) {
@@ -31,32 +31,23 @@ window.AudioContext = class extends AudioContext {
   get destination() { return this.#tap; }
 };
 
-function mark() {
-  for (const context of contexts) context.markedAt = context.currentTime;
+function listenFromNow() {
+  for (const context of contexts) context.listeningSince = context.currentTime;
 }
 
-// How long after the mark the last sound came. That's negative if none has come since.
+// How long after `listenFromNow` the last sound came. That's negative if none has come since.
 function secondsHeard() {
-  return Math.max(-1, ...contexts.map(context => context.heardAt - context.markedAt));
-}
-
-async function until(condition) {
-  while (!condition()) await new Promise(requestAnimationFrame);
+  return Math.max(-1, ...contexts.map(context => context.heardAt - context.listeningSince));
 }
 
 async function untilHeard() {
-  mark();
+  listenFromNow();
   await until(() => secondsHeard() > 0);
 }
 
-function press(label) {
-  mark();
-  document.querySelector(`[aria-label="${label}"]`).click();
-}
-
-function space(type) {
-  const event = new KeyboardEvent(type, { key: " ", bubbles: true, cancelable: true });
-  document.querySelector("#hold").dispatchEvent(event);
+function listenAndClick(label) {
+  listenFromNow();
+  return click(label);
 }
 
 // Monday's song is 33.6 seconds long.

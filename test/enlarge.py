@@ -2,15 +2,14 @@
 """Measures enlarged snapshots in the built page, since a page test can't tell a size of type."""
 from chromium import run_tests
 
-# These are on both sides of each of the style sheets' limits.
+# These go from a small phone to a large screen. keepsake.css changes its layout at 544 high.
 WIDTHS = [320, 400, 559, 568, 640, 844, 1280, 1920]
 HEIGHTS = [320, 390, 480, 543, 544, 568, 800, 1080]
 
 
 def open_idle_album(open_tab, show):
     tab = open_tab()
-    calm = {"name": "prefers-reduced-motion", "value": "reduce"}
-    tab.send("Emulation.setEmulatedMedia", features=[calm])
+    tab.set_media({"prefers-reduced-motion": "reduce"})
     for label in ["Tour", "All shows", f"show-{show}", "Start the song"]:
         tab.run(f"click('{label}')")
     tab.run("play(34).then(() => untilShown('.album'))")
@@ -20,8 +19,7 @@ def open_idle_album(open_tab, show):
 def check(tab, prints, windows):
     faults = []
     for width, height in windows:
-        size = {"width": width, "height": height, "deviceScaleFactor": 1, "mobile": False}
-        tab.send("Emulation.setDeviceMetricsOverride", **size)
+        tab.resize(width, height)
         found = tab.run(f"faultsOfEnlarging('{prints}')")
         if found:
             faults.append(f"at {width} by {height}, {found[0]}")
@@ -43,4 +41,4 @@ TESTS = [
     every_picture_of_a_full_house_fits_the_smallest_windows,
 ]
 
-run_tests(TESTS, "hands.js", "ruler.js")
+run_tests(TESTS, "song_clock.js", "ruler.js")

@@ -1,55 +1,31 @@
-// This is put in the page before it loads, to play it. The song stands still unless `play` moves it.
+// chromium.py puts this in every page before it loads, to play it.
+
+// This keeps the browser's own frames, which song_clock.js takes over from the page.
 const realFrame = requestAnimationFrame.bind(window);
-const waiting = new Map();
-let songClock = 0;
 
-window.requestAnimationFrame = callback => {
-  const id = realFrame(runFrame);
-  waiting.set(id, callback);
-  return id;
-};
+function nextFrame() { return new Promise(realFrame); }
 
-window.cancelAnimationFrame = id => waiting.delete(id);
-
-function runFrame() {
-  for (const [id, callback] of [...waiting]) {
-    if (waiting.delete(id)) callback(songClock);
-  }
-}
-
+// It doesn't wait at all if the condition is true already.
 async function until(condition) {
-  do await new Promise(realFrame); while (!condition());
+  while (!condition()) await nextFrame();
 }
 
-// A frame plays at most a tenth of a second. These don't wait to be painted.
-async function play(seconds) {
-  await until(() => true);
-  for (let tenth = 0; tenth < Math.round(seconds * 10); tenth++) {
-    songClock += 100;
-    runFrame();
-    await scheduler.yield();
-  }
-
-  await until(() => true);
+// Waits for this to be there, and for the page to come to rest.
+async function untilShown(selector) {
+  await nextFrame();
+  await until(() => document.querySelector(selector) && document.getAnimations().length == 0);
 }
 
-// After this, the bow lasts for as long as a test needs.
-function stopTimers() { window.setTimeout = () => 0; }
-
+// Clicks a button or a night's tab as soon as it's there, and then lets the page draw a frame.
 async function click(label) {
   const find = () => [...document.querySelectorAll("button, .day")]
     .find(it => it.ariaLabel == label || it.id == label || it.textContent == label);
   await until(find);
   find().click();
-  await until(() => true);
+  await nextFrame();
 }
 
 function space(type) {
   const event = new KeyboardEvent(type, { key: " ", bubbles: true, cancelable: true });
   document.querySelector("#hold").dispatchEvent(event);
-}
-
-// Waits for this to be there, and for the page to come to rest.
-async function untilShown(selector) {
-  await until(() => document.querySelector(selector) && document.getAnimations().length == 0);
 }

@@ -13,7 +13,7 @@ def expect_silence(tab, seconds):
 
 def mute_stops_the_applause(open_tab):
     tab = open_tab()
-    tab.run("winMonday().then(untilHeard).then(() => press('Mute'))")
+    tab.run("winMonday().then(untilHeard).then(() => listenAndClick('Mute'))")
     expect_silence(tab, 3)
 
 
@@ -26,34 +26,34 @@ def nothing_is_heard_from_mute_until_unmute(open_tab):
         "Promise.resolve(space('keydown'))",
         "untilAnotherEclipse()",
         "untilHeard()",
-        "untilHeard().then(() => press('Pause'))",
+        "untilHeard().then(() => click('Pause'))",
     ]:
-        tab.run(f"{moment}.then(() => press('Mute'))")
+        tab.run(f"{moment}.then(() => listenAndClick('Mute'))")
         expect_silence(tab, 0.5)
         tab.run("space('keyup'); space('keydown')")
         expect_silence(tab, 1)
-        tab.run("press('Unmute'); untilHeard()")
+        tab.run("click('Unmute'); untilHeard()")
 
 
 def unmute_does_not_bring_back_what_was_cut_off(open_tab):
     tab = open_tab()
-    tab.run("space('keydown'); untilHeard().then(() => { press('Pause'); press('Mute') })")
+    tab.run("space('keydown'); untilHeard().then(() => { click('Pause'); return listenAndClick('Mute') })")
     expect_silence(tab, 0.3)
-    tab.run("press('Unmute')")
+    tab.run("listenAndClick('Unmute')")
     expect_silence(tab, 1)
 
 
 def mute_works_when_it_cannot_be_saved(open_tab):
     tab = open_tab()
-    tab.run("fillStorage(); space('keydown'); untilHeard().then(() => press('Mute'))")
+    tab.run("fillStorage(); space('keydown'); untilHeard().then(() => listenAndClick('Mute'))")
     expect_silence(tab, 1.5)
     assert tab.run("localStorage.getItem('eclipse-muted')") is None
 
 
 def mute_in_one_tab_silences_the_others(open_tab):
     tab = open_tab()
-    tab.run("addEventListener('storage', mark); space('keydown'); untilHeard()")
-    open_tab().run("press('Mute')")
+    tab.run("addEventListener('storage', listenFromNow); space('keydown'); untilHeard()")
+    open_tab().run("click('Mute')")
     expect_silence(tab, 1.5)
 
 
@@ -65,4 +65,5 @@ TESTS = [
     mute_in_one_tab_silences_the_others,
 ]
 
-run_tests(TESTS, "ear.js")
+# The ear's worklet is in a blob, which the page's security policy would refuse.
+run_tests(TESTS, "ear.js", bypass_policy=True)
