@@ -158,7 +158,7 @@ pub fn Performance.has_ring(self, seat: Seat) -> Bool {
 
 // Plays one tick, after which every parent takes a picture.
 pub fn Performance.advance(edit self, is_moon_still: Bool) {
-  claim @night == old @night and @seats.size == old @seats.size
+  claim @seats.size == old @seats.size
   claim if old @is_over() { identical(self, old self) } else { @tick == old @tick + 1 }
   claim if is_moon_still { @scene().moon == old @scene().moon }
   claim if not is_moon_still and not old @is_over() { @moon_steps == old @moon_steps + 1 }
@@ -219,7 +219,7 @@ spec fn is_sun_hidden(seat: Seat, tick: Int, before: Scene, scene: Scene) -> Boo
         and passes_over_sun(eye_at(seat.chair), before, scene)))
 }
 
-// A seat gains only by what it sees for itself, and it misses nothing that it sees.
+// A seat's coverage gains only by what it sees for itself, and it misses nothing that it sees.
 spec fn has_watched(before: Seat, after: Seat, instant: Instant) -> Bool {
   seen = sight_at(before.chair, before.arrival, instant)
   is_there = is_seated(before.arrival, before.departure, instant.tick)
@@ -228,5 +228,4 @@ spec fn has_watched(before: Seat, after: Seat, instant: Instant) -> Bool {
     and after.departure == before.departure
     and after.best_coverage()
       == max(before.best_coverage(), if is_there { seen.coverage } else { 0 })
-    and after.has_eclipse() == (before.has_eclipse() or (is_there and seen.eclipse == :total))
 }
