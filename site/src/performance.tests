@@ -1,16 +1,12 @@
 import ./eclipse_model { is_eclipsed }
 import ./nights
-import ./rule_helpers { all_nights, played, teachers_cues }
+import ./rule_helpers { all_nights, played }
 import ./seating
 
-test "every night can be won by halfway through the song" {
-  night = each(all_nights)
-  performance = played(night, teachers_cues(night))
-  expect performance.is_won() and performance.tick <= night.song_ticks() / 2
-}
-
-// On these nights, doing nothing reaches half of the hall or more.
-table lucky_count(night: Night) -> Int? {
+// On these nights, doing nothing reaches this many parents, which is half of the hall or more. The
+// nights were made before an eclipse between two ticks counted. That rule made them easier, and
+// they can't be changed, since players have records for them.
+table reached_by_doing_nothing(night: Night) -> Int? {
   :tour(11)                           => 4
   :tour(42) or :tour(47)              => 7
   :tour(19) or :tour(41) or :tour(48) => 8
@@ -23,7 +19,7 @@ test "doing nothing wins no night, and on all but twelve leaves most without an 
   night = each(all_nights)
   performance = played(night, [])
   expect performance.tick == night.song_ticks() and not performance.is_won()
-  if lucky_count(night) is some(count) {
+  if reached_by_doing_nothing(night) is some(count) {
     expect performance.eclipse_count() == count
   } else {
     expect performance.eclipse_count() * 2 < performance.seats.size

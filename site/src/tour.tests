@@ -80,7 +80,9 @@ test "obeying the rings wins most of the first ten shows, and few of the last fi
   expect shows[50..].count(is_won_by_obeying) <= 15
 }
 
-test "the hold that wins show 1 wins only one from show 3 on" {
+// Show 16 was made before an eclipse between two ticks counted, when this hold didn't win it. It
+// can't be changed now, since players have records for it.
+test "from show 3 on, the hold that wins show 1 wins only show 16" {
   set_time_limit(120s)
   expect shows[2..].filter(night => played(night, [50, 350]).is_won()) == [Night.tour(16)]
 }
